@@ -18,18 +18,26 @@ fn shares_with_perfect_aim(village: [Habit]) -> List<Size> {
     }
 
     for farm, is_open in gates_for(village, scene) {
-      needed = if village.has(:proud(farm)) or is_watched_in_turn(village, farm) { 80 } else { 70 }
-      if is_open and shares[farm] < needed { shares[farm] += 1 }
+      if is_open and shares[farm] < needed(village, farm) { shares[farm] += 1 }
     }
   }
 
   shares
 }
 
-// If the proud farmer watches the envious one, her neighbor needs the extra leaf too.
-fn is_watched_in_turn(village: [Habit], farm: Farm) -> Bool {
-  village.find(:envious(farm)) is some(envier) and village.has(:proud(envier))
+// The proud farmer's neighbor needs an extra leaf, and so does whoever that one waits for.
+fn needed(village: [Habit], farm: Farm) -> Int {
+  var waiting = village.find_where(habit => habit is :proud(_))
+  while waiting is some(farmer) {
+    waiting = watched_farm(village[farmer], farmer)
+    if waiting == farm { return 80 }
+  }
+
+  70
 }
+
+// Here the proud farmer waits for a copycat, who waits for the envious one, who waits for a third.
+expect shares_with_perfect_aim(dealt(12929)).all(share => share >= 70)
 
 test "no deal locks a farmer out of a fair share" (seed: u16) {
   expect shares_with_perfect_aim(dealt(seed)).all(share => share >= 70)

@@ -1,0 +1,70 @@
+// How one drop wanders. Speeds are in the picture's units a second.
+import ./canal { Canal, Station, half_width, pond_radius, pond_stations }
+import ./paddle { Paddle }
+import ./sky { tick_seconds }
+import ./valley { Plot }
+import ./vector { Vector, heading }
+import ./water { Drop, drop_count }
+
+const pond_current = 13.0
+const first_current = 40.0
+const last_current = 14.0
+const wander_speed = 15.0
+const settle_speed = 12.0
+const lure_speed = 62.0
+const shove_speed = 85.0
+const top_speed = 190.0
+
+// A drop notices an open gate from this many stations away.
+const lure_stations = 15
+
+// Drops begin in the pond, packed like the seeds of a sunflower.
+pub fn drop_in_pond(canal: Canal, id: Int) -> Drop {
+  golden_angle = 2.399963
+  distance = (pond_radius - 6.0) * (F64(id) / F64(drop_count)).sqrt()
+  position = canal.stations[0].center + heading(F64(id) * golden_angle) * distance
+  station = canal.follow(0, position)
+  Drop { id, position: canal.kept_inside(station, position), station }
+}
+
+// All that a drop heeds during one tick.
+pub data Surroundings { canal: read Canal, open_plots: [Plot], paddle: Paddle, tick: Int }
+
+// Gives the drop as it is one tick later.
+pub fn Surroundings.step(self, drop: Drop, shove: Vector) -> Drop {
+  wish = @lure(drop) else @drift(drop)
+  urge = wish + whim(drop.id, @tick) + shove * shove_speed + @paddle.urge_at(drop.position)
+  tried = drop.position + drop.velocity.toward(urge.limited_to(top_speed), 0.25) * tick_seconds
+  station = @canal.follow(drop.station, tried)
+  position = @canal.kept_inside(station, tried)
+  Drop { id: drop.id, position, velocity: (position - drop.position) / tick_seconds, station }
+}
+
+// A drop that sees an open gate forgets the current, and will even turn back for it.
+fn Surroundings.lure(self, drop: Drop) -> Vector? {
+  plot = try @open_plots.first_where(open => (open.station - drop.station).abs() <= lure_stations)
+  (plot.gate - drop.position).with_length(lure_speed)
+}
+
+// A drop in a pool settles there, and any other goes with the current.
+fn Surroundings.drift(self, drop: Drop) -> Vector {
+  if @canal.is_in_pool(drop.station, drop.position) {
+    if @canal.pools.min_by(pool => (pool.station - drop.station).abs()) is some(pool) {
+      return (pool.center - drop.position).with_length(settle_speed)
+    }
+  }
+
+  @canal.stations[drop.station].downstream * @current(drop.station)
+}
+
+// The current tires on the way, so the far end takes the most shooing.
+fn Surroundings.current(self, station: Int) -> F64 {
+  if station < pond_stations - 8 { return pond_current }
+  first_current + (last_current - first_current) * F64(station) / F64(@canal.stations.size)
+}
+
+// Each drop turns round at a pace of its own.
+fn whim(id: Int, tick: Int) -> Vector {
+  pace = F64(id % 13 - 6) * 0.35 + 0.17
+  heading(F64(id) + pace * F64(tick) * tick_seconds) * wander_speed
+}
