@@ -1,4 +1,5 @@
 import ./habits { Scene, gates_for }
+import ./herder { drops_needed }
 
 fn dealt(seed: Int) -> List<Habit> {
   var rng = random.new(seed)
@@ -18,22 +19,11 @@ fn shares_with_perfect_aim(village: [Habit]) -> List<Size> {
     }
 
     for farm, is_open in gates_for(village, scene) {
-      if is_open and shares[farm] < needed(village, farm) { shares[farm] += 1 }
+      if is_open and shares[farm] < drops_needed(village, farm) { shares[farm] += 1 }
     }
   }
 
   shares
-}
-
-// The proud farmer's neighbor needs an extra leaf, and so does whoever that one waits for.
-fn needed(village: [Habit], farm: Farm) -> Int {
-  var waiting = village.find_where(habit => habit is :proud(_))
-  while waiting is some(farmer) {
-    waiting = watched_farm(village[farmer], farmer)
-    if waiting == farm { return 80 }
-  }
-
-  70
 }
 
 // Here the proud farmer waits for a copycat, who waits for the envious one, who waits for a third.

@@ -15,8 +15,8 @@ const lure_speed = 62.0
 const shove_speed = 85.0
 const top_speed = 190.0
 
-// A drop notices an open gate from this many stations away.
-const lure_stations = 15
+// A drop notices an open gate from this far away.
+const lure_range = 50.0
 
 // Drops begin in the pond, packed like the seeds of a sunflower.
 pub fn drop_in_pond(canal: Canal, id: Int) -> Drop {
@@ -32,7 +32,7 @@ pub data Surroundings { canal: read Canal, open_plots: [Plot], paddle: Paddle, t
 
 // Gives the drop as it is one tick later.
 pub fn Surroundings.step(self, drop: Drop, shove: Vector) -> Drop {
-  wish = @lure(drop) else @drift(drop)
+  wish = @tempted(drop, @drift(drop))
   urge = wish + whim(drop.id, @tick) + shove * shove_speed + @paddle.urge_at(drop.position)
   tried = drop.position + drop.velocity.toward(urge.limited_to(top_speed), 0.25) * tick_seconds
   station = @canal.follow(drop.station, tried)
@@ -40,10 +40,18 @@ pub fn Surroundings.step(self, drop: Drop, shove: Vector) -> Drop {
   Drop { id: drop.id, position, velocity: (position - drop.position) / tick_seconds, station }
 }
 
-// A drop that sees an open gate forgets the current, and will even turn back for it.
-fn Surroundings.lure(self, drop: Drop) -> Vector? {
-  plot = try @open_plots.first_where(open => (open.station - drop.station).abs() <= lure_stations)
-  (plot.gate - drop.position).with_length(lure_speed)
+// The nearer a drop comes to an open gate, the more it forgets where it was going. Those along the
+// far bank mostly get by, which is how a herd is split.
+fn Surroundings.tempted(self, drop: Drop, wish: Vector) -> Vector {
+  for plot in @open_plots {
+    to_gate = plot.gate - drop.position
+    temptation = 2.0 * (1.0 - to_gate.length() / lure_range)
+    if temptation > 0.0 {
+      return wish.toward(to_gate.with_length(lure_speed), min(temptation, 1.0))
+    }
+  }
+
+  wish
 }
 
 // A drop in a pool settles there, and any other goes with the current.
