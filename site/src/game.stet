@@ -1,0 +1,35 @@
+// The game's state: the day that's being played, and whether its clock is running.
+import ./rules/day { Day }
+import ./rules/sky { tick_seconds }
+import ./rules/valley { Valley }
+
+pub type Phase = dawn | playing | paused | harvest
+
+// A hidden tab gets no frames, so a gap that's longer than this counts as this.
+const longest_frame = 0.25
+
+pub var today = Day(Valley(1))
+pub var phase = Phase.dawn
+
+// How many seconds the latest tick is ahead of the screen.
+pub var lag = 0.0
+
+pub fn play() {
+  if @phase is :dawn | :paused { @phase = :playing }
+}
+
+pub fn pause() {
+  if @phase == :playing { @phase = :paused }
+}
+
+// Runs the ticks that have come due. Their length is fixed, so the day goes the same on any screen.
+pub fn pass_time(seconds: F64) {
+  if @phase != :playing { return }
+  @lag -= min(seconds, longest_frame)
+  while @lag < 0.0 and not @today.is_over() {
+    _ = @today.advance(none)
+    @lag += tick_seconds
+  }
+
+  if @today.is_over() { @phase = :harvest }
+}

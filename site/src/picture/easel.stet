@@ -1,0 +1,43 @@
+// Puts a frame of the valley together, from the back to the front.
+import browser
+
+import ../rules/day { Day }
+import ../rules/valley { Seed, Valley, height, width }
+import ./crayon { Crayon }
+import ./drops { Stamps }
+import ./scenery
+
+// A canvas, with the sheets that were prepared for one valley at one size.
+pub type Easel {
+  pub readonly seed: Seed,
+  pub readonly scale: F64,
+  crayon: Crayon,
+  backdrop: HTMLCanvasElement,
+  grain: HTMLCanvasElement,
+  stamps: Stamps,
+}
+
+pub fn Easel.new(canvas: HTMLCanvasElement, place: Valley, scale: F64) -> Easel {
+  backdrop = crayon.new_sheet(width, height, scale)
+  scenery.draw_scenery(backdrop, place)
+  Easel {
+    seed: place.seed,
+    scale,
+    crayon: crayon.on_canvas(canvas, width, height, scale),
+    backdrop: backdrop.pen.canvas,
+    grain: crayon.grain(width, height, scale),
+    stamps: Stamps(),
+  }
+}
+
+// The scale goes in steps, so that resizing a window doesn't redraw the sheets at every pixel.
+pub fn scale_for(canvas: HTMLCanvasElement) -> F64 {
+  exact = F64(canvas.client_width) * window.device_pixel_ratio / width
+  ((exact * 4.0).ceil() / 4.0).clamp(1.0, 2.0)
+}
+
+pub fn Easel.draw(self, today: Day, lag: F64, seconds: F64) {
+  @crayon.pen.draw_image(@backdrop, 0, 0, width, height)
+  @stamps.draw_herd(@crayon, today, lag, seconds)
+  @crayon.pen.draw_image(@grain, 0, 0, width, height)
+}
