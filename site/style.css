@@ -43,6 +43,10 @@ button { border-radius: var(--hand-drawn) }
   box-shadow: 0 2px 10px rgb(67 52 43 / 0.3);
 }
 
+.accounts { display: flex; justify-content: space-between; align-items: baseline; margin: 0 }
+.accounts span { color: var(--faint-ink); font-size: 0.75rem; text-align: center }
+.accounts b { display: block; color: var(--primary-text); font-size: 1.35rem; line-height: 1.1 }
+
 @media (max-width: 60rem) {
   main {
     grid-template: "header" "stage" "side" / minmax(0, calc((100dvh - 0.5rem) * 1280 / 860));

@@ -1,6 +1,7 @@
 // Seven Gates, Seven Neighbors: herd seven hundred drops down a canal, and share them out fairly.
 import icons { Icon }
 
+import ./accounts { Accounts }
 import ./game
 import ./stage { Stage }
 
@@ -11,6 +12,7 @@ view Page() {
       <MainButton/>
     </header>
     <div class="stage"><Stage/></div>
+    <aside><Accounts/></aside>
   </main>
 }
 

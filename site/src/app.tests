@@ -1,24 +1,50 @@
-import test_tabs { BrowserTab, css, open_tab, wait }
+import test_tabs { BrowserTab, css, wait }
 
+import ./looking { color_at, figures, open_valley, strokes_seen }
+import ./picture/fields { Patch, flood_blue }
+import ./rules/day { Day }
+import ./rules/neighbors { neighbor_at }
 import ./rules/valley { Valley }
 
 with test_tabs
 
 // How many of the canal's stations in this range have a drop drawn at their center.
 fn drops_seen(tab: BrowserTab, from: Size, to: Size) -> Int {
-  scale = tab.bounding_box(css("#valley")).width / 1280.0
   Valley(1).canal.stations[from..to].count(station => {
-    color = tab.color_at(css("#valley"), station.center.x * scale, station.center.y * scale)
+    color = color_at(tab, station.center)
     color.r < 120 and color.b > color.r + 60
   })
 }
 
 test "the drops wait in the pond until they're let go" {
-  tab = open_tab("/")
-  tab.set_frame_rate(4)
+  tab = open_valley()
   wait(6s)
+  expect tab.bounding_box(css(".stage canvas")).width == 1280.0
+  expect figures(tab, ".accounts b") == [700, 0, 0, 700]
   expect drops_seen(tab, 0, 18) > 3 and drops_seen(tab, 35, 55) == 0
   tab.click("Let the water go")
   wait(6s)
   expect drops_seen(tab, 35, 55) > 3
+}
+
+test "the strokes in the fields and the figures both match the day" {
+  tab = open_valley()
+  tab.click("Let the water go")
+  wait(44s)
+  tab.click("Pause")
+  wait(2s)
+  shown = figures(tab, ".accounts b")
+
+  var same = Day(Valley(1))
+  while same.water.in_canal.size > shown[0] { _ = same.advance(none) }
+  expect shown[1..] == [same.water.in_fields.sum(), same.water.lost_to_sun, 700]
+  expect 70 < same.water.in_fields[1] < 140
+
+  for farm in 0..4 {
+    patch = Patch.on_farm(same.valley, farm)
+    flooded = strokes_seen(tab, patch, flood_blue)
+    expect flooded == max(0, same.water.in_fields[farm] - 70)
+    expect strokes_seen(tab, patch, neighbor_at(farm).color) + 2 * flooded
+      == same.water.in_fields[farm]
+  }
 }

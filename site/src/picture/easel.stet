@@ -3,8 +3,11 @@ import browser
 
 import ../rules/day { Day }
 import ../rules/valley { Seed, Valley, height, width }
+import ../rules/water { farm_count }
 import ./crayon { Crayon }
 import ./drops { Stamps }
+import ./farms
+import ./fields { Patch }
 import ./scenery
 
 // A canvas, with the sheets that were prepared for one valley at one size.
@@ -20,6 +23,7 @@ pub type Easel {
 pub fn Easel.new(canvas: HTMLCanvasElement, place: Valley, scale: F64) -> Easel {
   backdrop = crayon.new_sheet(width, height, scale)
   scenery.draw_scenery(backdrop, place)
+  for farm in 0..farm_count { Patch.on_farm(place, farm).draw_soil(backdrop) }
   Easel {
     seed: place.seed,
     scale,
@@ -38,6 +42,7 @@ pub fn scale_for(canvas: HTMLCanvasElement) -> F64 {
 
 pub fn Easel.draw(self, today: Day, lag: F64, seconds: F64) {
   @crayon.pen.draw_image(@backdrop, 0, 0, width, height)
+  for farm in 0..farm_count { farms.draw_farm(@crayon, today, farm, seconds) }
   @stamps.draw_herd(@crayon, today, lag, seconds)
   @crayon.pen.draw_image(@grain, 0, 0, width, height)
 }

@@ -1,0 +1,37 @@
+// Helpers for page tests, which read the page and its picture back.
+import test_tabs { BrowserTab, TestColor, css, open_tab }
+
+import ./picture/fields { Patch }
+import ./rules/strokes { Slot }
+import ./rules/vector { Vector }
+
+// In a window of this size, a pixel of the canvas is a unit of the picture.
+pub fn open_valley(address: Str = "/") -> BrowserTab {
+  tab = open_tab(address)
+  tab.resize(1700, 884)
+  tab.set_frame_rate(4)
+  tab
+}
+
+pub fn color_at(tab: BrowserTab, point: Vector) -> TestColor {
+  tab.color_at(css(".stage canvas"), point.x, point.y)
+}
+
+// A fleck of the paper's grain may cover any one pixel, so this tries a few.
+pub fn shows(tab: BrowserTab, point: Vector, hex: Str) -> Bool {
+  wanted = [1, 3, 5].map(at => Int(hex[at..at + 2].parse_digits(16) else panic("it's a color")))
+  [(0.0, 0.0), (1.0, 1.0), (-1.0, -1.0), (1.0, 0.0), (-1.0, 0.0)].any(((x, y)) => {
+    seen = color_at(tab, point + Vector { x, y })
+    (seen.r - wanted[0]).abs() + (seen.g - wanted[1]).abs() + (seen.b - wanted[2]).abs() < 75
+  })
+}
+
+// How many of a field's seventy cells have a stroke of this color on top.
+pub fn strokes_seen(tab: BrowserTab, patch: Patch, hex: Str) -> Int {
+  cells = List.filled_by(70, cell => Slot { coat: 0, row: cell / 10, column: cell % 10 })
+  cells.count(cell => shows(tab, patch.center_of(cell), hex))
+}
+
+pub fn figures(tab: BrowserTab, selector: Str) -> List<Int> {
+  tab.texts(css(selector)).map(text => text.to_int() else panic("it's a figure"))
+}

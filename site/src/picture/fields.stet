@@ -1,0 +1,100 @@
+// The fields and their beans, which are the accounts in pictures.
+import ../rules/habits { leaves_for }
+import ../rules/strokes { Slot, columns, rows, slot_of }
+import ../rules/valley { Valley }
+import ../rules/vector { Vector, heading, xy }
+import ../rules/water { Farm, fair_share }
+import ./crayon { Crayon, jitter, leaf_green, wood }
+
+pub const flood_blue = "#1450c8"
+
+const cell = xy(16.0, 14.0)
+
+// These are measured as `Valley.on_farm` takes them.
+pub const field_foot = xy(0.0, -56.0)
+pub const beans_foot = xy(106.0, -48.0)
+
+// Where a field's cells are. Each column stands on its own point, so a field can follow a hill.
+pub data Patch { feet: List<Vector> }
+
+pub fn Patch.on_farm(place: Valley, farm: Farm) -> Patch {
+  Patch { feet: Patch.level(field_foot).feet.map(foot => place.on_farm(farm, foot)) }
+}
+
+pub fn Patch.level(middle: Vector) -> Patch {
+  Patch { feet: List.filled_by(columns, column => middle + xy((F64(column) - 4.5) * cell.x, 0.0)) }
+}
+
+pub fn Patch.center_of(self, slot: Slot) -> Vector {
+  @feet[slot.column] - xy(0.0, (F64(slot.row) + 0.5) * cell.y)
+}
+
+// Dry soil, with a seed for each drop of a fair share.
+pub fn Patch.draw_soil(self, crayon: Crayon) {
+  margin = (@feet[1] - @feet[0]) * 0.75
+  edge = [@feet[0] - margin] + @feet + [@feet[columns - 1] + xy(margin.x, 0.0)]
+  var fence = edge.map(foot => foot + xy(0.0, 4.0))
+    + edge.reversed().map(foot => foot - xy(0.0, F64(rows) * cell.y + 4.0))
+  for i, edit point in fence { point += jitter(i) }
+  crayon.shape(fence, "#f3dfb6", outline: wood, width: 2.8)
+  for seed in 0..fair_share { crayon.dot(@center_of(slot_of(seed)), 1.7, "#c9a670") }
+}
+
+// A stroke for each drop: the crop's color up to a fair share, and then blue for the flood.
+pub fn Patch.draw_strokes(self, crayon: Crayon, drops: Size, color: Str) {
+  for stroke in 0..drops {
+    slot = slot_of(stroke)
+    center = @center_of(slot)
+    half = heading(F64(slot.coat) * 1.36 - 0.72) * 6.8 + jitter(stroke) * 0.9
+    ends = [center - half, center + half]
+    if slot.coat == 0 { crayon.line(ends, color, 8.0) } else { crayon.line(ends, flood_blue, 3.2) }
+  }
+}
+
+// A stalk grows a step for each leaf. Past a fair share the steps shrink, so that it stays on its
+// farm.
+pub fn stalk_height(leaves: Int) -> F64 {
+  extra = F64(max(leaves - rows, 0))
+  8.0 + 13.0 * F64(min(leaves, rows)) + 70.0 * extra / (extra + 5.0)
+}
+
+// A beanpole whose top marks a fair share, with its foot at the origin.
+pub fn draw_beans(crayon: Crayon, drops: Size, color: Str, seconds: F64) {
+  leaves = leaves_for(drops)
+  crayon.line([Vector {}, xy(1.0, -stalk_height(rows))], wood, 3.0)
+  joints = List.filled_by(leaves + 1, joint => {
+    sway = (seconds * 1.6).sin() * stalk_height(joint) * 0.02
+    xy(side_of(joint) * 3.5 + sway, -stalk_height(joint))
+  })
+
+  crayon.line([Vector {}] + joints, leaf_green, 3.2)
+  for leaf in 1..=leaves {
+    draw_leaf(crayon, joints[leaf], side_of(leaf))
+    if drops >= fair_share and leaf <= rows {
+      draw_pod(crayon, joints[leaf], -side_of(leaf), color)
+    }
+  }
+}
+
+fn side_of(joint: Int) -> F64 {
+  if joint % 2 == 0 { 1.0 } else { -1.0 }
+}
+
+fn draw_leaf(crayon: Crayon, stem: Vector, side: F64) {
+  blade = [Vector {}, xy(2.0, -7.0), xy(9.0, -9.0), xy(18.0, -5.0), xy(12.0, 3.0), xy(5.0, 4.0)]
+  crayon.shape(
+    blade.map(point => stem + xy(point.x * side, point.y)),
+    "#63bb4a",
+    outline: leaf_green,
+  )
+}
+
+fn draw_pod(crayon: Crayon, stem: Vector, side: F64, color: Str) {
+  crayon.line(
+    [xy(5.0, 0.0), xy(11.0, 2.0), xy(15.0, 8.0)].map(
+      point => stem + xy(point.x * side, point.y - 5.0)
+    ),
+    color,
+    4.6,
+  )
+}
