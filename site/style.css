@@ -43,6 +43,9 @@ button { border-radius: var(--hand-drawn) }
   box-shadow: 0 2px 10px rgb(67 52 43 / 0.3);
 }
 
+#valley { touch-action: none; cursor: pointer }
+#valley.playing { cursor: none }
+
 .accounts { display: flex; justify-content: space-between; align-items: baseline; margin: 0 }
 .accounts span { color: var(--faint-ink); font-size: 0.75rem; text-align: center }
 .accounts b { display: block; color: var(--primary-text); font-size: 1.35rem; line-height: 1.1 }

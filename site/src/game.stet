@@ -1,4 +1,5 @@
 // The game's state: the day that's being played, and whether its clock is running.
+import ./hand
 import ./rules/day { Day }
 import ./rules/sky { tick_seconds }
 import ./rules/valley { Valley }
@@ -22,12 +23,18 @@ pub fn pause() {
   if @phase == :playing { @phase = :paused }
 }
 
+pub fn slap() {
+  if @phase != :playing { return }
+  _ = @today.slap(hand.position else return)
+}
+
 // Runs the ticks that have come due. Their length is fixed, so the day goes the same on any screen.
 pub fn pass_time(seconds: F64) {
   if @phase != :playing { return }
   @lag -= min(seconds, longest_frame)
   while @lag < 0.0 and not @today.is_over() {
-    _ = @today.advance(none)
+    hand.move_by_keys(tick_seconds)
+    _ = @today.advance(hand.position)
     @lag += tick_seconds
   }
 

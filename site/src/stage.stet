@@ -2,6 +2,7 @@
 import browser
 
 import ./game
+import ./hand
 import ./picture/easel { Easel, scale_for }
 
 pub view Stage() {
@@ -9,8 +10,23 @@ pub view Stage() {
     id="valley"
     role="img"
     aria-label="A crayon valley, where a canal winds past seven farms"
+    tabindex="0"
+    class.playing={game.phase == :playing}
+    on.pointerdown={press(event)}
+    on.pointermove={hand.follow(event)}
+    on.pointerleave={hand.lift()}
+    on.pointercancel={hand.lift()}
     on.mount={await animate(element)}
   ></canvas>
+}
+
+// A mouse slaps the water when it's pressed. A finger has to be down to hold the paddle at all, so
+// it only dips it.
+fn press(event: PointerEvent) {
+  if event.button != 0 { return }
+  hand.follow(event)
+  if not event.touch { game.slap() }
+  game.play()
 }
 
 fn animate(canvas: HTMLCanvasElement) {
@@ -21,7 +37,8 @@ fn animate(canvas: HTMLCanvasElement) {
       sheets = Easel(canvas, game.today.valley, scale_for(canvas))
     }
 
-    sheets.draw(game.today, game.lag, last_frame / 1000.0)
+    paddle_at = if game.phase == :playing { hand.position } else { game.today.paddle.position }
+    sheets.draw(game.today, paddle_at, game.lag, last_frame / 1000.0)
     now = await Window.next_frame()
     game.pass_time((now - last_frame) / 1000.0)
     last_frame = now

@@ -33,7 +33,7 @@ pub fn Stamps.new() -> Stamps {
       crayon.at(
         center,
         () => scribble_drop(crayon, variant, pose),
-        scale: 0.88,
+        scale: 0.94,
         turn: pose.stride * 0.1,
       )
     }
@@ -79,7 +79,7 @@ fn scribble_drop(crayon: Crayon, variant: Size, pose: Pose) {
     step => heading(F64(step) * 0.5 - 0.43) * 5.2 + jitter(variant * 9 + step) * 0.5,
   )
   body = belly + [xy(wobble(variant) * 1.8, -9.5)]
-  crayon.shape(body, "#c9e6fc", outline: navy, width: 1.0)
+  crayon.shape(body, "#8ec9f7", outline: "#1a55b5", width: 1.1)
   crayon.scribble(xy(0.0, -0.3), xy(4.6, 5.6), blues[variant % 4], 1.3, variant * 20)
   for side in [-1.0, 1.0] { draw_eye(crayon, xy(side * 2.1, -1.0), pose) }
 }

@@ -3,7 +3,9 @@ import browser
 
 import ../rules/day { Day }
 import ../rules/valley { Seed, Valley, height, width }
+import ../rules/vector { Vector }
 import ../rules/water { farm_count }
+import ./blade
 import ./crayon { Crayon }
 import ./drops { Stamps }
 import ./farms
@@ -40,9 +42,10 @@ pub fn scale_for(canvas: HTMLCanvasElement) -> F64 {
   ((exact * 4.0).ceil() / 4.0).clamp(1.0, 2.0)
 }
 
-pub fn Easel.draw(self, today: Day, lag: F64, seconds: F64) {
+pub fn Easel.draw(self, today: Day, hand: Vector?, lag: F64, seconds: F64) {
   @crayon.pen.draw_image(@backdrop, 0, 0, width, height)
   for farm in 0..farm_count { farms.draw_farm(@crayon, today, farm, seconds) }
   @stamps.draw_herd(@crayon, today, lag, seconds)
+  if hand is some(at) { blade.draw_paddle(@crayon, today.paddle, at) }
   @crayon.pen.draw_image(@grain, 0, 0, width, height)
 }

@@ -53,7 +53,7 @@ pub fn Day.new(take valley: Valley) -> Day {
 
 pub fn Day.is_over(self) -> Bool { @tick >= day_ticks or @water.in_canal.is_empty() }
 
-pub fn Day.slap(edit self) -> Bool { @paddle.slap() }
+pub fn Day.slap(edit self, at: Vector) -> Bool { @paddle.slap(at) }
 
 // Moves the day on by a tick, with the paddle wherever the player holds it.
 pub fn Day.advance(edit self, hand: Vector?) -> List<Event> {

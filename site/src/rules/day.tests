@@ -30,7 +30,7 @@ test "however the paddle thrashes, each drop is between the banks or has left ju
         if event is :entered(drop, _, _) | :evaporated(drop) { gone.push(drop.id) }
       }
 
-      _ = day.slap()
+      _ = day.slap(day.valley.canal.stations[aim / 4].center)
     }
 
     for drop in day.water.in_canal {

@@ -41,12 +41,10 @@ test "a drop stays in a pool until it's shooed out" {
   expect not place.canal.is_in_pool(shooed.station, shooed.position)
 }
 
-test "a slap needs the paddle in the picture, and time to rise again" {
+test "the paddle needs time to rise between slaps" {
   var held = Paddle {}
-  expect not held.slap()
-  held.move_to(Vector {})
-  expect held.slap()
-  expect not held.slap()
+  expect held.slap(Vector {})
+  expect not held.slap(Vector {})
   for _ in 0..24 { held.move_to(Vector {}) }
-  expect held.slap()
+  expect held.slap(Vector {})
 }

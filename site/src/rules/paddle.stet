@@ -28,11 +28,10 @@ pub fn Paddle.move_to(edit self, next: Vector?) {
   @ticks_since_slap += 1
 }
 
-// Returns false if the paddle is away, or is still rising from the last slap.
-pub fn Paddle.slap(edit self) -> Bool {
-  position = @position else return false
+// Returns false if the paddle is still rising from the last slap.
+pub fn Paddle.slap(edit self, at: Vector) -> Bool {
   if @ticks_since_slap < ticks_between_slaps { return false }
-  @slapped_at = position
+  @slapped_at = at
   @ticks_since_slap = 0
   true
 }

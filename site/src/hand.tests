@@ -1,0 +1,67 @@
+import test_tabs { BrowserTab, css, open_blank_tab, wait }
+
+import ./looking { figures, open_valley, shows }
+import ./rules/valley { Valley }
+
+with test_tabs
+
+const valley_canvas = css("#valley")
+
+// The blade has a red stripe across its middle.
+fn has_paddle_at(tab: BrowserTab, point: Vector) -> Bool { shows(tab, point, "#c2281f") }
+
+test "a click on the picture starts the day, and a paddle in the gate keeps the drops out" {
+  (guarded, unguarded) = (open_valley(), open_valley())
+  gate = Valley(1).plots[0].gate
+  unguarded.click("Let the water go")
+  guarded.point_at(valley_canvas, gate.x, gate.y - 10.0)
+  guarded.pointer_down()
+  guarded.pointer_up()
+  wait(12s)
+  expect has_paddle_at(guarded, gate - xy(0.0, 10.0))
+  expect figures(guarded, ".accounts b")[1] == 0
+  expect figures(unguarded, ".accounts b")[1] >= 20
+}
+
+test "the arrow keys move the paddle as far as the edge, until they're let go" {
+  tab = open_valley()
+  tab.press("p")
+  tab.key_down("left")
+  wait(1s)
+  tab.key_up("left")
+  wait(1s)
+  expect List
+    .filled_by(12, step => xy(290.0 + F64(step) * 4.0, 430.0))
+    .any(at => has_paddle_at(tab, at))
+  tab.key_down("left")
+  wait(3s)
+  expect has_paddle_at(tab, xy(2.0, 430.0))
+}
+
+test "a slap, by mouse or by key, clears a hole in the herd" {
+  tab = open_valley()
+  pond = Valley(1).canal.stations[0].center
+  ring = List.filled_by(24, step => pond + vector.heading(F64(step)) * 62.0)
+  tab.click("Let the water go")
+  tab.point_at(valley_canvas, pond.x, pond.y)
+  wait(500ms)
+  expect ring.count(at => shows(tab, at, "#d7eefb")) < 14
+  if each(true, false) { tab.pointer_down() } else { tab.press("s") }
+  wait(500ms)
+  expect ring.count(at => shows(tab, at, "#d7eefb")) > 20
+}
+
+test "a finger holds the paddle until it's lifted or interrupted" {
+  tab = open_blank_tab()
+  tab.add_touch_screen()
+  tab.visit("/")
+  tab.resize(1700, 884)
+  tab.set_frame_rate(4)
+  tab.finger_down(valley_canvas, 640.0, 430.0)
+  tab.finger_move(valley_canvas, 660.0, 620.0)
+  wait(500ms)
+  expect has_paddle_at(tab, xy(660.0, 620.0))
+  if each(true, false) { tab.finger_up() } else { tab.cancel_touch() }
+  wait(500ms)
+  expect not has_paddle_at(tab, xy(660.0, 620.0))
+}
