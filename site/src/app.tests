@@ -1,7 +1,8 @@
 import test_tabs { BrowserTab, css, wait }
 
-import ./looking { color_at, figures, open_valley, strokes_seen }
+import ./looking { color_at, figures, open_valley, shows, strokes_seen }
 import ./picture/fields { Patch, flood_blue }
+import ./picture/weather { sun_position, sun_yellow }
 import ./rules/day { Day }
 import ./rules/neighbors { neighbor_at }
 import ./rules/valley { Valley }
@@ -47,4 +48,17 @@ test "the strokes in the fields and the figures both match the day" {
     expect strokes_seen(tab, patch, neighbor_at(farm).color) + 2 * flooded
       == same.water.in_fields[farm]
   }
+}
+
+test "a cloud covers the sun from the seventh second to the thirteenth" {
+  tab = open_valley()
+  tab.click("Let the water go")
+  wait(4s)
+  expect shows(tab, sun_position(4 * 30), sun_yellow)
+  wait(3s)
+  expect shows(tab, sun_position(7 * 30), "#ffffff")
+  wait(6s)
+  expect shows(tab, sun_position(13 * 30), "#ffffff")
+  wait(3s)
+  expect shows(tab, sun_position(16 * 30), sun_yellow)
 }

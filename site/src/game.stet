@@ -1,5 +1,6 @@
 // The game's state: the day that's being played, and whether its clock is running.
 import ./hand
+import ./picture/leaps { News, news_seconds }
 import ./rules/day { Day }
 import ./rules/sky { tick_seconds }
 import ./rules/valley { Valley }
@@ -14,6 +15,9 @@ pub var phase = Phase.dawn
 
 // How many seconds the latest tick is ahead of the screen.
 pub var lag = 0.0
+
+// What has just happened. It goes on aging in a pause, so that no drop is left in the air.
+pub var news: List<News> = []
 
 pub fn play() {
   if @phase is :dawn | :paused { @phase = :playing }
@@ -30,11 +34,13 @@ pub fn slap() {
 
 // Runs the ticks that have come due. Their length is fixed, so the day goes the same on any screen.
 pub fn pass_time(seconds: F64) {
+  for edit item in @news { item.age += seconds }
+  @news.retain(item => item.age < news_seconds)
   if @phase != :playing { return }
   @lag -= min(seconds, longest_frame)
   while @lag < 0.0 and not @today.is_over() {
     hand.move_by_keys(tick_seconds)
-    _ = @today.advance(hand.position)
+    for event in @today.advance(hand.position) { @news.push(News { event }) }
     @lag += tick_seconds
   }
 

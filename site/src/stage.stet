@@ -38,7 +38,7 @@ fn animate(canvas: HTMLCanvasElement) {
     }
 
     paddle_at = if game.phase == :playing { hand.position } else { game.today.paddle.position }
-    sheets.draw(game.today, paddle_at, game.lag, last_frame / 1000.0)
+    sheets.draw(game.today, game.news, paddle_at, game.lag, last_frame / 1000.0)
     now = await Window.next_frame()
     game.pass_time((now - last_frame) / 1000.0)
     last_frame = now

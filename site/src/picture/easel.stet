@@ -10,7 +10,9 @@ import ./crayon { Crayon }
 import ./drops { Stamps }
 import ./farms
 import ./fields { Patch }
+import ./leaps { News }
 import ./scenery
+import ./weather
 
 // A canvas, with the sheets that were prepared for one valley at one size.
 pub type Easel {
@@ -42,10 +44,12 @@ pub fn scale_for(canvas: HTMLCanvasElement) -> F64 {
   ((exact * 4.0).ceil() / 4.0).clamp(1.0, 2.0)
 }
 
-pub fn Easel.draw(self, today: Day, hand: Vector?, lag: F64, seconds: F64) {
+pub fn Easel.draw(self, today: Day, news: [News], hand: Vector?, lag: F64, seconds: F64) {
   @crayon.pen.draw_image(@backdrop, 0, 0, width, height)
-  for farm in 0..farm_count { farms.draw_farm(@crayon, today, farm, seconds) }
+  weather.draw_weather(@crayon, today.tick, today.water.lost_to_sun, seconds)
+  for farm in 0..farm_count { farms.draw_farm(@crayon, today, news, farm, seconds) }
   @stamps.draw_herd(@crayon, today, lag, seconds)
+  leaps.draw_leaps(@crayon, @stamps, today, news)
   if hand is some(at) { blade.draw_paddle(@crayon, today.paddle, at) }
   @crayon.pen.draw_image(@grain, 0, 0, width, height)
 }
