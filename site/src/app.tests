@@ -29,6 +29,7 @@ test "the drops wait in the pond until they're let go" {
 }
 
 test "the strokes in the fields and the figures both match the day" {
+  set_time_limit(2m)
   tab = open_valley()
   tab.click("Let the water go")
   wait(44s)

@@ -79,8 +79,8 @@ fn scribble_drop(crayon: Crayon, variant: Size, pose: Pose) {
     step => heading(F64(step) * 0.5 - 0.43) * 5.2 + jitter(variant * 9 + step) * 0.5,
   )
   body = belly + [xy(wobble(variant) * 1.8, -9.5)]
-  crayon.shape(body, "#8ec9f7", outline: "#1a55b5", width: 1.1)
-  crayon.scribble(xy(0.0, -0.3), xy(4.6, 5.6), blues[variant % 4], 1.3, variant * 20)
+  crayon.shape(body, "#7dbdf5", outline: "#1a55b5", width: 1.2)
+  crayon.scribble(xy(0.0, -0.3), xy(4.6, 5.6), blues[variant % 4], 1.45, variant * 20)
   for side in [-1.0, 1.0] { draw_eye(crayon, xy(side * 2.1, -1.0), pose) }
 }
 
@@ -91,5 +91,5 @@ fn draw_eye(crayon: Crayon, at: Vector, pose: Pose) {
   }
 
   crayon.dot(at, if pose.stride.abs() > 1.0 { 2.5 } else { 1.8 }, "white")
-  crayon.dot(at + xy(pose.stride * 0.3, 0.2), 0.9, navy)
+  crayon.dot(at + xy(pose.stride * 0.3, 0.2), 1.05, "#0b1f4a")
 }

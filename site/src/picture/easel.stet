@@ -8,7 +8,7 @@ import ../rules/water { farm_count }
 import ./blade
 import ./crayon { Crayon }
 import ./drops { Stamps }
-import ./farms
+import ./farms { Farmyard }
 import ./fields { Patch }
 import ./leaps { News }
 import ./scenery
@@ -27,7 +27,11 @@ pub type Easel {
 pub fn Easel.new(canvas: HTMLCanvasElement, place: Valley, scale: F64) -> Easel {
   backdrop = crayon.new_sheet(width, height, scale)
   scenery.draw_scenery(backdrop, place)
-  for farm in 0..farm_count { Patch.on_farm(place, farm).draw_soil(backdrop) }
+  for farm in 0..farm_count {
+    Patch.on_farm(place, farm).draw_soil(backdrop)
+    farms.draw_ditch(backdrop, place, farm)
+  }
+
   Easel {
     seed: place.seed,
     scale,
@@ -47,8 +51,9 @@ pub fn scale_for(canvas: HTMLCanvasElement) -> F64 {
 pub fn Easel.draw(self, today: Day, news: [News], hand: Vector?, lag: F64, seconds: F64) {
   @crayon.pen.draw_image(@backdrop, 0, 0, width, height)
   weather.draw_weather(@crayon, today.tick, today.water.lost_to_sun, seconds)
-  for farm in 0..farm_count { farms.draw_farm(@crayon, today, news, farm, seconds) }
+  for farm in 0..farm_count { Farmyard { today, news, farm, seconds }.draw_crop(@crayon) }
   @stamps.draw_herd(@crayon, today, lag, seconds)
+  for farm in 0..farm_count { Farmyard { today, news, farm, seconds }.draw_keeper(@crayon) }
   leaps.draw_leaps(@crayon, @stamps, today, news)
   if hand is some(at) { blade.draw_paddle(@crayon, today.paddle, at) }
   @crayon.pen.draw_image(@grain, 0, 0, width, height)

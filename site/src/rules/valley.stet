@@ -21,7 +21,7 @@ const turn_radius = 120.0
 
 // Where each farm would meet the canal if the land were flat.
 const sites = [
-  xy(470.0, reach_y[0]), xy(915.0, reach_y[0]),
+  xy(450.0, reach_y[0]), xy(915.0, reach_y[0]),
   xy(905.0, reach_y[1]), xy(440.0, reach_y[1]),
   xy(450.0, reach_y[2]), xy(790.0, reach_y[2]), xy(1130.0, reach_y[2]),
 ]

@@ -1,0 +1,33 @@
+import test_tabs { BrowserTab, wait }
+
+import ../looking { open_valley, shows }
+
+with test_tabs
+
+fn shut_gates_seen(tab: BrowserTab) -> List<Int> {
+  plots = Valley(1).plots
+  [0, 1, 2, 3, 4, 5, 6].filter(farm => shows(tab, plots[farm].gate - xy(0.0, 10.0), plank_brown))
+}
+
+test "a puddle at Rosa's feet shuts her gate, and Otto copies her" {
+  tab = open_valley()
+  puddle = gaze.feet_of(Day(Valley(1)), 0) + xy(0.0, 3.0)
+  wait(1s)
+  expect shut_gates_seen(tab) == [2, 3, 5, 6] and not shows(tab, puddle, ditch_blue)
+  tab.click("Let the water go")
+  wait(9s)
+  expect shut_gates_seen(tab) == [0, 1, 2, 3, 5, 6] and shows(tab, puddle, ditch_blue)
+}
+
+test "each farmer's pupils are on the side of what they watch" {
+  tab = open_valley()
+  wait(1s)
+  today = Day(Valley(1))
+  for farm in [0, 1, 2, 3, 5, 6] {
+    eyes = gaze.eyes_of(today, farm)
+    way = ((gaze.target_of(today, farm) else panic("it's in view")) - eyes).with_length(1.0)
+    for eye in [eyes + xy(-7.5, -2.0), eyes + xy(7.5, -2.0)] {
+      expect shows(tab, eye + way * 8.0, "#1d1512") and shows(tab, eye + way * 1.5, "#ffffff")
+    }
+  }
+}

@@ -1,0 +1,57 @@
+// Where in the picture each farmer is looking.
+import ../rules/day { Day }
+import ../rules/vector { Vector, xy }
+import ../rules/water { Farm }
+import ./crayon { Crayon, ink, oval, paper }
+import ./farmer { head_center }
+import ./fields { beans_foot, stalk_height }
+import ./weather { sun_position }
+
+const dot_gap = 15.0
+
+pub fn feet_of(today: Day, farm: Farm) -> Vector { today.valley.on_farm(farm, xy(-128.0, -47.0)) }
+pub fn eyes_of(today: Day, farm: Farm) -> Vector { feet_of(today, farm) + head_center }
+
+// This is none if what the farmer watches isn't in the picture.
+pub fn target_of(today: Day, farm: Farm) -> Vector? {
+  place = today.valley
+  match place.habits[farm].focus() {
+    :beans_of(other) =>
+      place.on_farm(other, beans_foot) - xy(0.0, stalk_height(today.scene.leaves(other)))
+    :own_feet => feet_of(today, farm)
+    :upstream_gate => place.plots.get(farm - 1)?.gate
+    :paddle => today.paddle.position
+    :sun => sun_position(today.tick)
+    :water => today.water.in_canal.max_by(drop => drop.station)?.position
+  }
+}
+
+// A farmer with nothing to look at glances from side to side in search of it.
+pub fn look_of(today: Day, farm: Farm, seconds: F64) -> Vector {
+  target =
+    target_of(today, farm) else return xy(((seconds * 2.0).sin() * 3.0).clamp(-1.0, 1.0), 0.0)
+  (target - eyes_of(today, farm)).with_length(1.0)
+}
+
+// A line of dots runs from the eyes to the target. As the farmer reacts, `alarm` rises to 1, and
+// the line grows bold and rings what caused it.
+pub fn draw_sight_line(
+  crayon: Crayon,
+  eyes: Vector,
+  target: Vector,
+  color: Str,
+  alarm: F64,
+  seconds: F64,
+) {
+  var distance = 28.0 + (seconds * 14.0).floor_mod(dot_gap)
+  while distance < eyes.distance_to(target) - 16.0 {
+    at = eyes + (target - eyes).with_length(distance)
+    crayon.dot(at, 2.6 + 2.0 * alarm, paper)
+    crayon.dot(at, 1.7 + 1.7 * alarm, ink)
+    distance += dot_gap
+  }
+
+  if alarm > 0.0 {
+    crayon.line(oval(target, xy(30.0, 25.0)), color, 4.0 * alarm)
+  }
+}
