@@ -50,6 +50,17 @@ button { border-radius: var(--hand-drawn) }
 .accounts span { color: var(--faint-ink); font-size: 0.75rem; text-align: center }
 .accounts b { display: block; color: var(--primary-text); font-size: 1.35rem; line-height: 1.1 }
 
+.advice {
+  display: grid;
+  align-items: center;
+  min-height: 3.1rem;
+  margin: 0;
+  padding: 0.3rem 0.6rem;
+  border-radius: var(--hand-drawn);
+  background: #fdeaa8;
+  font-size: 0.8rem;
+}
+
 @media (max-width: 60rem) {
   main {
     grid-template: "header" "stage" "side" / minmax(0, calc((100dvh - 0.5rem) * 1280 / 860));

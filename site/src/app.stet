@@ -5,6 +5,8 @@ import widgets/shortcuts { Command }
 import ./accounts { Accounts }
 import ./game
 import ./hand
+import ./notebook { Notebook }
+import ./rules/advice { advice_for }
 import ./stage { Stage }
 
 type Shortcut = slap | pause
@@ -35,7 +37,11 @@ view Page() {
       <MainButton/>
     </header>
     <div class="stage"><Stage/></div>
-    <aside><Accounts/></aside>
+    <aside>
+      <Accounts/>
+      <p class="advice" role="status">{advice_for(game.today)}</p>
+      <Notebook/>
+    </aside>
   </main>
 }
 

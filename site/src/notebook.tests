@@ -1,0 +1,26 @@
+import test_tabs { css, wait }
+
+import ./looking { figures, open_valley }
+
+with test_tabs
+
+test "a wrong guess can be changed, and a right one is inked in" {
+  tab = open_valley()
+  tab.type("Priya's habit", "Opens if a neighbor is 2 leaves ahead")
+  expect tab.is_visible("Not quite. Keep watching.") and tab.count(css(".known")) == 0
+  tab.type("Priya's habit", "Opens if a neighbor's beans are taller")
+  expect tab.texts(css(".known")) == ["✓ Opens if a neighbor's beans are taller"]
+  expect not tab.is_visible("Not quite. Keep watching.")
+}
+
+test "the notebook has each share and gate, and writing in it stops the clock" {
+  tab = open_valley()
+  expect tab.texts(css(".gate")) == ["open", "open", "shut", "shut", "open", "shut", "shut"]
+  tab.click("Let the water go")
+  wait(8s)
+  tab.focus("Rosa's habit")
+  wait(10s)
+  expect figures(tab, ".share b") == [20, 0, 0, 0, 0, 0, 0]
+  expect tab.texts(css(".gate")) == ["shut", "shut", "shut", "shut", "open", "shut", "shut"]
+  expect tab.is_visible("Go on")
+}

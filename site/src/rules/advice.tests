@@ -1,0 +1,18 @@
+import ./herder { herd_all_day }
+import ./valley { Valley }
+
+test "the advice follows the day, and gives up only when the water can't go round" {
+  var today = Day(Valley(1))
+  expect advice_for(today).starts_with("Watch where")
+  while today.water.in_fields[0] < 70 { _ = today.advance(none) }
+  expect advice_for(today).starts_with("Rosa has a fair share.")
+  while not advice_for(today).starts_with("There's no longer enough") { _ = today.advance(none) }
+  useful = today.water.in_fields.sum(share => min(share, 70)) + today.water.in_canal.size
+  expect useful == 489
+}
+
+test "the advice says when everyone has enough" {
+  var today = Day(Valley(7))
+  herd_all_day(edit today, [])
+  expect advice_for(today).starts_with("All seven")
+}
