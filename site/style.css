@@ -33,6 +33,10 @@ main > aside { grid-area: side; display: grid; gap: 0.5rem; align-content: start
 h1 { margin: 0 }
 button { border-radius: var(--hand-drawn) }
 
+.controls { display: flex; flex-wrap: wrap; gap: 0.35rem }
+.controls > button { flex: auto }
+.controls > .primary { width: 100% }
+
 .stage { grid-area: stage; align-self: start; position: sticky; top: 0.75rem }
 
 .stage canvas {

@@ -1,10 +1,12 @@
 // Seven Gates, Seven Neighbors: herd seven hundred drops down a canal, and share them out fairly.
-import icons { Icon }
 import widgets/shortcuts { Command }
+import widgets/toasts
 
 import ./accounts { Accounts }
+import ./controls { Controls }
 import ./game
 import ./hand
+import ./harvest { HarvestPicture }
 import ./notebook { Notebook }
 import ./rules/advice { advice_for }
 import ./stage { Stage }
@@ -22,36 +24,26 @@ fn press_key(event: KeyEvent) {
   if game.phase == :playing { hand.press_key(event) }
   match @listener.press(event, commands) else return {
     :slap => game.slap()
-    :pause => play_or_pause()
+    :pause => game.play_or_pause()
   }
-}
-
-fn play_or_pause() {
-  if game.phase == :playing { game.pause() } else { game.play() }
 }
 
 view Page() {
   <main class="light" on.keydown={press_key(event)} on.keyup={hand.release_key(event)}>
     <header>
       <h1>"Seven Gates, Seven Neighbors"</h1>
-      <MainButton/>
+      <Controls/>
     </header>
-    <div class="stage"><Stage/></div>
+    <div class="stage">
+      if game.phase == :harvest { <HarvestPicture/> } else { <Stage/> }
+    </div>
     <aside>
       <Accounts/>
-      <p class="advice" role="status">{advice_for(game.today)}</p>
+      <p class="advice" role="status">
+        if game.phase == :harvest { "{harvest.summary()}" } else { "{advice_for(game.today)}" }
+      </p>
       <Notebook/>
     </aside>
+    <toasts.ToastList/>
   </main>
-}
-
-view MainButton() {
-  <button class="primary" on.click={play_or_pause()}>
-    <Icon name={if game.phase == :playing { icons.pause } else { icons.play }}/>
-    match game.phase {
-      :dawn => "Let the water go"
-      :playing => "Pause"
-      :paused | :harvest => "Go on"
-    }
-  </button>
 }

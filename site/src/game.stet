@@ -27,6 +27,19 @@ pub fn pause() {
   if @phase == :playing { @phase = :paused }
 }
 
+pub fn play_or_pause() {
+  if @phase == :playing { pause() } else { play() }
+}
+
+pub fn harvest_now() { @phase = :harvest }
+
+pub fn start_over() {
+  @today = Day(@today.valley)
+  @phase = :dawn
+  @lag = 0.0
+  @news = []
+}
+
 pub fn slap() {
   if @phase != :playing { return }
   _ = @today.slap(hand.position else return)

@@ -12,7 +12,7 @@ fn guess_for(farm: Farm) -> Guess { @guesses.get((game.today.valley.seed, farm))
 fn write_down(farm: Farm, guess: Guess) { @guesses[(game.today.valley.seed, farm)] = guess }
 fn truth_about(farm: Farm) -> Guess { right_guess(game.today.valley.habits[farm]) }
 
-pub fn reveal_habits() {
+fn reveal_habits() {
   for farm in 0..farm_count { write_down(farm, truth_about(farm)) }
 }
 
@@ -20,6 +20,9 @@ pub view Notebook() {
   <ol class="notebook" aria-label="The neighbors, from the spring down" tabindex="-1">
     for farm in 0..farm_count { <Entry farm={farm}/> }
   </ol>
+  if game.phase == :harvest {
+    <button class="small" on.click={reveal_habits()}>"Show habits"</button>
+  }
 }
 
 view Entry(farm: Farm) {

@@ -7,7 +7,7 @@ import ../rules/vector { Vector, heading, xy }
 import ./crayon { Crayon, jitter, leaf_green, oval, paper, wobble, wood }
 
 const horizon_y = 112.0
-const shallow_blue = "#d7eefb"
+pub const shallow_blue = "#d7eefb"
 const petal_colors: List<Text> = ["#e8554e", "#f2b01e", "#ffffff", "#c86fc9"]
 
 pub fn draw_scenery(crayon: Crayon, place: Valley) {

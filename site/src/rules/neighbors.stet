@@ -10,7 +10,7 @@ pub table Neighbor | title: Str | crop: Str         | color: Literal | skin: Str
   priya            | "Priya"    | "purple pods"     | "#9048b8"      | "#c58a58" | :braids
   bram             | "Bram"     | "lima beans"      | "#58a322"      | "#f5c4a0" | :beard
   yuki             | "Yuki"     | "pink adzukis"    | "#ee6aa4"      | "#f6dab4" | :topknot
-  idris            | "Idris"    | "tiger's eyes"    | "#ee7a1a"      | "#a06a42" | :cap
+  idris            | "Idris"    | "tiger beans"     | "#ee7a1a"      | "#a06a42" | :cap
   ines             | "Ines"     | "jade beans"      | "#12967f"      | "#ddaa80" | :gray_bun
 }
 

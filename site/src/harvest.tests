@@ -1,0 +1,68 @@
+import test_tabs { css, role, wait }
+
+import ./looking { figures, open_valley, strokes_seen }
+import ./picture/fields { flood_blue }
+import ./picture/harvest_picture { patch_of }
+import ./rules/day { Day }
+import ./rules/neighbors { neighbor_at }
+import ./rules/valley { Valley }
+
+with test_tabs
+
+test "sunset brings the harvest, whose picture has the day's strokes" {
+  set_time_limit(4m)
+  tab = open_valley()
+  tab.click("Let the water go")
+  wait(238s)
+  expect tab.is_visible("Pause")
+  wait(3s)
+  expect tab.texts(css(".advice")) == ["Ines is still waiting (4 of 7 had a fair share)"]
+
+  var same = Day(Valley(1))
+  while not same.is_over() { _ = same.advance(none) }
+  shares = same.water.in_fields.map(share => Int(share))
+  expect figures(tab, ".share b") == shares
+  expect strokes_seen(tab, patch_of(0), flood_blue) == shares[0] - 70
+  expect strokes_seen(tab, patch_of(6), neighbor_at(6).color) == shares[6]
+}
+
+test "an early harvest can be saved, and a second try keeps the notebook" {
+  set_time_limit(2m)
+  tab = open_valley()
+  expect tab.is_disabled("Harvest now")
+  tab.click("Let the water go")
+  wait(8s)
+  tab.click("Harvest now")
+  tab.press("p")
+  wait(10s)
+  expect figures(tab, ".accounts b") == [673, 20, 7, 700]
+  expect tab.is_visible(role(:img, "The harvest: Ines is still waiting (0 of 7 had a fair share)"))
+
+  // The browser encodes the picture in real time, which the test's clock doesn't measure.
+  tab.click("Save the picture")
+  while tab.downloads().is_empty() { wait(10ms) }
+  expect tab.downloads().map(file => file.name) == ["harvest-in-valley-1.jpg"]
+  expect tab.downloads()[0].body[6..10] == "JFIF"
+
+  tab.click("Show habits")
+  tab.click("Start over")
+  expect figures(tab, ".accounts b") == [700, 0, 0, 700] and tab.is_visible("Let the water go")
+  expect tab.texts(css(".known")) == [
+    "✓ Shuts while their feet are wet",
+    "✓ Copies the gate upstream",
+    "✓ Opens if a neighbor's beans are taller",
+    "✓ Opens if a neighbor is 2 leaves ahead",
+    "✓ Shuts while the paddle is near",
+    "✓ Does the opposite of the gate upstream",
+    "✓ Waits, and opens when water is near",
+  ]
+}
+
+test "starting over while drops are in the air leaves the fields bare" {
+  tab = open_valley()
+  tab.click("Let the water go")
+  expect test_tabs.becomes_true(10s, () => figures(tab, ".share b")[0] > 5)
+  tab.double_click("Start over")
+  wait(250ms)
+  expect strokes_seen(tab, fields.Patch.on_farm(Valley(1), 0), neighbor_at(0).color) == 0
+}
