@@ -65,6 +65,12 @@ button { border-radius: var(--hand-drawn) }
   font-size: 0.8rem;
 }
 
+.valley-picker { display: flex; flex-flow: row wrap; gap: 0.35rem; align-items: center }
+.valley-picker label { display: flex; gap: 0.4rem; align-items: center }
+.valley-picker input { width: 4.8rem; min-height: 0; padding-block: 0.15rem; background: transparent }
+.valley-picker > button { align-self: center; margin: 0 }
+.valley-picker > [type="button"] { flex: auto }
+
 @media (max-width: 60rem) {
   main {
     grid-template: "header" "stage" "side" / minmax(0, calc((100dvh - 0.5rem) * 1280 / 860));

@@ -10,6 +10,7 @@ import ./harvest { HarvestPicture }
 import ./notebook { Notebook }
 import ./rules/advice { advice_for }
 import ./stage { Stage }
+import ./valley_picker { ValleyPicker }
 
 type Shortcut = slap | pause
 
@@ -43,6 +44,7 @@ view Page() {
         if game.phase == :harvest { "{harvest.summary()}" } else { "{advice_for(game.today)}" }
       </p>
       <Notebook/>
+      <ValleyPicker/>
     </aside>
     <toasts.ToastList/>
   </main>

@@ -1,16 +1,20 @@
 // The game's state: the day that's being played, and whether its clock is running.
+import router
+
 import ./hand
 import ./picture/leaps { News, news_seconds }
 import ./rules/day { Day }
 import ./rules/sky { tick_seconds }
-import ./rules/valley { Valley }
+import ./rules/valley { Seed, Valley }
 
 pub type Phase = dawn | playing | paused | harvest
 
 // A hidden tab gets no frames, so a gap that's longer than this counts as this.
 const longest_frame = 0.25
 
-pub var today = Day(Valley(1))
+pub live seed: Seed = seed_in(router.query("valley")) else 1
+
+pub var today = Day(Valley(@seed))
 pub var phase = Phase.dawn
 
 // How many seconds the latest tick is ahead of the screen.
@@ -18,6 +22,14 @@ pub var lag = 0.0
 
 // What has just happened. It goes on aging in a pause, so that no drop is left in the air.
 pub var news: List<News> = []
+
+fn seed_in(query: Str?) -> Seed? { Seed.of(try query?.to_int()) }
+
+task follow_address {
+  restart on @seed
+
+  if @seed != @today.valley.seed { start_over() }
+}
 
 pub fn play() {
   if @phase is :dawn | :paused { @phase = :playing }
@@ -34,7 +46,7 @@ pub fn play_or_pause() {
 pub fn harvest_now() { @phase = :harvest }
 
 pub fn start_over() {
-  @today = Day(@today.valley)
+  @today = Day(Valley(@seed))
   @phase = :dawn
   @lag = 0.0
   @news = []

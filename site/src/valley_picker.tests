@@ -1,0 +1,41 @@
+import test_tabs { css, wait }
+
+import ./looking { figures, open_valley, shows }
+import ./picture/farms { plank_brown }
+import ./rules/valley { Valley }
+import ./rules/vector { xy }
+
+with test_tabs
+
+test "another valley starts a fresh day, with its own picture and notebook, and Back returns" {
+  tab = open_valley()
+  tab.type("Otto's habit", "Copies the gate upstream")
+  tab.click("Let the water go")
+  wait(8s)
+  tab.type("Valley", "4")
+  tab.click("Go")
+  wait(1s)
+  expect tab.address() == "/?valley=4" and figures(tab, ".accounts b") == [700, 0, 0, 700]
+  expect shows(tab, Valley(4).plots[0].gate - xy(0.0, 10.0), plank_brown)
+  expect tab.count(css(".known")) == 0
+  tab.back()
+  expect tab.value("Valley") == "1" and tab.count(css(".known")) == 1
+}
+
+test "a new valley is still there after a reload" {
+  tab = open_valley(address: "/?valley=99999")
+  expect tab.value("Valley") == "99999"
+  tab.click("New valley")
+  chosen = tab.value("Valley")
+  tab.reload()
+  expect chosen != "99999" and tab.value("Valley") == chosen
+}
+
+test "a number that isn't a valley is refused in the field, and ignored in the address" {
+  nonsense = each("0", "100000", "beans", "")
+  tab = open_valley(address: "/?valley={nonsense}")
+  expect tab.value("Valley") == "1"
+  tab.type("Valley", nonsense)
+  tab.press("enter")
+  expect tab.is_disabled("Go") and tab.is_visible("Choose a valley from 1 to 99999.")
+}
