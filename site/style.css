@@ -31,13 +31,14 @@ main {
 main > header { grid-area: header; display: grid; gap: 0.5rem }
 main > aside { grid-area: side; display: grid; gap: 0.5rem; align-content: start }
 h1 { margin: 0 }
+h1 canvas { display: block; width: min(100%, 20rem); aspect-ratio: 5; margin: auto }
 button { border-radius: var(--hand-drawn) }
 
 .controls { display: flex; flex-wrap: wrap; gap: 0.35rem }
 .controls > button { flex: auto }
 .controls > .primary { width: 100% }
 
-.stage { grid-area: stage; align-self: start; position: sticky; top: 0.75rem }
+.stage { grid-area: stage; align-self: start; position: sticky; top: 0.75rem; container-type: inline-size }
 
 .stage canvas {
   display: block;
@@ -49,6 +50,25 @@ button { border-radius: var(--hand-drawn) }
 
 #valley { touch-action: none; cursor: pointer }
 #valley.playing { cursor: none }
+
+.banner {
+  position: absolute;
+  inset: 1.6% 0 auto;
+  width: fit-content;
+  max-width: 96%;
+  margin: auto;
+  padding: 0.35em 1em;
+  border: 2px solid var(--ink);
+  border-radius: var(--hand-drawn);
+  background: var(--paper);
+  font-size: max(1.45cqw, 9px);
+  line-height: 1.3;
+  text-align: center;
+  rotate: -0.6deg;
+  pointer-events: none;
+}
+
+.banner strong { display: block; color: #b3341f; font-size: 1.1em }
 
 .accounts { display: flex; justify-content: space-between; align-items: baseline; margin: 0 }
 .accounts span { color: var(--faint-ink); font-size: 0.75rem; text-align: center }
@@ -70,6 +90,15 @@ button { border-radius: var(--hand-drawn) }
 .valley-picker input { width: 4.8rem; min-height: 0; padding-block: 0.15rem; background: transparent }
 .valley-picker > button { align-self: center; margin: 0 }
 .valley-picker > [type="button"] { flex: auto }
+
+.help { width: min(36rem, 94vw); max-width: none; background: var(--paper) }
+.help li { margin-block: 0.4rem }
+
+.turn-phone { display: none; margin: 0; color: var(--faint-ink); font-size: 0.8rem; text-align: center }
+
+@media (max-width: 34rem) and (orientation: portrait) {
+  .turn-phone { display: block }
+}
 
 @media (max-width: 60rem) {
   main {

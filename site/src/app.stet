@@ -1,5 +1,5 @@
 // Seven Gates, Seven Neighbors: herd seven hundred drops down a canal, and share them out fairly.
-import widgets/shortcuts { Command }
+import widgets/shortcuts
 import widgets/toasts
 
 import ./accounts { Accounts }
@@ -7,23 +7,18 @@ import ./controls { Controls }
 import ./game
 import ./hand
 import ./harvest { HarvestPicture }
+import ./help
 import ./notebook { Notebook }
 import ./rules/advice { advice_for }
 import ./stage { Stage }
+import ./title { Title }
 import ./valley_picker { ValleyPicker }
-
-type Shortcut = slap | pause
-
-const commands = [
-  Command { id: Shortcut.slap, label: "Slap the water", keys: "s" },
-  Command { id: Shortcut.pause, label: "Pause, or go on", keys: "p" },
-]
 
 var listener = shortcuts.Listener()
 
 fn press_key(event: KeyEvent) {
   if game.phase == :playing { hand.press_key(event) }
-  match @listener.press(event, commands) else return {
+  match @listener.press(event, help.commands) else return {
     :slap => game.slap()
     :pause => game.play_or_pause()
   }
@@ -32,13 +27,14 @@ fn press_key(event: KeyEvent) {
 view Page() {
   <main class="light" on.keydown={press_key(event)} on.keyup={hand.release_key(event)}>
     <header>
-      <h1>"Seven Gates, Seven Neighbors"</h1>
+      <Title/>
       <Controls/>
     </header>
     <div class="stage">
       if game.phase == :harvest { <HarvestPicture/> } else { <Stage/> }
     </div>
     <aside>
+      <p class="turn-phone">"Turn your phone sideways for a bigger valley."</p>
       <Accounts/>
       <p class="advice" role="status">
         if game.phase == :harvest { "{harvest.summary()}" } else { "{advice_for(game.today)}" }

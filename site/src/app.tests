@@ -63,3 +63,16 @@ test "a cloud covers the sun from the seventh second to the thirteenth" {
   wait(3s)
   expect shows(tab, sun_position(16 * 30), sun_yellow)
 }
+
+test "the page fits a phone, upright or sideways" {
+  tab = open_valley()
+  (wide, high) = each((360, 740), (844, 390))
+  tab.resize(wide, high)
+  expect not tab.overflows_horizontally(css("html"))
+  expect tab.bounding_box(css("#valley")).height <= F64(high)
+}
+
+test "the page survives someone who presses things at random" {
+  set_time_limit(4m)
+  open_valley().run_random_steps(30)
+}

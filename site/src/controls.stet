@@ -3,6 +3,7 @@ import icons { Icon }
 
 import ./game
 import ./harvest
+import ./help { Help }
 
 pub view Controls() {
   <div class="controls">
@@ -13,6 +14,7 @@ pub view Controls() {
     <button class="small" disabled={game.phase == :dawn} on.click={game.start_over()}>
       "Start over"
     </button>
+    <Help/>
   </div>
 }
 

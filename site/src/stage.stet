@@ -18,6 +18,14 @@ pub view Stage() {
     on.pointercancel={hand.lift()}
     on.mount={await animate(element)}
   ></canvas>
+  if game.phase == :dawn {
+    <p class="banner">
+      <strong>"Can you get 70 drops to everyone, even Ines at the far end?"</strong>
+      "Press the picture to let the water go, and shoo it along with your paddle."
+    </p>
+  } else if game.phase == :paused {
+    <p class="banner"><strong>"Paused"</strong>"Press the picture to go on."</p>
+  }
 }
 
 // A mouse slaps the water when it's pressed. A finger has to be down to hold the paddle at all, so

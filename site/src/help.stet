@@ -1,0 +1,54 @@
+// How to play, and the keys.
+import widgets/dialog
+import widgets/shortcuts { Command }
+
+import ./game
+
+pub type Shortcut = slap | pause
+
+pub const commands = [
+  Command { id: Shortcut.slap, label: "Slap the water", keys: "s" },
+  Command { id: Shortcut.pause, label: "Pause, or go on", keys: "p" },
+]
+
+pub view Help() {
+  var is_open = false
+
+  fn open() {
+    game.pause()
+    @is_open = true
+  }
+
+  <button class="small" on.click={open()}>"Help"</button>
+  if @is_open {
+    <dialog.Dialog class="help stack" aria-label="How to play" on.close={@is_open = false}>
+      <h2>"How to play"</h2>
+      <p>
+        "Get 70 drops into each of the seven fields before sunset, which is four minutes away. Each drop colors in one stroke. Blue strokes are drops too many."
+      </p>
+      <ul>
+        <li>
+          <b>"Shoo. "</b>
+          "Move the paddle with the mouse, a finger or the arrow keys. Click to slap the water."
+        </li>
+        <li>
+          <b>"Watch. "</b>
+          "Each farmer has one habit, and looks at whatever sets it off. Write your guesses in the notebook."
+        </li>
+        <li>
+          <b>"Split. "</b>
+          "Drops love an open gate. Hold the paddle in it to send them past, or midstream to dam them."
+        </li>
+        <li>
+          <b>"Hold back. "</b>"Drops that you push into a shady bend nap there, safe from the sun."
+        </li>
+        <li>
+          <b>"Bribe. "</b>
+          "Beans grow a leaf for every 10 drops. A leaf too many may be just what opens the gate next door."
+        </li>
+      </ul>
+      <shortcuts.Sheet commands={commands}/>
+      <button class="primary" on.click={@is_open = false}>"Got it"</button>
+    </dialog.Dialog>
+  }
+}
