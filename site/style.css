@@ -98,6 +98,7 @@ button { border-radius: var(--hand-drawn) }
 
 @media (max-width: 34rem) and (orientation: portrait) {
   .turn-phone { display: block }
+  .banner { position: static; margin-top: 0.5rem; font-size: 0.8rem }
 }
 
 @media (max-width: 60rem) {

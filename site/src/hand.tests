@@ -1,6 +1,6 @@
 import test_tabs { BrowserTab, css, open_blank_tab, wait }
 
-import ./looking { figures, open_valley, shows }
+import ./looking { color_at, figures, open_valley, shows }
 import ./rules/valley { Valley }
 
 with test_tabs
@@ -9,6 +9,11 @@ const valley_canvas = css("#valley")
 
 // The blade has a red stripe across its middle.
 fn has_paddle_at(tab: BrowserTab, point: Vector) -> Bool { shows(tab, point, "#c2281f") }
+
+// A drop's white rim is as pale as the water, so one pixel can't tell.
+fn is_open_water(tab: BrowserTab, point: Vector) -> Bool {
+  [-3.0, 0.0, 3.0].all(x => color_at(tab, point + xy(x, 0.0)).r > 150)
+}
 
 test "a click on the picture starts the day, and a paddle in the gate keeps the drops out" {
   (guarded, unguarded) = (open_valley(), open_valley())
@@ -45,10 +50,10 @@ test "a slap, by mouse or by key, clears a hole in the herd" {
   tab.click("Let the water go")
   tab.point_at(valley_canvas, pond.x, pond.y)
   wait(500ms)
-  expect ring.count(at => shows(tab, at, "#d7eefb")) < 14
+  expect ring.count(at => is_open_water(tab, at)) < 14
   if each(true, false) { tab.pointer_down() } else { tab.press("s") }
   wait(500ms)
-  expect ring.count(at => shows(tab, at, "#d7eefb")) > 20
+  expect ring.count(at => is_open_water(tab, at)) > 20
 }
 
 test "a finger holds the paddle until it's lifted or interrupted" {

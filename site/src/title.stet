@@ -11,8 +11,8 @@ const scale = 2.0
 
 fn paint(canvas: HTMLCanvasElement) {
   sheet = on_canvas(canvas, width, height, scale)
-  write(sheet, "Seven Gates,", xy(width / 2.0 + 8.0, 16.0), 22.0, color: drop_blue)
-  write(sheet, "Seven Neighbors", xy(width / 2.0, 48.0), 22.0, color: "#b3341f")
+  write(sheet, "Seven Gates,", xy(width / 2.0 + 8.0, 15.0), 20.0, color: drop_blue)
+  write(sheet, "Seven Neighbors", xy(width / 2.0, 48.0), 20.0, color: "#b3341f")
   sheet.pen.draw_image(grain(width, height, scale), 0, 0, width, height)
 }
 

@@ -66,11 +66,28 @@ pub fn Stamps.draw_herd(self, crayon: Crayon, today: Day, lag: F64, seconds: F64
   }
 }
 
+// Until they're let go, the drops take turns to jump out of the crowd and see what's going on.
+pub fn Stamps.draw_impatience(self, crayon: Crayon, today: Day, seconds: F64) {
+  for drop in today.water.in_canal {
+    part = (seconds * 0.7 + F64(drop.id) * 17.37).floor_mod(36.0)
+    if part >= 1.0 { continue }
+    rise = 4.0 * part * (1.0 - part)
+    pose: Pose = if part < 0.5 { :bolting_left } else { :bolting_right }
+    crayon.at(
+      drop.position - xy(0.0, 52.0 * rise),
+      () => @stamp(crayon, drop.id, pose, Vector {}),
+      scale: 1.0 + 1.5 * rise,
+    )
+  }
+}
+
 fn scribble_drop(crayon: Crayon, variant: Size, pose: Pose) {
   if pose != :asleep {
     for side in [-1.0, 1.0] {
-      foot = xy(side * (2.4 + pose.stride.abs() * 0.9), 10.0 + min(side * pose.stride, 0.0) * 1.8)
-      crayon.line([xy(side * 1.8, 4.0), foot, foot + xy(side * 1.7, 0.0)], navy, 1.2)
+      foot = xy(side * (2.4 + pose.stride.abs() * 0.9), 11.0 + min(side * pose.stride, 0.0) * 1.8)
+      leg = [xy(side * 1.8, 4.0), foot, foot + xy(side * 1.7, 0.0)]
+      crayon.line(leg, "white", 2.4)
+      crayon.line(leg, navy, 1.2)
     }
   }
 
@@ -79,6 +96,9 @@ fn scribble_drop(crayon: Crayon, variant: Size, pose: Pose) {
     step => heading(F64(step) * 0.5 - 0.43) * 5.2 + jitter(variant * 9 + step) * 0.5,
   )
   body = belly + [xy(wobble(variant) * 1.8, -9.5)]
+
+  // A pale rim tells each drop from the next in a crowd.
+  crayon.shape(body, "white", outline: "white", width: 3.2)
   crayon.shape(body, "#7dbdf5", outline: "#1a55b5", width: 1.2)
   crayon.scribble(xy(0.0, -0.3), xy(4.6, 5.6), blues[variant % 4], 1.45, variant * 20)
   for side in [-1.0, 1.0] { draw_eye(crayon, xy(side * 2.1, -1.0), pose) }

@@ -32,7 +32,8 @@ pub fn Farmyard.draw_crop(self, crayon: Crayon) {
   Patch.on_farm(place, @farm).draw_strokes(crayon, drops - still_leaping(@news, @farm), owner.color)
   pole = place.on_farm(@farm, beans_foot)
   crayon.at(pole, () => draw_beans(crayon, drops, owner.color, @seconds + F64(@farm)))
-  write(crayon, "{owner.title} {drops}", place.on_farm(@farm, xy(0.0, -176.0)), 15.0)
+  label = if drops == 0 { "{owner.title}" } else { "{owner.title} {drops}" }
+  write(crayon, label, place.on_farm(@farm, xy(0.0, -176.0)), 15.0)
 }
 
 pub fn Farmyard.draw_keeper(self, crayon: Crayon) {

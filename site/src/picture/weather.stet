@@ -25,7 +25,9 @@ pub fn draw_weather(crayon: Crayon, tick: Int, drops_taken: Size, seconds: F64) 
     () => draw_cloud(crayon),
     opacity: opacity,
   )
-  write(crayon, "{drops_taken}", sun + xy(-78.0, 8.0), 15.0, color: drop_blue)
+  if drops_taken > 0 {
+    write(crayon, "{drops_taken}", sun + xy(-78.0, 8.0), 15.0, color: drop_blue)
+  }
 }
 
 // The sun wears a blue fleck for each drop that it has taken.
