@@ -15,6 +15,15 @@ fn is_open_water(tab: BrowserTab, point: Vector) -> Bool {
   [-3.0, 0.0, 3.0].all(x => color_at(tab, point + xy(x, 0.0)).r > 150)
 }
 
+fn open_tablet() -> BrowserTab {
+  tab = open_blank_tab()
+  tab.add_touch_screen()
+  tab.visit("/")
+  tab.resize(1700, 884)
+  tab.set_frame_rate(4)
+  tab
+}
+
 test "a click on the picture starts the day, and a paddle in the gate keeps the drops out" {
   (guarded, unguarded) = (open_valley(), open_valley())
   gate = Valley(1).plots[0].gate
@@ -43,25 +52,29 @@ test "the arrow keys move the paddle as far as the edge, until they're let go" {
   expect has_paddle_at(tab, xy(2.0, 430.0))
 }
 
-test "a slap, by mouse or by key, clears a hole in the herd" {
-  tab = open_valley()
+test "a slap, by mouse, key or finger, clears a hole in the herd" {
+  tab = open_tablet()
   pond = Valley(1).canal.stations[0].center
   ring = List.filled_by(24, step => pond + vector.heading(F64(step)) * 62.0)
   tab.click("Let the water go")
   tab.point_at(valley_canvas, pond.x, pond.y)
   wait(500ms)
   expect ring.count(at => is_open_water(tab, at)) < 14
-  if each(true, false) { tab.pointer_down() } else { tab.press("s") }
+  match each("mouse", "key", "finger") {
+    "mouse" => tab.pointer_down()
+    "key" => tab.press("s")
+    else => {
+      tab.finger_down(valley_canvas, pond.x, pond.y)
+      tab.finger_up()
+    }
+  }
+
   wait(500ms)
   expect ring.count(at => is_open_water(tab, at)) > 20
 }
 
 test "a finger holds the paddle until it's lifted or interrupted" {
-  tab = open_blank_tab()
-  tab.add_touch_screen()
-  tab.visit("/")
-  tab.resize(1700, 884)
-  tab.set_frame_rate(4)
+  tab = open_tablet()
   tab.finger_down(valley_canvas, 640.0, 430.0)
   tab.finger_move(valley_canvas, 660.0, 620.0)
   wait(500ms)

@@ -5,6 +5,10 @@ import ./game
 import ./hand
 import ./picture/easel { Easel, scale_for }
 
+// These are in milliseconds.
+const longest_tap = 220.0
+var touched_at: F64? = none
+
 pub view Stage() {
   <canvas
     id="valley"
@@ -14,6 +18,7 @@ pub view Stage() {
     class.playing={game.phase == :playing}
     on.pointerdown={press(event)}
     on.pointermove={hand.follow(event)}
+    on.pointerup={release(event)}
     on.pointerleave={hand.lift()}
     on.pointercancel={hand.lift()}
     on.mount={await animate(element)}
@@ -29,12 +34,17 @@ pub view Stage() {
 }
 
 // A mouse slaps the water when it's pressed. A finger has to be down to hold the paddle at all, so
-// it only dips it.
+// it takes a quick tap.
 fn press(event: PointerEvent) {
   if event.button != 0 { return }
   hand.follow(event)
+  @touched_at = if event.touch and game.phase == :playing { event.time_stamp } else { none }
   if not event.touch { game.slap() }
   game.play()
+}
+
+fn release(event: PointerEvent) {
+  if @touched_at is some(since) and event.time_stamp - since < longest_tap { game.slap() }
 }
 
 fn animate(canvas: HTMLCanvasElement) {
