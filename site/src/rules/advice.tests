@@ -16,3 +16,20 @@ test "the advice says when everyone has enough" {
   herd_all_day(edit today, [])
   expect advice_for(today).starts_with("All seven")
 }
+
+test "the advice never sends the paddle to a shut gate" {
+  var today = Day(Valley(4))
+  while today.water.in_fields[1] < 80 { _ = today.advance(none) }
+  expect not today.gates[1] and not advice_for(today).starts_with("Otto")
+}
+
+test "a herder who dams the spring all day is warned of the sunset" {
+  var today = Day(Valley(1))
+  dam = today.valley.canal.stations[42].center
+  while not today.is_over() and not advice_for(today).starts_with("Hurry") {
+    _ = today.advance(dam)
+    _ = today.slap(dam)
+  }
+
+  expect today.tick == 210 * 30 + 1
+}

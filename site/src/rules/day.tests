@@ -1,4 +1,4 @@
-import ./herder { herd_all_day }
+import ./herder { Order, Post, herd_all_day }
 import ./valley { Seed }
 
 fn after_seconds(seed: Seed, seconds: Int, hand: Vector? = none) -> Day {
@@ -12,9 +12,24 @@ test "left alone, a valley doesn't share its water fairly" {
   expect shares[6] < 70 and shares.any(share => share > 140)
 }
 
+fn order(from: Int, to: Int, post: Post) -> Order { Order { from, to, post } }
+
+// These were found by trying orders at random. If the drops come to move otherwise, find new ones.
+table winning_orders(seed: Seed) -> List<Order> {
+  1    => [order(0, 12, :below_gate(0)), order(77, 93, :in_gate(4))]
+  3    => [order(31, 52, :in_gate(1)), order(83, 91, :below_gate(4))]
+  4    => [order(26, 43, :in_gate(1))]
+  5    => [order(42, 67, :in_gate(2))]
+  6    => [order(11, 15, :below_gate(1))]
+  8    => [order(15, 40, :below_gate(1))]
+  else => []
+}
+
 test "a herder with one paddle can give all seven a fair share" {
-  var day = Day(Valley(each(7, 16)))
-  herd_all_day(edit day, [])
+  set_time_limit(3m)
+  seed: Seed = each(1, 3, 4, 5, 6, 7, 8, 16)
+  var day = Day(Valley(seed))
+  herd_all_day(edit day, winning_orders(seed))
   expect day.water.in_fields.all(share => share >= 70)
 }
 
