@@ -35,7 +35,7 @@ h1 canvas { display: block; width: min(100%, 20rem); aspect-ratio: 5; margin: au
 button { border-radius: var(--hand-drawn) }
 
 .controls { display: flex; flex-wrap: wrap; gap: 0.35rem }
-.controls > button { flex: auto }
+.controls > button { flex: auto; padding-inline: 0.5rem }
 .controls > .primary { width: 100% }
 
 .stage { grid-area: stage; align-self: start; position: sticky; top: 0.75rem; container-type: inline-size }

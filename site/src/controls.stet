@@ -1,6 +1,7 @@
 // The buttons that start, stop and end the day.
 import icons { Icon }
 
+import ./chimes
 import ./game
 import ./harvest
 import ./help { Help }
@@ -15,6 +16,14 @@ pub view Controls() {
       "Start over"
     </button>
     <Help/>
+    <button
+      class="small ghost"
+      aria-label="Sound"
+      aria-pressed={chimes.is_on}
+      on.click={chimes.toggle()}
+    >
+      <Icon name={if chimes.is_on { icons.volume_2 } else { icons.volume_x }}/>
+    </button>
   </div>
 }
 

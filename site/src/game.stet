@@ -1,6 +1,7 @@
 // The game's state: the day that's being played, and whether its clock is running.
 import router
 
+import ./chimes
 import ./hand
 import ./picture/leaps { News, news_seconds }
 import ./rules/day { Day }
@@ -54,7 +55,7 @@ pub fn start_over() {
 
 pub fn slap() {
   if @phase != :playing { return }
-  _ = @today.slap(hand.position else return)
+  if @today.slap(hand.position else return) { chimes.splash() }
 }
 
 // Runs the ticks that have come due. Their length is fixed, so the day goes the same on any screen.
@@ -65,7 +66,11 @@ pub fn pass_time(seconds: F64) {
   @lag -= min(seconds, longest_frame)
   while @lag < 0.0 and not @today.is_over() {
     hand.move_by_keys(tick_seconds)
-    for event in @today.advance(hand.position) { @news.push(News { event }) }
+    for event in @today.advance(hand.position) {
+      chimes.announce(event)
+      @news.push(News { event })
+    }
+
     @lag += tick_seconds
   }
 
