@@ -22,5 +22,7 @@ test "the notebook has each share and gate, and writing in it stops the clock" {
   wait(10s)
   expect figures(tab, ".share b") == [20, 0, 0, 0, 0, 0, 0]
   expect tab.texts(css(".gate")) == ["shut", "shut", "shut", "shut", "open", "shut", "shut"]
+  bars = (tab.bounding_boxes(css(".bar span"))[0], tab.bounding_boxes(css(".bar"))[0])
+  expect (bars.0.width / bars.1.width).is_near(20.0 / 70.0, 0.01)
   expect tab.is_visible("Go on")
 }

@@ -31,3 +31,12 @@ test "each farmer's pupils are on the side of what they watch" {
     }
   }
 }
+
+test "Rosa's twenty drops grow two leaves" {
+  tab = open_valley()
+  tab.click("Let the water go")
+  wait(9s)
+  pole = Valley(1).on_farm(0, beans_foot)
+  leaf_spots = [xy(-12.0, -24.0), xy(12.0, -37.0), xy(-12.0, -50.0), xy(12.0, -63.0)]
+  expect leaf_spots.map(spot => shows(tab, pole + spot, "#63bb4a")) == [true, true, false, false]
+}

@@ -1,4 +1,4 @@
-import ./herder { Order, Post, herd_all_day }
+import ./herder { Order, herd_all_day }
 import ./valley { Seed }
 
 fn after_seconds(seed: Seed, seconds: Int, hand: Vector? = none) -> Day {
@@ -8,26 +8,30 @@ fn after_seconds(seed: Seed, seconds: Int, hand: Vector? = none) -> Day {
 }
 
 test "left alone, a valley doesn't share its water fairly" {
+  set_time_limit(3m)
   shares = after_seconds(each(1..=8), 240).water.in_fields
   expect shares[6] < 70 and shares.any(share => share > 140)
 }
 
-fn order(from: Int, to: Int, post: Post) -> Order { Order { from, to, post } }
+fn block(farm: Farm, from: Int, to: Int) -> Order { Order { from, to, post: :in_gate(farm) } }
+fn dam(farm: Farm, from: Int, to: Int) -> Order { Order { from, to, post: :below_gate(farm) } }
 
 // These were found by trying orders at random. If the drops come to move otherwise, find new ones.
-table winning_orders(seed: Seed) -> List<Order> {
-  1    => [order(0, 12, :below_gate(0)), order(77, 93, :in_gate(4))]
-  3    => [order(31, 52, :in_gate(1)), order(83, 91, :below_gate(4))]
-  4    => [order(26, 43, :in_gate(1))]
-  5    => [order(42, 67, :in_gate(2))]
-  6    => [order(11, 15, :below_gate(1))]
-  8    => [order(15, 40, :below_gate(1))]
-  else => []
+fn winning_orders(seed: Seed) -> List<Order> {
+  match seed {
+    1 => [dam(2, 30, 45)]
+    2 => [block(0, 0, 10), block(0, 25, 36), dam(0, 12, 16), dam(1, 34, 38), dam(2, 65, 84)]
+    3 => [block(1, 16, 26), block(4, 89, 97)]
+    4 => [block(0, 3, 11)]
+    5 => [dam(1, 34, 47), dam(5, 73, 96), block(2, 35, 54), block(1, 14, 32), dam(0, 28, 34)]
+    6 => [block(0, 0, 19), dam(1, 30, 37), block(4, 97, 120)]
+    else => []
+  }
 }
 
 test "a herder with one paddle can give all seven a fair share" {
   set_time_limit(3m)
-  seed: Seed = each(1, 3, 4, 5, 6, 7, 8, 16)
+  seed: Seed = each(1..=8)
   var day = Day(Valley(seed))
   herd_all_day(edit day, winning_orders(seed))
   expect day.water.in_fields.all(share => share >= 70)
@@ -100,4 +104,16 @@ test "the patient woman opens her gate when the water comes" {
   expect not day.gates[6]
   while not day.gates[6] { _ = day.advance(none) }
   expect day.water.in_canal.any(drop => drop.position.distance_to(day.valley.plots[6].gate) < 220.0)
+}
+
+test "a paddle midstream below a bend holds the herd back, and fills the pool" {
+  dug = Valley(1).canal
+  dam = dug.pools[0].station + 32
+  (held, free) = (after_seconds(1, 60, hand: dug.stations[dam].center), after_seconds(1, 60))
+  expect napping(held) > 150 and napping(held) > napping(free) + 50
+  expect held.water.in_fields[2] < 20 and free.water.in_fields[2] > 100
+}
+
+fn napping(day: Day) -> Size {
+  day.water.in_canal.count(drop => day.valley.canal.is_in_pool(drop.station, drop.position))
 }

@@ -33,7 +33,7 @@ pub data Surroundings { canal: read Canal, open_plots: [Plot], paddle: Paddle, t
 // Gives the drop as it is one tick later.
 pub fn Surroundings.step(self, drop: Drop, shove: Vector) -> Drop {
   wish = @tempted(drop, @drift(drop))
-  urge = wish + whim(drop.id, @tick) + shove * shove_speed + @paddle.urge_at(drop.position)
+  urge = wish + shove * shove_speed + @paddle.urge_at(drop.position)
   tried = drop.position + drop.velocity.toward(urge.limited_to(top_speed), 0.25) * tick_seconds
   station = @canal.follow(drop.station, tried)
   position = @canal.kept_inside(station, tried)
@@ -54,15 +54,14 @@ fn Surroundings.tempted(self, drop: Drop, wish: Vector) -> Vector {
   wish
 }
 
-// A drop in a pool settles there, and any other goes with the current.
+// A drop in a pool snuggles up to the outer bank, and any other wanders along with the current.
 fn Surroundings.drift(self, drop: Drop) -> Vector {
+  station = @canal.stations[drop.station]
   if @canal.is_in_pool(drop.station, drop.position) {
-    if @canal.pools.min_by(pool => (pool.station - drop.station).abs()) is some(pool) {
-      return (pool.center - drop.position).with_length(settle_speed)
-    }
+    return (drop.position - station.center).with_length(settle_speed)
   }
 
-  @canal.stations[drop.station].downstream * @current(drop.station)
+  station.downstream * @current(drop.station) + whim(drop.id, @tick)
 }
 
 // The current tires on the way, so the far end takes the most shooing.

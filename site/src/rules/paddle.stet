@@ -2,12 +2,13 @@
 import ./sky { tick_seconds }
 import ./vector { Vector }
 
-pub const shoo_range = 58.0
+pub const shoo_range = 60.0
 pub const slap_range = 150.0
 pub const slap_ticks = 12
 
 const ticks_between_slaps = 24
-const shoo_speed = 230.0
+const shoo_speed = 520.0
+const slap_speed = 460.0
 const sweep_range = 80.0
 const fastest_sweep = 170.0
 
@@ -44,7 +45,7 @@ pub fn Paddle.urge_at(self, point: Vector) -> Vector {
   }
 
   if @ticks_since_slap < slap_ticks {
-    urge += away_from(@slapped_at, point, slap_range) * (2.0 * shoo_speed)
+    urge += away_from(@slapped_at, point, slap_range) * slap_speed
   }
 
   urge
