@@ -109,3 +109,16 @@ button { border-radius: var(--hand-drawn) }
 
   .stage { position: relative; top: 0 }
 }
+
+/* A phone on its side has no room above the picture, so the buttons go beside it. */
+@media (max-width: 60rem) and (orientation: landscape) {
+  main {
+    grid-template:
+      "stage header"
+      "side side"
+      / minmax(0, calc((100dvh - 0.5rem) * 1280 / 860)) 9.5rem;
+    column-gap: 0.4rem;
+  }
+
+  main > header { align-content: start }
+}

@@ -1,4 +1,4 @@
-import test_tabs { BrowserTab, css, wait }
+import test_tabs { BoundingBox, BrowserTab, css, wait }
 
 import ./looking { color_at, figures, open_valley, shows, strokes_seen }
 import ./picture/fields { Patch, flood_blue }
@@ -64,12 +64,26 @@ test "a cloud covers the sun from the seventh second to the thirteenth" {
   expect shows(tab, sun_position(16 * 30), sun_yellow)
 }
 
-test "the page fits a phone, upright or sideways" {
+fn is_on_screen(box: BoundingBox, wide: Int, high: Int) -> Bool {
+  0.0 <= box.x <= F64(wide) - box.width and 0.0 <= box.y <= F64(high) - box.height
+}
+
+test "the page fits a phone, upright or sideways, with the whole valley in view during play" {
+  set_time_limit(2m)
   tab = open_valley()
-  (wide, high) = each((360, 740), (844, 390))
+  (wide, high) = each((360, 740), (320, 568), (844, 390), (667, 375), (568, 320), (980, 420))
   tab.resize(wide, high)
   expect not tab.overflows_horizontally(css("html"))
-  expect tab.bounding_box(css("#valley")).height <= F64(high)
+  expect is_on_screen(tab.bounding_box(css("#valley")), wide, high)
+
+  tab.click("Let the water go")
+  (picture, pause) = (tab.bounding_box(css("#valley")), tab.bounding_box("Pause"))
+  expect not tab.overflows_horizontally(css("html"))
+  expect is_on_screen(picture, wide, high)
+  expect is_on_screen(pause, wide, high) and not pause.overlaps(picture)
+
+  // A thumbnail would fit too.
+  expect picture.width > 0.7 * F64(wide) or picture.height > 0.9 * F64(high)
 }
 
 test "the page survives someone who presses things at random" {
