@@ -4,9 +4,41 @@ import random { Rng }
 import ./habits { Habit }
 import ./water { Farm, farm_count, last_farm }
 
+// What a player can count on in any valley. It's kept apart from `makes_sense`, which it checks.
+pub spec fn is_fair_deal(habits: [Habit]) -> Bool {
+  habits.size == 7 and habits[6] == :patient and every farm in 0..7 {
+    match habits[farm] {
+      :envious(other) | :proud(other) =>
+        (other == farm - 1 or other == farm + 1) and not waits_for(habits[other], other, farm)
+      :copycat | :contrary => farm > 0 and not waits_for(habits[farm - 1], farm - 1, farm)
+      else => true
+    }
+  }
+}
+
+spec fn waits_for(habit: Habit, farm: Farm, other: Farm) -> Bool {
+  match habit {
+    :envious(neighbor) | :proud(neighbor) => other == neighbor
+    :copycat | :contrary => other == farm - 1
+    else => false
+  }
+}
+
+// However many farmers wait in a line, each for the next, the line never comes back to the first.
+pub proof fn nobody_waits_in_a_ring(habits: [Habit], line: [Farm]) {
+  require is_fair_deal(habits) and line.size >= 2
+  require every at in 1..line.size { waits_for(habits[line[at - 1]], line[at - 1], line[at]) }
+  claim line[line.size - 1] != line[0]
+
+  // It can't turn round, so it ends on the side that it set out for.
+  claim (line[line.size - 1] > line[0]) == (line[1] > line[0])
+
+  if line.size > 2 { nobody_waits_in_a_ring(habits, line[1..]) }
+}
+
 // The patient woman always has the far end. The rest are shuffled until they make sense.
 pub fn deal_habits(edit rng: Rng) -> List<Habit> {
-  claim result.size == farm_count and result[last_farm] == :patient
+  claim is_fair_deal(result)
 
   loop {
     var habits = shuffled_habits(edit rng)

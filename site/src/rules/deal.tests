@@ -1,10 +1,19 @@
 import ./habits { Scene, gates_for }
 import ./herder { drops_needed }
+import ./valley { Seed, Valley, last_seed }
 
 fn dealt(seed: Int) -> List<Habit> {
   var rng = random.new(seed)
   deal_habits(edit rng)
 }
+
+// Laying out a whole valley is slow, so the tests below deal only its habits.
+test "a valley's habits are the first thing that its seed deals" (seed: Seed) {
+  expect Valley(seed).habits == dealt(seed)
+}
+
+// Many valleys share a deal, so there are only some two thousand.
+fn every_deal() -> Set<List<Habit>> { Set.of(List.filled_by(last_seed, index => dealt(index + 1))) }
 
 // A herder with perfect aim, who gives a drop to each open gate that still needs one.
 fn shares_with_perfect_aim(village: [Habit]) -> List<Size> {
@@ -29,14 +38,21 @@ fn shares_with_perfect_aim(village: [Habit]) -> List<Size> {
 // Here the proud farmer waits for a copycat, who waits for the envious one, who waits for a third.
 expect shares_with_perfect_aim(dealt(12929)).all(share => share >= 70)
 
-test "no deal locks a farmer out of a fair share" (seed: u16) {
-  expect shares_with_perfect_aim(dealt(seed)).all(share => share >= 70)
+test "no valley's deal locks a farmer out of a fair share" {
+  set_time_limit(2m)
+  for village in every_deal() {
+    shares = shares_with_perfect_aim(village)
+    expect shares.all(share => share >= 70) and shares.sum() <= 700
+  }
 }
 
-test "every deal has the brief's three habits, and one that calls for overwatering" (seed: u16) {
-  village = dealt(seed)
-  expect village.has(:dainty) and village.has(:copycat)
-  expect village.any(habit => habit is :envious(_)) and village.any(habit => habit is :proud(_))
+test "every valley has the brief's three habits, and one that calls for overwatering" {
+  set_time_limit(2m)
+  for village in every_deal() {
+    expect village.has(:dainty) and village.has(:copycat)
+    expect village.any(habit => habit is :envious(_)) and village.any(habit => habit is :proud(_))
+    expect village.count(habit => habit == :patient) == 1
+  }
 }
 
 test "seeds reshuffle the habits" {

@@ -4,7 +4,7 @@ import math { pi, tau }
 import random { Rng }
 
 import ./canal { Canal, half_width, hump }
-import ./deal { deal_habits }
+import ./deal { deal_habits, is_fair_deal }
 import ./habits { Habit }
 import ./vector { Vector, heading, xy }
 import ./water { Farm, farm_count }
@@ -41,8 +41,14 @@ pub fn Land.lay(self, flat: Vector) -> Vector {
 // `site` is on the flat plan, and `gate` is the gate's mouth in the picture.
 pub data Plot { site: Vector, gate: Vector, station: Int }
 
-pub data Valley { seed: Seed, land: Land, canal: Canal, plots: List<Plot>, habits: List<Habit> }
-  where habits.size == farm_count
+pub type Valley {
+  pub readonly seed: Seed,
+  pub readonly land: Land,
+  pub readonly canal: Canal,
+  pub readonly plots: List<Plot>,
+  pub readonly habits: List<Habit>,
+} where habits.size == farm_count and plots.size == farm_count
+  claim is_fair_deal(@habits)
 
 pub fn Valley.new(seed: Seed) -> Valley {
   var rng = random.new(seed)
