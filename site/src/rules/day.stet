@@ -6,7 +6,7 @@ import ./habits { Scene, are_kept, gates_for }
 import ./herd { Surroundings }
 import ./paddle { Paddle }
 import ./sky { day_ticks, ticks_a_second }
-import ./valley { Valley }
+import ./valley { Plot, Valley }
 import ./vector { Vector }
 import ./water { Drop, Farm, Water, farm_count }
 
@@ -33,9 +33,21 @@ pub type Day {
   sunlight: Int = 0,
   rng: Rng,
 }
-  // Farmers never break their habits, and the beans that they go by are the real ones.
+  // Farmers never break their habits, and all that they go by is really so. The figures are written
+  // out, so that a slip in a constant above shows here.
   claim are_kept(@valley.habits, @scene, @gates)
   claim @scene.drops_in_field == @water.in_fields
+  claim @scene.is_sun_hidden == (195 < @tick % 600 < 405)
+  claim @feet_dry_at.size == 7
+  claim every farm in 0..7 { @scene.has_wet_feet[farm] == (@tick < @feet_dry_at[farm]) }
+  claim every farm, plot in @valley.plots {
+    @scene.is_paddle_near[farm]
+      == (@paddle.position is some(blade) and blade.distance_to(plot.gate) < 150.0)
+  }
+  claim every farm, plot in @valley.plots {
+    @scene.is_water_near[farm]
+      == any drop in @water.in_canal { -40 < drop.station - plot.station < 40 }
+  }
 
 // What happened in a tick, for the picture and the sound. A field's strokes are numbered from 0.
 pub type Event =
@@ -44,6 +56,9 @@ pub type Event =
   | gate_moved(farm: Farm)
 
 pub fn Day.new(take valley: Valley) -> Day {
+  claim result.tick == 0 and result.water.in_canal.size == 700
+  claim every farm in 0..7 { not result.scene.has_wet_feet[farm] }
+
   water = Water(id => herd.drop_in_pond(valley.canal, id))
   feet_dry_at = List.filled(farm_count, 0)
   scene = look_around(valley, water, Paddle {}, feet_dry_at, 0)
@@ -53,7 +68,13 @@ pub fn Day.new(take valley: Valley) -> Day {
 
 pub fn Day.is_over(self) -> Bool { @tick >= day_ticks or @water.in_canal.is_empty() }
 
-pub fn Day.slap(edit self, at: Vector) -> Bool { @paddle.slap(at) }
+pub fn Day.slap(edit self, at: Vector) -> Bool {
+  // A slap does nothing until the next tick.
+  claim identical(@water, old @water) and @gates == old @gates
+  claim @tick == old @tick and @feet_dry_at == old @feet_dry_at
+
+  @paddle.slap(at)
+}
 
 // Moves the day on by a tick, with the paddle wherever the player holds it.
 pub fn Day.advance(edit self, hand: Vector?) -> List<Event> {
@@ -65,36 +86,63 @@ pub fn Day.advance(edit self, hand: Vector?) -> List<Event> {
   claim every farm in 0..farm_count { @water.in_fields[farm] >= (old @water).in_fields[farm] }
   claim @water.lost_to_sun >= old @water.lost_to_sun
 
+  // The clock and the paddle that the farmers see are the real ones.
+  claim @tick == old @tick + 1 and identical(@paddle.position, hand)
+
+  // Each twentieth drop wets its farmer's feet for five seconds, and nothing else does.
+  claim every farm, share in @water.in_fields {
+    if share > (old @water).in_fields[farm] and share % 20 == 0 {
+      @feet_dry_at[farm] == @tick + 150
+    } else {
+      @feet_dry_at[farm] == (old @feet_dry_at)[farm]
+    }
+  }
+
+  // The farmers are behind the times until the last step, so the helpers get fields and not `self`.
   var events = List<Event>()
   @tick += 1
   @paddle.move_to(hand)
-  @move_herd()
-  @shine(edit events)
-  @work_gates(edit events)
+  move_herd(edit @water, @valley, @gates, @paddle, @tick)
+  if not sky.is_sun_hidden(@tick) {
+    shine(edit @water, @valley, edit @sunlight, edit @rng, edit events)
+  }
+
+  let_in(edit @water, edit @feet_dry_at, @valley, @gates, @tick, edit events)
+  @scene = look_around(@valley, @water, @paddle, @feet_dry_at, @tick)
+  were_open = replace(edit @gates, gates_for(@valley.habits, @scene))
+  for farm in 0..farm_count {
+    if @gates[farm] != were_open[farm] { events.push(:gate_moved(farm)) }
+  }
+
   events
 }
 
-fn Day.move_herd(edit self) {
-  var open_plots = List<valley.Plot>()
-  for farm, plot in @valley.plots {
-    if @gates[farm] { open_plots.push(plot) }
+fn move_herd(edit water: Water, valley: Valley, gates: [Bool], paddle: Paddle, tick: Int) {
+  var open_plots = List<Plot>()
+  for farm, plot in valley.plots {
+    if gates[farm] { open_plots.push(plot) }
   }
 
-  around = Surroundings { canal: @valley.canal, open_plots, paddle: @paddle, tick: @tick }
-  for index, shove in crowd.shoves(@water.in_canal) {
-    @water.move(index, around.step(@water.in_canal[index], shove))
+  around = Surroundings { canal: valley.canal, open_plots, paddle, tick }
+  for index, shove in crowd.shoves(water.in_canal) {
+    water.move(index, around.step(water.in_canal[index], shove))
   }
 }
 
-fn Day.shine(edit self, edit events: List<Event>) {
-  if sky.is_sun_hidden(@tick) { return }
-  sunlit = sunlit_drops(@valley, @water)
-  @sunlight += sunlit.size
-  if @sunlight < sunlight_per_drop { return }
-  index = @rng.choice(sunlit) else return
-  @sunlight -= sunlight_per_drop
-  events.push(:evaporated(@water.in_canal[index]))
-  @water.evaporate(index)
+fn shine(
+  edit water: Water,
+  valley: Valley,
+  edit sunlight: Int,
+  edit rng: Rng,
+  edit events: List<Event>,
+) {
+  sunlit = sunlit_drops(valley, water)
+  sunlight += sunlit.size
+  if sunlight < sunlight_per_drop { return }
+  index = rng.choice(sunlit) else return
+  sunlight -= sunlight_per_drop
+  events.push(:evaporated(water.in_canal[index]))
+  water.evaporate(index)
 }
 
 // The pools are shaded.
@@ -107,26 +155,22 @@ fn sunlit_drops(valley: Valley, water: Water) -> List<Size> {
   indexes
 }
 
-// The open gates let drops in, and the farmers then answer what they see.
-fn Day.work_gates(edit self, edit events: List<Event>) {
+// The open gates take turns to let a drop in.
+fn let_in(
+  edit water: Water,
+  edit feet_dry_at: List<Int>,
+  valley: Valley,
+  gates: [Bool],
+  tick: Int,
+  edit events: List<Event>,
+) {
   for farm in 0..farm_count {
-    if not @gates[farm] or (@tick + farm) % ticks_between_entries != 0 { continue }
-    index = drop_at_gate(@water, @valley.plots[farm].gate) else continue
-    events.push(:entered(@water.in_canal[index], farm, @water.in_fields[farm]))
-    @water.pour(index, farm)
-    if @water.in_fields[farm] % drops_between_slops == 0 {
-      @feet_dry_at[farm] = @tick + ticks_to_dry
-    }
+    if not gates[farm] or (tick + farm) % ticks_between_entries != 0 { continue }
+    index = drop_at_gate(water, valley.plots[farm].gate) else continue
+    events.push(:entered(water.in_canal[index], farm, water.in_fields[farm]))
+    water.pour(index, farm)
+    if water.in_fields[farm] % drops_between_slops == 0 { feet_dry_at[farm] = tick + ticks_to_dry }
   }
-
-  scene = look_around(@valley, @water, @paddle, @feet_dry_at, @tick)
-  gates = gates_for(@valley.habits, scene)
-  for farm in 0..farm_count {
-    if gates[farm] != @gates[farm] { events.push(:gate_moved(farm)) }
-  }
-
-  @scene = scene
-  @gates = gates
 }
 
 fn drop_at_gate(water: Water, gate: Vector) -> Size? {

@@ -1,3 +1,4 @@
+import ./guesses { Guess, right_guess }
 import ./herder { Order, herd_all_day }
 import ./valley { Seed }
 
@@ -104,6 +105,64 @@ test "the patient woman opens her gate when the water comes" {
   expect not day.gates[6]
   while not day.gates[6] { _ = day.advance(none) }
   expect day.water.in_canal.any(drop => drop.position.distance_to(day.valley.plots[6].gate) < 220.0)
+}
+
+// In valley 4, one stray drop reaches the far end.
+test "the patient woman shuts her gate again once the water has gone" {
+  var day = Day(Valley(4))
+  while not day.gates[6] and not day.is_over() { _ = day.advance(none) }
+  while day.gates[6] and not day.is_over() { _ = day.advance(none) }
+  expect not day.is_over() and day.water.in_fields[6] == 1
+  expect day.water.in_canal.all(drop => drop.position.distance_to(day.valley.plots[6].gate) > 180.0)
+}
+
+// A bystander's idea of which gates should be open, which never reads the farmers' own scene.
+// `history` has the fields' shares at each tick so far.
+fn expected_gates(day: Day, hand: Vector?, history: [List<Size>]) -> List<Bool> {
+  tick = history.size - 1
+  (shares, five_seconds_ago) = (history[tick], history[max(tick - 150, 0)])
+  List.filled_by(7, farm => {
+    plot = day.valley.plots[farm]
+    match day.valley.habits[farm] {
+      :envious(other) => shares[other] / 10 >= shares[farm] / 10 + 1
+      :proud(other) => shares[other] / 10 >= shares[farm] / 10 + 2
+      :dainty => shares[farm] / 20 == five_seconds_ago[farm] / 20
+      :copycat => day.gates[farm - 1]
+      :contrary => not day.gates[farm - 1]
+      :sneaky => not (hand is some(at) and (at.x - plot.gate.x).hypot(at.y - plot.gate.y) < 150.0)
+      :shady => 6.5 < F64(tick % 600) / 30.0 < 13.5
+      :patient => day.water.in_canal.any(drop => drop.station > plot.station - 40)
+    }
+  })
+}
+
+// Comes down over each field in turn, and is then lifted for as long.
+fn visiting_hand(day: Day) -> Vector? {
+  plot = try day.valley.plots.get(day.tick / 60 % 14)
+  plot.gate - Vector { y: 210.5 - F64(day.tick % 60) * 2.0 }
+}
+
+test "all day long, each gate opens and shuts just when a bystander expects" {
+  set_time_limit(2m)
+  var moves_seen = Set<(Guess, Bool)>()
+  for seed in [1, 9, 14] {
+    var day = Day(Valley(seed))
+    var history: List<List<Size>> = [day.water.in_fields]
+    while not day.is_over() {
+      hand = visiting_hand(day)
+      for event in day.advance(hand) {
+        if event is :gate_moved(farm) {
+          moves_seen.add((right_guess(day.valley.habits[farm]), day.gates[farm]))
+        }
+      }
+
+      history.push(day.water.in_fields)
+      expect day.gates == expected_gates(day, hand, history)
+    }
+  }
+
+  // Each of the eight habits has both opened a gate and shut one.
+  expect moves_seen.size == 16
 }
 
 test "a paddle midstream below a bend holds the herd back, and fills the pool" {

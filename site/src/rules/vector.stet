@@ -24,6 +24,7 @@ pub fn Vector.limited_to(self, longest: F64) -> Vector {
   if @length() > longest { @with_length(longest) } else { self }
 }
 
+expect xy(10.0, -2.0).distance_to(xy(5.0, 10.0)) == 13.0
 expect xy(3.0, 4.0).with_length(10.0) == xy(6.0, 8.0)
 expect xy(0.0, 0.0).with_length(10.0) == xy(0.0, 0.0)
 expect xy(3.0, 4.0).limited_to(10.0) == xy(3.0, 4.0)
