@@ -55,6 +55,10 @@ pub type Event =
   | evaporated(drop: Drop)
   | gate_moved(farm: Farm)
 
+spec fn entries(events: [Event], farm: Farm) -> Int {
+  events.count(event => event is :entered(_, into, _) and into == farm)
+}
+
 pub fn Day.new(take valley: Valley) -> Day {
   claim result.tick == 0 and result.water.in_canal.size == 700
   claim every farm in 0..7 { not result.scene.has_wet_feet[farm] }
@@ -86,6 +90,27 @@ pub fn Day.advance(edit self, hand: Vector?) -> List<Event> {
   claim every farm in 0..farm_count { @water.in_fields[farm] >= (old @water).in_fields[farm] }
   claim @water.lost_to_sun >= old @water.lost_to_sun
 
+  // A drop that enters a field was in the canal, at that field's gate, and has now left for good.
+  claim every event in result {
+    if event is :entered(drop, farm, stroke) {
+      drop.position.distance_to(@valley.plots[farm].gate) < 15.0
+        and (old @water).holds(drop.id)
+        and not @water.holds(drop.id)
+        and stroke == (old @water).in_fields[farm]
+    }
+  }
+
+  claim every drop in @water.in_canal { (old @water).holds(drop.id) }
+
+  // A field gains just the drops that entered it, and the picture hears of each gate that moves.
+  claim every farm in 0..farm_count {
+    @water.in_fields[farm] == (old @water).in_fields[farm] + entries(result, farm)
+  }
+
+  claim every farm in 0..farm_count {
+    result.has(:gate_moved(farm)) == (@gates[farm] != (old @gates)[farm])
+  }
+
   // The clock and the paddle that the farmers see are the real ones.
   claim @tick == old @tick + 1 and identical(@paddle.position, hand)
 
@@ -104,20 +129,21 @@ pub fn Day.advance(edit self, hand: Vector?) -> List<Event> {
   @paddle.move_to(hand)
   move_herd(edit @water, @valley, @gates, @paddle, @tick)
   if not sky.is_sun_hidden(@tick) {
-    shine(edit @water, @valley, edit @sunlight, edit @rng, edit events)
+    if shine(edit @water, @valley, edit @sunlight, edit @rng) is some(drop) {
+      events.push(:evaporated(drop))
+    }
   }
 
-  let_in(edit @water, edit @feet_dry_at, @valley, @gates, @tick, edit events)
+  events.append(let_in(edit @water, edit @feet_dry_at, @valley, @gates, @tick))
   @scene = look_around(@valley, @water, @paddle, @feet_dry_at, @tick)
   were_open = replace(edit @gates, gates_for(@valley.habits, @scene))
-  for farm in 0..farm_count {
-    if @gates[farm] != were_open[farm] { events.push(:gate_moved(farm)) }
-  }
-
+  events.append(gate_moves(were_open, @gates))
   events
 }
 
 fn move_herd(edit water: Water, valley: Valley, gates: [Bool], paddle: Paddle, tick: Int) {
+  claim every drop in water.in_canal { (old water).holds(drop.id) }
+
   var open_plots = List<Plot>()
   for farm, plot in valley.plots {
     if gates[farm] { open_plots.push(plot) }
@@ -129,20 +155,18 @@ fn move_herd(edit water: Water, valley: Valley, gates: [Bool], paddle: Paddle, t
   }
 }
 
-fn shine(
-  edit water: Water,
-  valley: Valley,
-  edit sunlight: Int,
-  edit rng: Rng,
-  edit events: List<Event>,
-) {
+// Gives the drop that the sun has taken, if it's had light enough for one.
+fn shine(edit water: Water, valley: Valley, edit sunlight: Int, edit rng: Rng) -> Drop? {
+  claim every drop in water.in_canal { (old water).holds(drop.id) }
+
   sunlit = sunlit_drops(valley, water)
   sunlight += sunlit.size
-  if sunlight < sunlight_per_drop { return }
-  index = rng.choice(sunlit) else return
+  if sunlight < sunlight_per_drop { return none }
+  index = try rng.choice(sunlit)
   sunlight -= sunlight_per_drop
-  events.push(:evaporated(water.in_canal[index]))
+  drop = water.in_canal[index]
   water.evaporate(index)
+  drop
 }
 
 // The pools are shaded.
@@ -162,15 +186,54 @@ fn let_in(
   valley: Valley,
   gates: [Bool],
   tick: Int,
-  edit events: List<Event>,
-) {
+) -> List<Event> {
+  claim every drop in water.in_canal { (old water).holds_exactly(drop) }
+  claim every event in result { is_entry(event, valley, old water, water) }
+  claim every farm in 0..farm_count {
+    water.in_fields[farm] == (old water).in_fields[farm] + entries(result, farm)
+  }
+
+  var events = List<Event>()
   for farm in 0..farm_count {
+    invariant every drop in water.in_canal { (old water).holds_exactly(drop) }
+    invariant every event in events { is_entry(event, valley, old water, water) }
+    invariant every other in 0..farm_count {
+      water.in_fields[other] == (old water).in_fields[other] + entries(events, other)
+    }
+
+    invariant every later in farm..farm_count { entries(events, later) == 0 }
+
     if not gates[farm] or (tick + farm) % ticks_between_entries != 0 { continue }
     index = drop_at_gate(water, valley.plots[farm].gate) else continue
     events.push(:entered(water.in_canal[index], farm, water.in_fields[farm]))
     water.pour(index, farm)
     if water.in_fields[farm] % drops_between_slops == 0 { feet_dry_at[farm] = tick + ticks_to_dry }
   }
+
+  events
+}
+
+spec fn is_entry(event: Event, valley: Valley, before: Water, after: Water) -> Bool {
+  event is :entered(drop, farm, stroke)
+    and drop.position.distance_to(valley.plots[farm].gate) < 15.0
+    and before.holds_exactly(drop)
+    and not after.holds(drop.id)
+    and stroke == before.in_fields[farm]
+}
+
+fn gate_moves(before: [Bool], after: [Bool]) -> List<Event> {
+  require before.size == farm_count and after.size == farm_count
+  claim every event in result { event is :gate_moved(_) }
+  claim every farm in 0..farm_count {
+    result.has(:gate_moved(farm)) == (before[farm] != after[farm])
+  }
+
+  var events = List<Event>()
+  for farm in 0..farm_count {
+    if before[farm] != after[farm] { events.push(:gate_moved(farm)) }
+  }
+
+  events
 }
 
 fn drop_at_gate(water: Water, gate: Vector) -> Size? {

@@ -63,6 +63,22 @@ test "however the paddle thrashes, each drop is between the banks or has left ju
     == List.filled_by(700, id => Int(id))
 }
 
+// The claims say where a drop is as it enters, and not how it got there.
+test "each drop that enters a field has walked up to its gate" {
+  set_time_limit(2m)
+  var day = Day(Valley(14))
+  while not day.is_over() {
+    before = copy day.water.in_canal
+    for event in day.advance(none) {
+      :entered(drop, farm, _) = event else continue
+      earlier = before.first_where(other => other.id == drop.id) else panic("it was in the canal")
+      expect earlier.position.distance_to(day.valley.plots[farm].gate) < 15.0 + 190.0 / 30.0
+    }
+  }
+
+  expect day.water.in_fields.all(share => share > 0)
+}
+
 // In valley 1, the first farmer is the dainty one.
 test "the twentieth drop wets the dainty farmer's feet, and the gate is shut for five seconds" {
   var day = Day(Valley(1))

@@ -27,12 +27,25 @@ pub type Water {
 }
   claim @in_fields.size == farm_count
   claim @in_canal.size + @in_fields.sum() + @lost_to_sun == 700
+  // No drop is in the canal twice.
+  claim every i, one in @in_canal {
+    every j, other in @in_canal { i == j or one.id != other.id }
+  }
+
+pub spec fn Water.holds(self, id: Int) -> Bool {
+  any drop in @in_canal { drop.id == id }
+}
+
+// Whether the drop is in the canal, and at that very place.
+pub spec fn Water.holds_exactly(self, drop: Drop) -> Bool {
+  any other in @in_canal { identical(other, drop) }
+}
 
 pub fn Water.new(make_drop: fn(Int) -> Drop) -> Water {
   claim result.in_canal.size == 700
 
   Water {
-    in_canal: List.filled_by(drop_count, id => make_drop(id)),
+    in_canal: List.filled_by(drop_count, id => Drop { ..make_drop(id), id }),
     in_fields: List.filled(farm_count, 0),
     lost_to_sun: 0,
   }
@@ -41,6 +54,8 @@ pub fn Water.new(make_drop: fn(Int) -> Drop) -> Water {
 // Moves a drop within the canal.
 pub fn Water.move(edit self, index: Size, drop: Drop) {
   require index < @in_canal.size
+  proved require drop.id == @in_canal[index].id
+  claim identical(@in_canal[index], drop)
   claim @in_fields == old @in_fields and @lost_to_sun == old @lost_to_sun
 
   @in_canal[index] = drop
@@ -49,6 +64,8 @@ pub fn Water.move(edit self, index: Size, drop: Drop) {
 // Takes a drop out of the canal, and gives it to one field.
 pub fn Water.pour(edit self, index: Size, farm: Farm) {
   require index < @in_canal.size
+  claim not @holds((old @in_canal)[index].id)
+  claim every drop in @in_canal { (old self).holds_exactly(drop) }
   claim @in_fields[farm] == old @in_fields[farm] + 1
   claim every other in 0..farm_count {
     other == farm or @in_fields[other] == (old @in_fields)[other]
@@ -63,6 +80,8 @@ pub fn Water.pour(edit self, index: Size, farm: Farm) {
 // Takes a drop out of the canal, and gives it to the sun.
 pub fn Water.evaporate(edit self, index: Size) {
   require index < @in_canal.size
+  claim not @holds((old @in_canal)[index].id)
+  claim every drop in @in_canal { (old self).holds_exactly(drop) }
   claim @lost_to_sun == old @lost_to_sun + 1 and @in_fields == old @in_fields
 
   _ = @in_canal.swap_remove(index)
