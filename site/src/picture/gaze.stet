@@ -1,5 +1,5 @@
 // Where in the picture each farmer is looking.
-import ../rules/day { Day }
+import ../rules/day { Day, is_in_sight }
 import ../rules/vector { Vector, xy }
 import ../rules/water { Farm }
 import ./crayon { Crayon, ink, oval, paper }
@@ -14,6 +14,25 @@ pub fn eyes_of(today: Day, farm: Farm) -> Vector { feet_of(today, farm) + head_c
 
 // This is none if what the farmer watches isn't in the picture.
 pub fn target_of(today: Day, farm: Farm) -> Vector? {
+  // Ines looks at a real drop, and her gate is open exactly when that one is near.
+  claim if farm == 6 {
+    if result is some(point) {
+      any drop in today.water.in_canal {
+        identical(drop.position, point)
+          and today.gates[6] == is_in_sight(drop, today.valley.plots[6])
+      }
+    } else {
+      today.water.in_canal.is_empty() and not today.gates[6]
+    }
+  }
+
+  // Of the rest, only one who watches the paddle is ever left with nothing to look at.
+  claim match today.valley.habits[farm] {
+    :sneaky => identical(result, today.paddle.position)
+    :patient => true
+    else => result is not none
+  }
+
   place = today.valley
   match place.habits[farm].focus() {
     :beans_of(other) =>
@@ -22,7 +41,7 @@ pub fn target_of(today: Day, farm: Farm) -> Vector? {
     :upstream_gate => place.plots.get(farm - 1)?.gate
     :paddle => today.paddle.position
     :sun => sun_position(today.tick)
-    :water => today.water.in_canal.max_by(drop => drop.station)?.position
+    :water => today.nearest_drop(farm)?.position
   }
 }
 

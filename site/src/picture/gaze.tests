@@ -15,3 +15,18 @@ test "each farmer's sight line ends on what their habit goes by" {
   expect today.water.in_canal.all(drop => drop.station <= foremost)
   expect target_of(Day(Valley(4)), 0) == xy(130.0, 60.0)
 }
+
+// The claim measures along the canal. Forty stations are 200 units, and a drop can be by either
+// bank.
+test "the drop that Ines looks at is by her gate in the picture too, just while it's open" {
+  set_time_limit(2m)
+  var today = Day(Valley(13)), moves = 0
+  while not today.is_over() {
+    moves += today.advance(none).count(event => event == :gate_moved(6))
+    drop = target_of(today, 6) else panic("some water is left")
+    distance = drop.distance_to(today.valley.plots[6].gate)
+    expect if today.gates[6] { distance < 220.0 } else { distance > 180.0 }
+  }
+
+  expect moves >= 4
+}

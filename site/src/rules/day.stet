@@ -45,9 +45,10 @@ pub type Day {
       == (@paddle.position is some(blade) and blade.distance_to(plot.gate) < 150.0)
   }
   claim every farm, plot in @valley.plots {
-    @scene.is_water_near[farm]
-      == any drop in @water.in_canal { -40 < drop.station - plot.station < 40 }
+    @scene.is_water_near[farm] == any drop in @water.in_canal { is_in_sight(drop, plot) }
   }
+
+pub spec fn is_in_sight(drop: Drop, plot: Plot) -> Bool { -40 < drop.station - plot.station < 40 }
 
 // What happened in a tick, for the picture and the sound. A field's strokes are numbered from 0.
 pub type Event =
@@ -71,6 +72,15 @@ pub fn Day.new(take valley: Valley) -> Day {
 }
 
 pub fn Day.is_over(self) -> Bool { @tick >= day_ticks or @water.in_canal.is_empty() }
+
+// The drop that has the least of the canal between it and a farm's gate.
+pub fn Day.nearest_drop(self, farm: Farm) -> Drop? {
+  claim if result is some(drop) { @water.holds_exactly(drop) } else { @water.in_canal.is_empty() }
+  claim @scene.is_water_near[farm]
+    == (result is some(drop) and is_in_sight(drop, @valley.plots[farm]))
+
+  @water.in_canal.min_by(drop => (drop.station - @valley.plots[farm].station).abs())
+}
 
 pub fn Day.slap(edit self, at: Vector) -> Bool {
   // A slap does nothing until the next tick.
