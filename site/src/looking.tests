@@ -17,12 +17,15 @@ pub fn color_at(tab: BrowserTab, point: Vector) -> TestColor {
   tab.color_at(css(".stage canvas"), point.x, point.y)
 }
 
+pub fn is_like(seen: TestColor, hex: Str) -> Bool {
+  wanted = [1, 3, 5].map(at => Int(hex[at..at + 2].parse_digits(16) else panic("it's a color")))
+  (seen.r - wanted[0]).abs() + (seen.g - wanted[1]).abs() + (seen.b - wanted[2]).abs() < 75
+}
+
 // A fleck of the paper's grain may cover any one pixel, so this tries a few.
 pub fn shows(tab: BrowserTab, point: Vector, hex: Str) -> Bool {
-  wanted = [1, 3, 5].map(at => Int(hex[at..at + 2].parse_digits(16) else panic("it's a color")))
   [(0.0, 0.0), (1.0, 1.0), (-1.0, -1.0), (1.0, 0.0), (-1.0, 0.0)].any(((x, y)) => {
-    seen = color_at(tab, point + Vector { x, y })
-    (seen.r - wanted[0]).abs() + (seen.g - wanted[1]).abs() + (seen.b - wanted[2]).abs() < 75
+    is_like(color_at(tab, point + Vector { x, y }), hex)
   })
 }
 

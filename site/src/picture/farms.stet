@@ -36,12 +36,17 @@ pub fn Farmyard.draw_crop(self, crayon: Crayon) {
   write(crayon, label, place.on_farm(@farm, xy(0.0, -176.0)), 15.0)
 }
 
+pub fn Farmyard.draw_sight_line(self, crayon: Crayon) {
+  target = gaze.target_of(@today, @farm) else return
+  gaze.draw_sight_line(crayon, gaze.eyes_of(@today, @farm), target, @alarm(), @seconds)
+}
+
 pub fn Farmyard.draw_keeper(self, crayon: Crayon) {
   owner = neighbor_at(@farm)
   (feet, eyes) = (gaze.feet_of(@today, @farm), gaze.eyes_of(@today, @farm))
-  alarm = min(news_seconds - @since_gate_moved(), 1.0)
+  alarm = @alarm()
   if gaze.target_of(@today, @farm) is some(target) {
-    gaze.draw_sight_line(crayon, eyes, target, owner.color, alarm, @seconds)
+    gaze.draw_ring(crayon, target, owner.color, alarm)
   }
 
   if @today.scene.has_wet_feet[@farm] {
@@ -66,6 +71,8 @@ fn Farmyard.cry_out(self, crayon: Crayon) {
 fn Farmyard.since_gate_moved(self) -> F64 {
   @news.last_where(item => item.event == :gate_moved(@farm))?.age else news_seconds
 }
+
+fn Farmyard.alarm(self) -> F64 { min(news_seconds - @since_gate_moved(), 1.0) }
 
 // How far the plank has slid aside, from 0 to 1.
 fn Farmyard.openness(self) -> F64 {

@@ -53,15 +53,8 @@ pub fn look_of(today: Day, farm: Farm, seconds: F64) -> Vector {
 }
 
 // A line of dots runs from the eyes to the target. As the farmer reacts, `alarm` rises to 1, and
-// the line grows bold and rings what caused it.
-pub fn draw_sight_line(
-  crayon: Crayon,
-  eyes: Vector,
-  target: Vector,
-  color: Str,
-  alarm: F64,
-  seconds: F64,
-) {
+// the line grows bold.
+pub fn draw_sight_line(crayon: Crayon, eyes: Vector, target: Vector, alarm: F64, seconds: F64) {
   var distance = 28.0 + (seconds * 14.0).floor_mod(dot_gap)
   while distance < eyes.distance_to(target) - 16.0 {
     at = eyes + (target - eyes).with_length(distance)
@@ -69,8 +62,9 @@ pub fn draw_sight_line(
     crayon.dot(at, 1.7 + 1.7 * alarm, ink)
     distance += dot_gap
   }
+}
 
-  if alarm > 0.0 {
-    crayon.line(oval(target, xy(30.0, 25.0)), color, 4.0 * alarm)
-  }
+// Rings what has just made a farmer react.
+pub fn draw_ring(crayon: Crayon, target: Vector, color: Str, alarm: F64) {
+  if alarm > 0.0 { crayon.line(oval(target, xy(30.0, 25.0)), color, 4.0 * alarm) }
 }
