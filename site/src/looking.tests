@@ -3,7 +3,7 @@ import test_tabs { BrowserTab, TestColor, css, open_tab }
 
 import ./picture/fields { Patch }
 import ./rules/strokes { Slot }
-import ./rules/vector { Vector }
+import ./rules/vector { Vector, xy }
 
 // In a window of this size, a pixel of the canvas is a unit of the picture.
 pub fn open_valley(address: Str = "/") -> BrowserTab {
@@ -22,11 +22,15 @@ pub fn is_like(seen: TestColor, hex: Str) -> Bool {
   (seen.r - wanted[0]).abs() + (seen.g - wanted[1]).abs() + (seen.b - wanted[2]).abs() < 75
 }
 
-// A fleck of the paper's grain may cover any one pixel, so this tries a few.
+// A fleck of the paper's grain may cover any one pixel, so these try a few.
+const nudges = [xy(0.0, 0.0), xy(1.0, 1.0), xy(-1.0, -1.0), xy(1.0, 0.0), xy(-1.0, 0.0)]
+
+pub fn colors_around(tab: BrowserTab, point: Vector) -> List<TestColor> {
+  nudges.map(nudge => color_at(tab, point + nudge))
+}
+
 pub fn shows(tab: BrowserTab, point: Vector, hex: Str) -> Bool {
-  [(0.0, 0.0), (1.0, 1.0), (-1.0, -1.0), (1.0, 0.0), (-1.0, 0.0)].any(((x, y)) => {
-    is_like(color_at(tab, point + Vector { x, y }), hex)
-  })
+  nudges.any(nudge => is_like(color_at(tab, point + nudge), hex))
 }
 
 // How many of a field's seventy cells have a stroke of this color on top.

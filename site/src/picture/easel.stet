@@ -55,7 +55,10 @@ pub fn Easel.draw(self, today: Day, news: [News], hand: Vector?, lag: F64, secon
   @stamps.draw_herd(@crayon, today, lag, seconds)
 
   // Every sight line goes behind every farmer, since a dot on a face looks like a pupil.
-  for farm in 0..farm_count { Farmyard { today, news, farm, seconds }.draw_sight_line(@crayon) }
+  for farm in 0..farm_count {
+    Farmyard { today, news, farm, seconds }.draw_sight_line(@crayon)
+  }
+
   for farm in 0..farm_count { Farmyard { today, news, farm, seconds }.draw_keeper(@crayon) }
   if today.tick == 0 { @stamps.draw_impatience(@crayon, today, seconds) }
   leaps.draw_leaps(@crayon, @stamps, today, news)

@@ -1,5 +1,6 @@
 // The fields and their beans, which are the accounts in pictures.
 import ../rules/habits { leaves_for }
+import ../rules/neighbors
 import ../rules/strokes { Slot, columns, rows, slot_of }
 import ../rules/valley { Valley }
 import ../rules/vector { Vector, heading, xy }
@@ -7,6 +8,10 @@ import ../rules/water { Farm, fair_share }
 import ./crayon { Crayon, jitter, leaf_green, wood }
 
 pub const flood_blue = "#1450c8"
+
+// In one blue, a deep flood's strokes would be lost among those under them. So its coats take
+// turns.
+pub const flood_blues: List<Text> = [flood_blue, "#74c4fa", "#0a2470"]
 
 const cell = xy(16.0, 14.0)
 
@@ -47,7 +52,18 @@ pub fn Patch.draw_strokes(self, crayon: Crayon, drops: Size, color: Str) {
     center = @center_of(slot)
     half = heading(F64(slot.coat) * 1.36 - 0.72) * 6.8 + jitter(stroke) * 0.9
     ends = [center - half, center + half]
-    if slot.coat == 0 { crayon.line(ends, color, 8.0) } else { crayon.line(ends, flood_blue, 3.2) }
+    crayon.line(ends, color_of(slot.coat, color), if slot.coat == 0 { 8.0 } else { 3.2 })
+  }
+}
+
+fn color_of(coat: Size, crop: Str) -> Str {
+  if coat == 0 { crop } else { flood_blues[(coat - 1) % flood_blues.size] }
+}
+
+test "up to a field's 700th drop, no coat has the color of the two under it" {
+  for who in neighbors.Neighbor.all {
+    coats = List.filled_by(10, coat => "{color_of(coat, who.color)}")
+    for top in 2..10 { expect Set.of(coats[top - 2..=top]).size == 3 }
   }
 }
 

@@ -66,5 +66,7 @@ pub fn draw_sight_line(crayon: Crayon, eyes: Vector, target: Vector, alarm: F64,
 
 // Rings what has just made a farmer react.
 pub fn draw_ring(crayon: Crayon, target: Vector, color: Str, alarm: F64) {
-  if alarm > 0.0 { crayon.line(oval(target, xy(30.0, 25.0)), color, 4.0 * alarm) }
+  if alarm > 0.0 {
+    crayon.line(oval(target, xy(30.0, 25.0)), color, 4.0 * alarm)
+  }
 }
