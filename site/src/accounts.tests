@@ -1,13 +1,18 @@
 // The picture doubles as the accounts.
 import test_tabs { BrowserTab, wait }
 
+import ./picture/crayon { drop_blue, ink }
 import ./picture/fields { Patch }
 import ./picture/harvest_picture { patch_of }
-import ./reading { coats_seen }
+import ./picture/weather { sun_position }
+import ./reading { coats_seen, flecks_seen, read_line }
 import ./rules/neighbors { neighbor_at }
+import ./rules/vector { Vector, xy }
 import ./sitting { Sitting }
 
 with test_tabs
+
+const subtitle = xy(560.0, 156.0)
 
 // By now Bram is on his fifth coat, Priya has nothing, and the rest are in between.
 fn flooded_valley() -> Sitting {
@@ -33,6 +38,11 @@ fn coats_behind_dots(tab: BrowserTab, patch: Patch, crop: Str) -> List<Int> {
   List.filled_by(70, cell => max(first[cell], second[cell]))
 }
 
+fn expect_figures(tab: BrowserTab, line: Str, center: Vector, size: F64, color: Str = ink) {
+  wording = line.bytes.map(letter => if letter.is_digit() { '#' } else { letter }).utf8_lossy()
+  expect read_line(tab, wording, center, size, color) == line
+}
+
 test "the valley's picture has the accounts, however deep the flood" {
   set_time_limit(5m)
   sitting = flooded_valley()
@@ -42,7 +52,13 @@ test "the valley's picture has the accounts, however deep the flood" {
   for farm, drops in water.in_fields {
     who = neighbor_at(farm)
     expect coats_behind_dots(tab, Patch.on_farm(place, farm), who.color) == coats_for(drops)
+    label = place.on_farm(farm, xy(0.0, -176.0))
+    if drops > 0 { expect_figures(tab, "{who.title} {drops}", label, 15.0) }
   }
+
+  sun = sun_position(sitting.today.tick)
+  expect_figures(tab, "{water.lost_to_sun}", sun + xy(-78.0, 8.0), 15.0, color: drop_blue)
+  expect test_tabs.becomes_true(1s, () => flecks_seen(tab, sun, 1.0) == water.lost_to_sun)
 }
 
 test "the harvest picture has the accounts, however deep the flood" {
@@ -53,5 +69,20 @@ test "the harvest picture has the accounts, however deep the flood" {
   for farm, drops in water.in_fields {
     who = neighbor_at(farm)
     expect coats_seen(tab, patch_of(farm), who.color) == coats_for(drops)
+    expect_figures(tab, "{who.title} {drops}", xy(97.0 + 181.0 * F64(farm), 703.0), 19.0)
   }
+
+  expect_figures(tab, "Valley 2, fair shares for 3 of 7", subtitle, 19.0)
+  totals = "{water.in_fields.sum()} in the fields, {water.in_canal.size} in the canal, {water.lost_to_sun} to the sun"
+  expect_figures(tab, totals, xy(640.0, 836.0), 17.0, color: drop_blue)
+  expect flecks_seen(tab, xy(1160.0, 135.0), 1.4) == water.lost_to_sun
+}
+
+test "each of the ten digits can be read, and bare sky can't" {
+  set_time_limit(2m)
+  seed = each(12345, 67890)
+  tab = Sitting(seed).tab
+  tab.click("Harvest now")
+  expect_figures(tab, "Valley {seed}, fair shares for 0 of 7", subtitle, 19.0)
+  expect read_line(tab, "#", subtitle + xy(0.0, 40.0), 19.0, ink) == "?"
 }

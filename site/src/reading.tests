@@ -1,10 +1,11 @@
 // Reads the accounts off a picture, from its pixels alone.
 import test_tabs { BrowserTab }
 
-import ./looking { colors_around, is_like, shows }
+import ./looking { color_at, colors_around, is_like, shows }
+import ./picture/crayon { drop_blue }
 import ./picture/fields { Patch, flood_blues }
 import ./rules/strokes { Slot }
-import ./rules/vector { Vector, heading }
+import ./rules/vector { Vector, heading, xy }
 
 // How many strokes each of a field's seventy cells has.
 pub fn coats_seen(tab: BrowserTab, patch: Patch, crop: Str) -> List<Int> {
@@ -24,4 +25,95 @@ fn coats_at(tab: BrowserTab, center: Vector, crop: Str) -> Int {
   }
 
   0
+}
+
+// The sun's flecks wind outward like a sunflower's seeds. This counts up to the first that's
+// missing.
+pub fn flecks_seen(tab: BrowserTab, sun: Vector, scale: F64) -> Int {
+  var count = 0
+  loop {
+    distance = (34.0 * 34.0 + F64(count) * 18.0).sqrt() + 1.5
+    if not shows(tab, sun + heading(F64(count) * 2.399963) * (distance * scale), drop_blue) {
+      return count
+    }
+
+    count += 1
+  }
+}
+
+// How anyone would write the digits. They owe nothing to the picture's own, which they check.
+const digit_shapes: List<Text> = [
+  ".###.  ..#..  .###.  ####.  ...#.  #####  ..##.  #####  .###.  .###.",
+  "#...#  .##..  #...#  ....#  ..##.  #....  .#...  ....#  #...#  #...#",
+  "#...#  ..#..  ....#  ...#.  .#.#.  ####.  #....  ...#.  #...#  #...#",
+  "#...#  ..#..  ...#.  ..##.  #..#.  #...#  ####.  ...#.  .###.  .####",
+  "#...#  ..#..  ..#..  ....#  #####  ....#  #...#  ..#..  #...#  ....#",
+  "#...#  ..#..  .#...  ....#  ...#.  ....#  #...#  ..#..  #...#  ...#.",
+  ".###.  ..#..  #####  ####.  ...#.  ####.  .###.  .#...  .###.  .##..",
+]
+
+// Gives `wording` with each # replaced by the digit that's lettered in its place, or by ? if that
+// place has none. The words only say where to look, and aren't read.
+pub fn read_line(tab: BrowserTab, wording: Str, center: Vector, size: F64, color: Str) -> Text {
+  unit = size / 10.0
+  var line = ""
+  for index, letter in wording.bytes {
+    middle = center + xy((F64(index) + 0.5 - F64(wording.size) / 2.0) * 9.0 * unit, 0.0)
+    line.add(
+      if letter == '#' {
+        read_digit(ink_around(tab, middle, unit, color))
+      } else {
+        "{Char(letter)}"
+      }
+    )
+  }
+
+  line
+}
+
+// A letter is 6 units wide and 10 high. These points are measured from its middle.
+fn ink_around(tab: BrowserTab, middle: Vector, unit: F64, color: Str) -> List<Vector> {
+  grid = List.filled_by(9 * 13, cell => xy(F64(cell % 9 - 4), F64(cell / 9 - 6)))
+  grid.filter(point => is_like(color_at(tab, middle + point * unit), color))
+}
+
+fn read_digit(inked: [Vector]) -> Text {
+  var best = "?", least = 3.0
+  for digit in 0..10 {
+    // A child's letters lean, and sit a little off their line.
+    for pose in 0..27 {
+      nudge = xy(F64(pose % 3 - 1), F64(pose / 3 % 3 - 1)) * 0.5
+      lean = F64(pose / 9 - 1) * 0.07
+      shape = shape_of(digit).map(point => point + nudge + xy(-point.y, point.x) * lean)
+      misfit = strays(inked, shape) + strays(shape, inked)
+      if misfit < least { (best, least) = ("{digit}", misfit) }
+    }
+  }
+
+  best
+}
+
+fn shape_of(digit: Size) -> List<Vector> {
+  var points = List<Vector>()
+  for row, line in digit_shapes {
+    for column in 0..5 {
+      if line[digit * 7 + column] == '#' {
+        points.push(xy(F64(column - 2) * 1.4, F64(row - 3) * 1.65))
+      }
+    }
+  }
+
+  points
+}
+
+// The mean square of the distance from each point to the nearest of the others.
+fn strays(points: [Vector], others: [Vector]) -> F64 {
+  var total = 0.0
+  for point in points {
+    var nearest = 100.0
+    for other in others { nearest = min(nearest, (point - other).dot(point - other)) }
+    total += nearest / F64(points.size)
+  }
+
+  total
 }
