@@ -1,5 +1,6 @@
 import ./guesses { Guess, right_guess }
-import ./herder { Order, herd_all_day }
+import ./herder { herd_all_day }
+import ./search { winning_orders }
 import ./valley { Seed }
 
 fn after_seconds(seed: Seed, seconds: Int, hand: Vector? = none) -> Day {
@@ -12,22 +13,6 @@ test "left alone, a valley doesn't share its water fairly" {
   set_time_limit(3m)
   shares = after_seconds(each(1..=8), 240).water.in_fields
   expect shares[6] < 70 and shares.any(share => share > 140)
-}
-
-fn block(farm: Farm, from: Int, to: Int) -> Order { Order { from, to, post: :in_gate(farm) } }
-fn dam(farm: Farm, from: Int, to: Int) -> Order { Order { from, to, post: :below_gate(farm) } }
-
-// These were found by trying orders at random. If the drops come to move otherwise, find new ones.
-fn winning_orders(seed: Seed) -> List<Order> {
-  match seed {
-    1 => [dam(2, 30, 45)]
-    2 => [block(0, 0, 10), block(0, 25, 36), dam(0, 12, 16), dam(1, 34, 38), dam(2, 65, 84)]
-    3 => [block(1, 16, 26), block(4, 89, 97)]
-    4 => [block(0, 3, 11)]
-    5 => [dam(1, 34, 47), dam(5, 73, 96), block(2, 35, 54), block(1, 14, 32), dam(0, 28, 34)]
-    6 => [block(0, 0, 19), dam(1, 30, 37), block(4, 97, 120)]
-    else => []
-  }
 }
 
 test "a herder with one paddle can give all seven a fair share" {
