@@ -12,6 +12,10 @@ const dot_gap = 15.0
 pub fn feet_of(today: Day, farm: Farm) -> Vector { today.valley.on_farm(farm, xy(-128.0, -47.0)) }
 pub fn eyes_of(today: Day, farm: Farm) -> Vector { feet_of(today, farm) + head_center }
 
+fn top_of_beans(today: Day, farm: Farm, leaves: Size) -> Vector {
+  today.valley.on_farm(farm, beans_foot) - xy(0.0, stalk_height(leaves))
+}
+
 // This is none if what the farmer watches isn't in the picture.
 pub fn target_of(today: Day, farm: Farm) -> Vector? {
   // Ines looks at a real drop, and her gate is open exactly when that one is near.
@@ -26,17 +30,20 @@ pub fn target_of(today: Day, farm: Farm) -> Vector? {
     }
   }
 
-  // Of the rest, only one who watches the paddle is ever left with nothing to look at.
+  // The rest look at the very beans, gate or paddle that their habit goes by.
   claim match today.valley.habits[farm] {
+    :envious(other) | :proud(other) =>
+      identical(result, some(top_of_beans(today, other, today.water.in_fields[other] / 10)))
+    :dainty => identical(result, some(feet_of(today, farm)))
+    :copycat | :contrary => identical(result, some(today.valley.plots[farm - 1].gate))
     :sneaky => identical(result, today.paddle.position)
+    :shady => identical(result, some(sun_position(today.tick)))
     :patient => true
-    else => result is not none
   }
 
   place = today.valley
   match place.habits[farm].focus() {
-    :beans_of(other) =>
-      place.on_farm(other, beans_foot) - xy(0.0, stalk_height(today.scene.leaves(other)))
+    :beans_of(other) => top_of_beans(today, other, today.scene.leaves(other))
     :own_feet => feet_of(today, farm)
     :upstream_gate => place.plots.get(farm - 1)?.gate
     :paddle => today.paddle.position
