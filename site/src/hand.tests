@@ -25,6 +25,7 @@ fn open_tablet() -> BrowserTab {
 }
 
 test "a click on the picture starts the day, and a paddle in the gate keeps the drops out" {
+  set_time_limit(2m)
   (guarded, unguarded) = (open_valley(), open_valley())
   gate = Valley(1).plots[0].gate
   unguarded.click("Let the water go")
