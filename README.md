@@ -29,31 +29,57 @@ It's a web page written in Stet, whose pages are experimental. It has been tried
 
 **Proved**
 
-- The drops in the canal, in the fields and lost to the sun always add up to 700.
-- At every tick, each gate is open exactly when its farmer's habit says so, given what there is to
-  see, and the beans that they see are the real accounts. The rest of what they see is only tested:
-  wet feet, the cloud, and whether the paddle or the water is near.
-- A habit depends only on the one thing that its farmer is set to look at, and, for those who compare
-  beans, on their own. That the drawn eyes point at it is only tested.
-- No drop gets through a shut gate, and neither a field nor the sun gives one back.
+The proofs cover the rules and where each farmer looks. They stop short of the drawing and the
+controls, and don't say that the game never panics.
+
+- The drops in the canal, in the fields and lost to the sun always add up to 700, and no drop is in
+  the canal twice.
+- At every tick, each gate is open exactly when its farmer's habit says so, and what the farmers go by
+  is really so:
+  - The beans are the accounts.
+  - Feet are wet for five seconds after each twentieth drop in their own field, and at no other time.
+  - The sun is hidden between 6.5 and 13.5 seconds into every 20.
+  - The paddle is near when it's less than 150 units from the gate. The picture is 1,280 units wide.
+  - Water is near when a drop is less than 40 of the canal's stations from the gate. So Ines shuts hers
+    again once it has gone. That a drop's station is where it's drawn is only tested, as is the
+    measuring of distances.
+- A habit depends only on the one thing that its farmer looks at, and, for those who compare beans, on
+  their own. Each look is aimed at the right farm's beans, gate or feet, or at the paddle or the sun.
+  Ines looks at a real drop, and her gate is open exactly when that drop is near. Where those things
+  are drawn, and that the drawn eyes follow, is only tested.
+- No drop gets through a shut gate. Each drop that a field gains was in the canal, within 15 units of
+  that field's gate, and is never in the canal again. Neither a field nor the sun gives one back. That
+  an open gate does let drops in is only tested.
+- A tick reports each drop that enters a field, with the field's next stroke, and just those gates that
+  moved.
 - Each of a field's drops has a stroke of its own: a cell of the field, and a coat. The first 70 are
   the first coat, and any more go over it. Drawing them is only tested.
-- The patient habit is always dealt to the far end.
+- In every valley, the patient habit is at the far end, beans are watched only from next door, and Rosa
+  never watches a gate upstream. No two farmers wait for each other, and nor does a longer ring of them.
 - The day is judged a feast exactly when every field has at least 70.
 
 **Only tested**
 
-- How drops move: they stay between the banks, go in at an open gate, run from the paddle and nap in
-  the bends, and each leaves the canal at most once.
+- How drops move: they stay between the banks, walk up to an open gate and go in, run from the paddle
+  and nap in the bends, and each leaves the canal at most once.
 - A seed always gives the same valley, and other seeds give other habits and bends.
-- No deal that was tried locks a farmer out, for a herder with perfect aim. A scripted player with
-  one paddle wins valleys 1 to 8, none of which is won by leaving it alone. Nothing shows that every
-  valley can be won: a short search found that player no win in valley 9.
-- The controls, and what the page shows. Tests read the figures, and read strokes, leaves, gates,
-  pupils and the cloud back from the canvas's pixels.
+- Each of the 99,999 valleys has the brief's three habits, and none locks a farmer out of a fair share.
+  That's for an imagined herder who has perfect aim, and never has to wait long for a cloud or dry feet.
+- A scripted player with one paddle wins valleys 1 to 8, none of which is won by leaving it alone. If a
+  change to the drops' motion spoils its orders, site/src/rules/search.tests says how to find new ones.
+  Nothing shows that every valley can be won: 600 tries found that player no win in valley 9.
+- What the canvas shows, which tests read back from its pixels in a few valleys:
+  - Pupils, sight lines and rings, in the frame in which each of the eight habits opens a gate, and in
+    which it shuts one.
+  - Every field's strokes, in the valley and in the harvest picture, as far as a field's 322nd. A
+    flood's coats take turns in three blues, so that each shows on the one under it.
+  - The lettered figures and the sun's flecks, in both pictures.
+  - Leaves, gates, the puddle and the cloud.
+- The controls, and the figures beside the picture.
+- On six sizes of phone screen, the whole valley and the Pause button are in view during play.
 
-The lettering on the canvas and the sun's flecks were only checked by eye. Nobody has listened to the
-sounds.
+The lettered words were only checked by eye, and no test counts the drops that are drawn in the canal.
+Nobody has listened to the sounds.
 
 ## The code
 
