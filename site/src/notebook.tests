@@ -26,3 +26,11 @@ test "the notebook has each share and gate, and writing in it stops the clock" {
   expect (bars.0.width / bars.1.width).is_near(20.0 / 70.0, 0.01)
   expect tab.is_visible("Go on")
 }
+
+// Rosa's habit is the third choice, so the way to the fourth goes through it.
+test "the arrow keys can reach a guess that's below the right one" {
+  tab = open_valley()
+  tab.focus("Rosa's habit")
+  for _ in 0..4 { tab.press("down") }
+  expect tab.count(css(".known")) == 0 and tab.value("Rosa's habit") == "copycat"
+}
