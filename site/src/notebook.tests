@@ -1,6 +1,8 @@
+import random
 import test_tabs { css, wait }
 
 import ./looking { figures, open_valley }
+import ./rules/neighbors { Neighbor }
 
 with test_tabs
 
@@ -33,4 +35,18 @@ test "the arrow keys can reach a guess that's below the right one" {
   tab.focus("Rosa's habit")
   for _ in 0..4 { tab.press("down") }
   expect tab.count(css(".known")) == 0 and tab.value("Rosa's habit") == "copycat"
+}
+
+test "no way of looking through the choices tells whether one is right" {
+  set_time_limit(2m)
+  tab = open_valley()
+  keys = ["down", "down", "up", "home", "end", "o", "s", "c", "d", "w"]
+  var rng = random.new(1)
+  for who in Neighbor.all {
+    tab.focus("{who.title}'s habit")
+    for _ in 0..15 {
+      tab.press(keys[rng.below(keys.size)])
+      expect tab.count(css(".known")) == 0 and not tab.is_visible("Not quite. Keep watching.")
+    }
+  }
 }
