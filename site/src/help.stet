@@ -33,7 +33,7 @@ pub view Help() {
         </li>
         <li>
           <b>"Watch. "</b>
-          "Each farmer has one habit, and looks at whatever sets it off. Write your guesses in the notebook."
+          "Each farmer has one habit, and looks at whatever sets it off. Write your guesses in the notebook, and check them there."
         </li>
         <li>
           <b>"Split. "</b>

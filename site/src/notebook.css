@@ -19,8 +19,9 @@ li {
 .gate { border-radius: var(--hand-drawn); background: #8a4416; color: white; font-size: 0.75rem; text-align: center }
 .gate.open { background: #a9e1ff; color: #123c73 }
 
-.habit { grid-column: 1 / -1; font-size: 0.8rem }
-.habit small { color: #b3261e }
+.habit { display: grid; grid-column: 1 / -1; grid-template-columns: minmax(0, 1fr) auto; column-gap: 0.2rem; font-size: 0.8rem }
+.habit button { height: 1.6rem; min-height: 0; padding: 0 0.3rem; font-size: 0.75rem }
+.habit small { grid-column: 1 / -1; color: #b3261e }
 .known { margin: 0; color: #1f7030; line-height: 1.6rem }
 
 select {
@@ -28,12 +29,13 @@ select {
   height: 1.6rem;
   min-height: 0;
   padding-block: 0;
+  padding-inline-start: 0.25rem;
   border-style: dashed;
   background-color: transparent;
   color: var(--faint-ink);
-  font-size: inherit;
+  font-size: 0.72rem;
 }
 
 @media (pointer: coarse) {
-  select { height: 2.4rem; font-size: 1rem }
+  select, .habit button { height: 2.4rem; font-size: 1rem }
 }

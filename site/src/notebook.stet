@@ -1,19 +1,20 @@
 // Each farmer's share and gate, and what the player has made of their habit.
 import ./game
-import ./rules/guesses { Guess, right_guess }
+import ./rules/guesses { Guess, Note, right_guess }
 import ./rules/neighbors { neighbor_at }
 import ./rules/valley { Seed }
 import ./rules/water { Farm, fair_share, farm_count }
 
 // Guesses outlast the day, so that a second try at a valley starts from what the first one taught.
-var guesses = Map<(Seed, Farm), Guess>()
+var notes = Map<(Seed, Farm), Note>()
 
-fn guess_for(farm: Farm) -> Guess { @guesses.get((game.today.valley.seed, farm)) else :unsure }
-fn write_down(farm: Farm, guess: Guess) { @guesses[(game.today.valley.seed, farm)] = guess }
-fn truth_about(farm: Farm) -> Guess { right_guess(game.today.valley.habits[farm]) }
+fn note_for(farm: Farm) -> Note { @notes.get((game.today.valley.seed, farm)) else Note {} }
+fn write_down(farm: Farm, note: Note) { @notes[(game.today.valley.seed, farm)] = note }
 
 fn reveal_habits() {
-  for farm in 0..farm_count { write_down(farm, truth_about(farm)) }
+  for farm in 0..farm_count {
+    write_down(farm, Note { guess: right_guess(game.today.valley.habits[farm]), is_checked: true })
+  }
 }
 
 pub view Notebook() {
@@ -46,21 +47,31 @@ view Entry(farm: Farm) {
 }
 
 view Habit(farm: Farm) {
-  live guess = guess_for(farm)
+  live name = neighbor_at(farm).title
+  live guess = note_for(farm).guess
+  live mark = note_for(farm).mark(game.today.valley.habits[farm])
 
   <div class="habit" aria-live="polite">
-    if @guess == truth_about(farm) {
+    if @mark == :right {
       <p class="known">"✓ {@guess.wording}"</p>
     } else {
       <select
-        aria-label="{neighbor_at(farm).title}'s habit"
+        aria-label="{@name}'s habit"
         value={@guess}
         on.focus={game.pause()}
-        on.change={write_down(farm, value)}
+        on.change={write_down(farm, Note { guess: value })}
       >
         for choice in Guess.all { <option value={choice.name}>{choice.wording}</option> }
       </select>
-      if @guess != :unsure { <small>"Not quite. Keep watching."</small> }
+      <button
+        class="small"
+        aria-label="Check {@name}'s habit"
+        disabled={@guess == :unsure}
+        on.click={write_down(farm, Note { guess: @guess, is_checked: true })}
+      >
+        "Check"
+      </button>
+      if @mark == :wrong { <small>"Not quite. Keep watching."</small> }
     }
   </div>
 }

@@ -9,8 +9,12 @@ with test_tabs
 test "a wrong guess can be changed, and a right one is inked in" {
   tab = open_valley()
   tab.type("Priya's habit", "Opens if a neighbor is 2 leaves ahead")
+  tab.click("Check Priya's habit")
   expect tab.is_visible("Not quite. Keep watching.") and tab.count(css(".known")) == 0
   tab.type("Priya's habit", "Opens if a neighbor's beans are taller")
+  expect not tab.is_visible("Not quite. Keep watching.") and tab.count(css(".known")) == 0
+  tab.press("tab")
+  tab.press("enter")
   expect tab.texts(css(".known")) == ["✓ Opens if a neighbor's beans are taller"]
   expect not tab.is_visible("Not quite. Keep watching.")
 }

@@ -10,6 +10,7 @@ with test_tabs
 test "another valley starts a fresh day, with its own picture and notebook, and Back returns" {
   tab = open_valley()
   tab.type("Otto's habit", "Copies the gate upstream")
+  tab.click("Check Otto's habit")
   tab.click("Let the water go")
   wait(8s)
   tab.type("Valley", "4")

@@ -23,3 +23,17 @@ pub table right_guess(habit: Habit) -> Guess {
   :shady      => :shady
   :patient    => :patient
 }
+
+// What the player has written about one farmer. A keyboard picks every choice that it passes on the
+// way to another, so a guess isn't marked until the player asks for that.
+pub data Note { guess: Guess = :unsure, is_checked: Bool = false }
+
+pub type Mark = unmarked | right | wrong
+
+pub fn Note.mark(self, habit: Habit) -> Mark {
+  claim (result == :unmarked) == not @is_checked
+  claim (result == :right) == (@is_checked and @guess == right_guess(habit))
+
+  if not @is_checked { return :unmarked }
+  if @guess == right_guess(habit) { :right } else { :wrong }
+}
