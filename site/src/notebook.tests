@@ -54,3 +54,11 @@ test "no way of looking through the choices tells whether one is right" {
     }
   }
 }
+
+test "a guess is still there after a reload" {
+  tab = open_valley()
+  tab.type("Otto's habit", "Copies the gate upstream")
+  tab.click("Check Otto's habit")
+  tab.reload()
+  expect tab.texts(css(".known")) == ["✓ Copies the gate upstream"]
+}
