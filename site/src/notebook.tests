@@ -1,5 +1,5 @@
 import random
-import test_tabs { css, wait }
+import test_tabs { BrowserTab, css, wait }
 
 import ./looking { figures, open_valley }
 import ./rules/neighbors { Neighbor }
@@ -61,4 +61,49 @@ test "a guess is still there after a reload" {
   tab.click("Check Otto's habit")
   tab.reload()
   expect tab.texts(css(".known")) == ["✓ Copies the gate upstream"]
+}
+
+// The wording on each farmer's line, and how it's marked.
+fn written(tab: BrowserTab) -> List<Text> {
+  List.filled_by(7, farm => {
+    line = ".notebook li:nth-child({farm + 1})"
+    if tab.texts(css("{line} .known")) is [known] { return copy known }
+    "{tab.value(css("{line} select"))} {tab.texts(css("{line} small")).join("")}"
+  })
+}
+
+test "whatever is written in a valley's notebook comes back, however the player leaves it" {
+  set_time_limit(3m)
+  var rng = random.new(1), tab = open_valley()
+  var books = Map<Int, List<Text>>()
+  for seed in [1, 2, 3] {
+    tab.visit("/?valley={seed}")
+    expect written(tab) == List.filled(7, "unsure ")
+    for who in Neighbor.all {
+      tab.type("{who.title}'s habit", Guess.all[rng.between(1, 8)].wording)
+      if rng.chance(0.7) { tab.click("Check {who.title}'s habit") }
+    }
+
+    books[seed] = written(tab)
+    tab.reload()
+    expect written(tab) == books[seed]
+  }
+
+  tab.close()
+  tab = open_valley()
+  for seed, book in books {
+    tab.visit("/?valley={seed}")
+    expect written(tab) == book
+  }
+}
+
+test "two tabs write in one notebook, and neither rubs out the other's guess" {
+  set_time_limit(2m)
+  (one, other) = (open_valley(), open_valley())
+  one.type("Rosa's habit", "Copies the gate upstream")
+  other.type("Otto's habit", "Shuts while the paddle is near")
+  one.reload()
+  for tab in [one, other] {
+    expect written(tab)[..3] == ["copycat ", "sneaky ", "unsure "]
+  }
 }
