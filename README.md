@@ -18,7 +18,8 @@ It's a web page written in Stet, whose pages are experimental. It has been tried
 - Hold the paddle in a gate to send the drops past it, or midstream to dam them. Drops nap in the
   shady bends, where the sun can't take them, though a crowded bend slowly spills.
 - Follow each farmer's eyes, and guess their habit in the notebook. Check says whether you're right.
-  It keeps your guesses until the page is reloaded, and will tell you the answers after a harvest.
+  Your browser keeps your guesses for each valley. After a harvest you can ask for the answers, which
+  show until the page is reloaded.
 - Beans grow a leaf for every 10 drops. One farmer in each valley opens only while a neighbor is two
   leaves ahead, so that neighbor has to be overwatered.
 - The day ends at sunset, when the canal is empty, or when you say, with a picture that you can save.

@@ -1,20 +1,35 @@
 // Each farmer's share and gate, and what the player has made of their habit.
+import json { Json }
+import storage
+
 import ./game
 import ./rules/guesses { Guess, Note, right_guess }
 import ./rules/neighbors { neighbor_at }
 import ./rules/valley { Seed }
 import ./rules/water { Farm, fair_share, farm_count }
 
-// Guesses outlast the day, so that a second try at a valley starts from what the first one taught.
-var notes = Map<(Seed, Farm), Note>()
+// Guesses outlast the day and the visit, so that a second try at a valley starts from what the
+// first one taught.
+data Book { notes: Map<(Seed, Farm), Note> = Map() }
+Book is Json
 
-fn note_for(farm: Farm) -> Note { @notes.get((game.today.valley.seed, farm)) else Note {} }
-fn write_down(farm: Farm, note: Note) { @notes[(game.today.valley.seed, farm)] = note }
+live book = storage.slot("notebook", Book {})
 
-fn reveal_habits() {
-  for farm in 0..farm_count {
-    write_down(farm, Note { guess: right_guess(game.today.valley.habits[farm]), is_checked: true })
+// The valleys whose answers were asked for. These aren't saved, and leave the guesses as they were.
+var revealed = Set<Seed>()
+
+fn note_for(farm: Farm) -> Note {
+  place = game.today.valley
+  if @revealed.has(place.seed) {
+    return Note { guess: right_guess(place.habits[farm]), is_checked: true }
   }
+
+  @book.value.notes.get((place.seed, farm)) else Note {}
+}
+
+fn write_down(farm: Farm, note: Note) {
+  seed = game.today.valley.seed
+  @book.change(it => it.notes[(seed, farm)] = note)
 }
 
 pub view Notebook() {
@@ -22,7 +37,7 @@ pub view Notebook() {
     for farm in 0..farm_count { <Entry farm={farm}/> }
   </ol>
   if game.phase == :harvest {
-    <button class="small" on.click={reveal_habits()}>"Show habits"</button>
+    <button class="small" on.click={@revealed.add(game.today.valley.seed)}>"Show habits"</button>
   }
 }
 

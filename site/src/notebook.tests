@@ -107,3 +107,27 @@ test "two tabs write in one notebook, and neither rubs out the other's guess" {
     expect written(tab)[..3] == ["copycat ", "sneaky ", "unsure "]
   }
 }
+
+test "the answers show in their own valley until a reload, and rub out no guess" {
+  set_time_limit(2m)
+  tab = open_valley()
+  tab.type("Rosa's habit", "Copies the gate upstream")
+  tab.click("Let the water go")
+  tab.click("Harvest now")
+  tab.click("Show habits")
+  expect tab.count(css(".known")) == 7
+  tab.click("New valley")
+  expect tab.count(css(".known")) == 0
+  tab.back()
+  tab.reload()
+  expect written(tab)
+    == ["copycat ", "unsure ", "unsure ", "unsure ", "unsure ", "unsure ", "unsure "]
+}
+
+test "a guess can be checked even if the browser won't save it" {
+  tab = open_valley()
+  tab.set_storage_full(true)
+  tab.type("Otto's habit", "Copies the gate upstream")
+  tab.click("Check Otto's habit")
+  expect tab.texts(css(".known")) == ["✓ Copies the gate upstream"]
+}

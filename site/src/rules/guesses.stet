@@ -1,4 +1,6 @@
 // The habits as a player would write them down. Whose beans are watched is plain from the picture.
+import json { Json }
+
 import ./habits { Habit }
 
 pub table Guess | wording: Str {
@@ -12,6 +14,8 @@ pub table Guess | wording: Str {
   shady         | "Opens while a cloud hides the sun"
   patient       | "Waits, and opens when water is near"
 }
+
+pub Guess is Json
 
 pub table right_guess(habit: Habit) -> Guess {
   :envious(_) => :envious
@@ -27,6 +31,7 @@ pub table right_guess(habit: Habit) -> Guess {
 // What the player has written about one farmer. A keyboard picks every choice that it passes on the
 // way to another, so a guess isn't marked until the player asks for that.
 pub data Note { guess: Guess = :unsure, is_checked: Bool = false }
+pub Note is Json
 
 pub type Mark = unmarked | right | wrong
 
