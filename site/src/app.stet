@@ -10,9 +10,12 @@ import ./harvest { HarvestPicture }
 import ./help
 import ./notebook { Notebook }
 import ./rules/advice { advice_for }
+import ./speaker { Speaker, WebAudio }
 import ./stage { Stage }
 import ./title { Title }
 import ./valley_picker { ValleyPicker }
+
+with Speaker = WebAudio {}
 
 var listener = shortcuts.Listener()
 

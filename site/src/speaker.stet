@@ -1,0 +1,34 @@
+// The browser's sound. It's behind a port, so that a test can listen.
+import browser
+
+pub port Speaker {
+  // Plays a note that slides between two pitches as it fades.
+  play(from: F64, to: F64, seconds: F64, loudness: F64)
+}
+
+// A browser allows sound only after a click or a key press, so this is made for the first note.
+var audio: AudioContext? = none
+
+fn open_audio() -> AudioContext? {
+  if @audio is none and window.supports("AudioContext") { @audio = AudioContext() }
+  @audio
+}
+
+pub data WebAudio {}
+
+pub WebAudio is Speaker {
+  fn play(self, from: F64, to: F64, seconds: F64, loudness: F64) {
+    context = open_audio() else return
+    now = context.current_time
+    tone = OscillatorNode(context)
+    tone.frequency.set_value_at_time(from, now)
+    tone.frequency.exponential_ramp_to_value_at_time(to, now + seconds / 3.0)
+    volume = GainNode(context)
+    volume.gain.set_value_at_time(loudness, now)
+    volume.gain.exponential_ramp_to_value_at_time(0.001, now + seconds)
+    tone.connect(volume)
+    volume.connect(context.destination)
+    tone.start(now)
+    tone.stop(now + seconds)
+  }
+}
