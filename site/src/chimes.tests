@@ -1,13 +1,16 @@
-import test_tabs { wait }
+import test_tabs { css, wait }
 
-import ./looking { figures, open_valley }
+import ./looking { figures, open_tablet, open_valley }
 import ./speaker { Speaker }
 
-// Keeps the pitch that each note ends on.
-shared type Ear { heard: List<F64> = [] }
+// Keeps the pitch that each note ends on. A browser that doesn't yet allow sound stops its clock,
+// so the notes that it's given meanwhile are held back, and all start together.
+shared type Ear { is_allowed: Bool = true, heard: List<F64> = [], held_back: Int = 0 }
 
 Ear is Speaker {
-  fn play(edit self, _from: F64, to: F64, _seconds: F64, _loudness: F64) { @heard.push(to) }
+  fn play(edit self, _from: F64, to: F64, _seconds: F64, _loudness: F64) {
+    if @is_allowed { @heard.push(to) } else { @held_back += 1 }
+  }
 }
 
 test "the sound can be turned off, and the day goes on" with test_tabs, Speaker = Ear {} {
@@ -25,4 +28,13 @@ test "each drop plays its field's note, and each gate knocks" with test_tabs, Sp
   open_valley().click("Let the water go")
   wait(8s)
   expect Speaker.heard == List.filled(20, 392.0) + [140.0, 140.0]
+}
+
+// A finger doesn't count as leave to make a sound until it's lifted.
+test "notes don't pile up while the first finger is down"
+    with test_tabs, Speaker = Ear { is_allowed: false } {
+  tab = open_tablet()
+  tab.finger_down(css("#valley"), 640.0, 700.0)
+  wait(8s)
+  expect figures(tab, ".share b")[0] == 20 and Speaker.held_back == 0
 }

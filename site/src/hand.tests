@@ -1,6 +1,6 @@
-import test_tabs { BrowserTab, css, open_blank_tab, wait }
+import test_tabs { BrowserTab, css, wait }
 
-import ./looking { color_at, figures, open_valley, shows }
+import ./looking { color_at, figures, open_tablet, open_valley, shows }
 import ./rules/valley { Valley }
 
 with test_tabs
@@ -13,15 +13,6 @@ fn has_paddle_at(tab: BrowserTab, point: Vector) -> Bool { shows(tab, point, "#c
 // A drop's white rim is as pale as the water, so one pixel can't tell.
 fn is_open_water(tab: BrowserTab, point: Vector) -> Bool {
   [-3.0, 0.0, 3.0].all(x => color_at(tab, point + xy(x, 0.0)).r > 150)
-}
-
-fn open_tablet() -> BrowserTab {
-  tab = open_blank_tab()
-  tab.add_touch_screen()
-  tab.visit("/")
-  tab.resize(1700, 884)
-  tab.set_frame_rate(4)
-  tab
 }
 
 test "a click on the picture starts the day, and a paddle in the gate keeps the drops out" {

@@ -1,5 +1,5 @@
 // Helpers for page tests, which read the page and its picture back.
-import test_tabs { BrowserTab, TestColor, css, open_tab }
+import test_tabs { BrowserTab, TestColor, css, open_blank_tab, open_tab }
 
 import ./picture/fields { Patch }
 import ./rules/strokes { Slot }
@@ -8,6 +8,15 @@ import ./rules/vector { Vector, xy }
 // In a window of this size, a pixel of the canvas is a unit of the picture.
 pub fn open_valley(address: Str = "/") -> BrowserTab {
   tab = open_tab(address)
+  tab.resize(1700, 884)
+  tab.set_frame_rate(4)
+  tab
+}
+
+pub fn open_tablet() -> BrowserTab {
+  tab = open_blank_tab()
+  tab.add_touch_screen()
+  tab.visit("/")
   tab.resize(1700, 884)
   tab.set_frame_rate(4)
   tab
