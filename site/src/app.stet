@@ -3,6 +3,7 @@ import widgets/shortcuts
 import widgets/toasts
 
 import ./accounts { Accounts }
+import ./chimes
 import ./controls { Controls }
 import ./game
 import ./hand
@@ -16,6 +17,9 @@ import ./title { Title }
 import ./valley_picker { ValleyPicker }
 
 with Speaker = WebAudio {}
+
+// Every note goes through the one function that's proved to ask first.
+claim never uses Speaker.play except [chimes.chime]
 
 var listener = shortcuts.Listener()
 

@@ -22,6 +22,9 @@ pub fn announce(event: Event) {
 
 pub fn splash() { chime(420.0, 90.0, 0.25, 0.12) }
 
-fn chime(from: F64, to: F64, seconds: F64, loudness: F64) {
+pub fn chime(from: F64, to: F64, seconds: F64, loudness: F64) {
+  // A browser holds back the notes that it can't play yet, and would later sound them all at once.
+  claim before Speaker.play(_, _, _, _) { last Speaker.wake returned true }
+
   if @is_on { Speaker.play(from, to, seconds, loudness) }
 }

@@ -8,6 +8,8 @@ import ./speaker { Speaker }
 shared type Ear { is_allowed: Bool = true, heard: List<F64> = [], held_back: Int = 0 }
 
 Ear is Speaker {
+  fn wake(self) -> Bool { @is_allowed }
+
   fn play(edit self, _from: F64, to: F64, _seconds: F64, _loudness: F64) {
     if @is_allowed { @heard.push(to) } else { @held_back += 1 }
   }

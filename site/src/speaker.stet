@@ -2,6 +2,9 @@
 import browser
 
 pub port Speaker {
+  // Asks the browser for sound, and says whether a note would be heard now.
+  wake() -> Bool
+
   // Plays a note that slides between two pitches as it fades.
   play(from: F64, to: F64, seconds: F64, loudness: F64)
 }
@@ -14,9 +17,23 @@ fn open_audio() -> AudioContext? {
   @audio
 }
 
+// A request that's made too early is never answered, so each replaces the last.
+action resume(context: AudioContext) {
+  restart if running
+
+  await context.resume() catch _ {}  // The game is then silent.
+}
+
 pub data WebAudio {}
 
 pub WebAudio is Speaker {
+  fn wake(self) -> Bool {
+    context = open_audio() else return false
+    if context.state == :running { return true }
+    resume(context)
+    false
+  }
+
   fn play(self, from: F64, to: F64, seconds: F64, loudness: F64) {
     context = open_audio() else return
     now = context.current_time
