@@ -7,7 +7,15 @@ const notes = [392.0, 440.0, 523.25, 587.33, 659.25, 783.99, 880.0]
 
 pub var is_on = true
 
-pub fn toggle() { @is_on = not @is_on }
+pub fn toggle() {
+  @is_on = not @is_on
+  warm_up()
+}
+
+// The speaker takes a moment to wake, so this saves the first note.
+pub fn warm_up() {
+  if @is_on { _ = Speaker.wake() }
+}
 
 pub fn announce(event: Event) {
   match event {
@@ -26,5 +34,5 @@ pub fn chime(from: F64, to: F64, seconds: F64, loudness: F64) {
   // A browser holds back the notes that it can't play yet, and would later sound them all at once.
   claim before Speaker.play(_, _, _, _) { last Speaker.wake returned true }
 
-  if @is_on { Speaker.play(from, to, seconds, loudness) }
+  if @is_on and Speaker.wake() { Speaker.play(from, to, seconds, loudness) }
 }

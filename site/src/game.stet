@@ -34,6 +34,7 @@ task follow_address {
 
 pub fn play() {
   if @phase is :dawn | :paused { @phase = :playing }
+  chimes.warm_up()
 }
 
 pub fn pause() {

@@ -9,7 +9,7 @@ pub port Speaker {
   play(from: F64, to: F64, seconds: F64, loudness: F64)
 }
 
-// A browser allows sound only after a click or a key press, so this is made for the first note.
+// A browser allows sound only after a click or a key press, so this is made when it's first wanted.
 var audio: AudioContext? = none
 
 fn open_audio() -> AudioContext? {
