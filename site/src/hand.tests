@@ -75,3 +75,12 @@ test "a finger holds the paddle until it's lifted or interrupted" {
   wait(500ms)
   expect not has_paddle_at(tab, xy(660.0, 620.0))
 }
+
+test "a second finger's tap leaves the paddle with the first" {
+  tab = open_tablet()
+  tab.finger_down(valley_canvas, 660.0, 620.0)
+  tab.finger_down(valley_canvas, 100.0, 700.0, finger: 2)
+  tab.finger_up(finger: 2)
+  wait(500ms)
+  expect has_paddle_at(tab, xy(660.0, 620.0))
+}
