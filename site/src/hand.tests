@@ -1,3 +1,4 @@
+import random
 import test_tabs { BrowserTab, css, wait }
 
 import ./looking { color_at, figures, open_tablet, open_valley, shows }
@@ -83,4 +84,31 @@ test "a second finger's tap leaves the paddle with the first" {
   tab.finger_up(finger: 2)
   wait(500ms)
   expect has_paddle_at(tab, xy(660.0, 620.0))
+}
+
+test "however fingers come and go, the paddle is under the last one down, and nowhere else" {
+  set_time_limit(3m)
+  tab = open_tablet()
+  spots = List.filled_by(6, spot => xy(150.0 + 190.0 * F64(spot), 140.0))
+  var rng = random.new(1), down = List<(Int, Vector)>()
+  for _ in 0..40 {
+    (finger, at) = (rng.between(1, 3), spots[rng.below(spots.size)])
+    match down.find_where(it => it.0 == finger) {
+      none => {
+        tab.finger_down(valley_canvas, at.x, at.y, finger: finger)
+        down.push((finger, at))
+      }
+      some(index) if rng.chance(0.5) => {
+        tab.finger_move(valley_canvas, at.x, at.y, finger: finger)
+        down[index].1 = at
+      }
+      some(index) => {
+        tab.finger_up(finger: finger)
+        _ = down.remove(index)
+      }
+    }
+
+    wait(250ms)
+    for spot in spots { expect has_paddle_at(tab, spot) == (down.last()?.1 == spot) }
+  }
 }
