@@ -14,7 +14,7 @@ It's a web page written in Stet, whose pages are experimental. It has been tried
 ## How to play
 
 - Move the paddle with the mouse, a finger or the arrow keys. Click, tap or press S to slap the water.
-  P pauses.
+  P pauses. If several fingers are down, the latest has the paddle.
 - Hold the paddle in a gate to send the drops past it, or midstream to dam them. Drops nap in the
   shady bends, where the sun can't take them, though a crowded bend slowly spills.
 - Follow each farmer's eyes, and guess their habit in the notebook. Check says whether you're right.

@@ -3,14 +3,43 @@ import ./rules/valley { height, width }
 import ./rules/vector { Vector, xy }
 
 const key_speed = 330.0
+const longest_tap = 220.0  // In milliseconds.
+
+// A mouse that's over the picture, or a finger that's on it.
+data Pointer { id: Int, position: Vector, touched_at: F64? = none }
 
 // This is none while the paddle is out of the picture.
 pub var position: Vector? = none
 var held_keys = Set<Text>()
 
-pub fn follow(event: PointerEvent) { @position = xy(event.x, event.y) * (width / event.width) }
+// The last of these has the paddle, and hands it back to the one before as it leaves.
+var pointers: List<Pointer> = []
 
-pub fn lift() { @position = none }
+fn place_of(event: PointerEvent) -> Vector { xy(event.x, event.y) * (width / event.width) }
+
+pub fn grab(event: PointerEvent, may_be_tap: Bool) {
+  lift(event)
+  touched_at: F64? = if may_be_tap { event.time_stamp } else { none }
+  @pointers.push(Pointer { id: event.id, position: place_of(event), touched_at })
+  @position = place_of(event)
+}
+
+pub fn follow(event: PointerEvent) {
+  index = @pointers.find_where(it => it.id == event.id) else return grab(event, false)
+  @pointers[index].position = place_of(event)
+  @position = @pointers.last()?.position
+}
+
+pub fn lift(event: PointerEvent) {
+  @pointers.retain(it => it.id != event.id)
+  @position = @pointers.last()?.position
+}
+
+// Whether a finger that's being lifted was down only for a moment.
+pub fn ends_tap(event: PointerEvent) -> Bool {
+  since = @pointers.first_where(it => it.id == event.id)?.touched_at else return false
+  event.time_stamp - since < longest_tap
+}
 
 table direction_of(key: Str) -> Vector? {
   "ArrowLeft"  => xy(-1.0, 0.0)

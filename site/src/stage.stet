@@ -5,10 +5,6 @@ import ./game
 import ./hand
 import ./picture/easel { Easel, scale_for }
 
-// These are in milliseconds.
-const longest_tap = 220.0
-var touched_at: F64? = none
-
 pub view Stage() {
   <canvas
     id="valley"
@@ -18,9 +14,9 @@ pub view Stage() {
     class.playing={game.phase == :playing}
     on.pointerdown={press(event)}
     on.pointermove={hand.follow(event)}
-    on.pointerup={release(event)}
-    on.pointerleave={hand.lift()}
-    on.pointercancel={hand.lift()}
+    on.pointerup={if hand.ends_tap(event) { game.slap() }}
+    on.pointerleave={hand.lift(event)}
+    on.pointercancel={hand.lift(event)}
     on.mount={await animate(element)}
   ></canvas>
   if game.phase == :dawn {
@@ -37,14 +33,9 @@ pub view Stage() {
 // it takes a quick tap.
 fn press(event: PointerEvent) {
   if event.button != 0 { return }
-  hand.follow(event)
-  @touched_at = if event.touch and game.phase == :playing { event.time_stamp } else { none }
+  hand.grab(event, event.touch and game.phase == :playing)
   if not event.touch { game.slap() }
   game.play()
-}
-
-fn release(event: PointerEvent) {
-  if @touched_at is some(since) and event.time_stamp - since < longest_tap { game.slap() }
 }
 
 fn animate(canvas: HTMLCanvasElement) {
