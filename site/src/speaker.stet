@@ -9,15 +9,19 @@ pub port Speaker {
   play(from: F64, to: F64, seconds: F64, loudness: F64)
 }
 
-// A browser allows sound only after a click or a key press, so this is made when it's first wanted.
 var audio: AudioContext? = none
+
+// A browser allows sound only after a click, a key press or the end of a touch.
+fn is_too_early() -> Bool {
+  window.supports("UserActivation") and not window.navigator.user_activation.has_been_active
+}
 
 fn open_audio() -> AudioContext? {
   if @audio is none and window.supports("AudioContext") { @audio = AudioContext() }
   @audio
 }
 
-// A request that's made too early is never answered, so each replaces the last.
+// A request that the browser doesn't allow is never answered, so each replaces the last.
 action resume(context: AudioContext) {
   restart if running
 
@@ -28,6 +32,7 @@ pub data WebAudio {}
 
 pub WebAudio is Speaker {
   fn wake(self) -> Bool {
+    if is_too_early() { return false }
     context = open_audio() else return false
     if context.state == :running { return true }
     resume(context)
