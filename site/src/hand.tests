@@ -112,3 +112,16 @@ test "however fingers come and go, the paddle is under the last one down, and no
     for spot in spots { expect has_paddle_at(tab, spot) == (down.last()?.1 == spot) }
   }
 }
+
+// The key takes the picture away from under the mouse, as sunset does.
+test "a paddle that was in the water at the harvest isn't there the next day" {
+  set_time_limit(2m)
+  tab = open_valley()
+  tab.click("Let the water go")
+  tab.point_at(valley_canvas, 660.0, 620.0)
+  tab.press_in("Harvest now", "enter")
+  tab.click("Start over")
+  tab.click("Let the water go")
+  wait(500ms)
+  expect not has_paddle_at(tab, xy(660.0, 620.0))
+}
