@@ -125,3 +125,30 @@ test "a paddle that was in the water at the harvest isn't there the next day" {
   wait(500ms)
   expect not has_paddle_at(tab, xy(660.0, 620.0))
 }
+
+test "a paddle that's let go is gone, whatever came between the player and the picture" {
+  set_time_limit(3m)
+  tab = open_tablet()
+  (at, is_finger) = (xy(640.0, 140.0), each(false, true))
+  for interruption in ["Pause", "Help", "Start over", "New valley", "Harvest now"] {
+    tab.press("p")
+    if is_finger {
+      tab.finger_down(valley_canvas, at.x, at.y)
+    } else {
+      tab.point_at(valley_canvas, at.x, at.y)
+    }
+
+    wait(500ms)
+    expect has_paddle_at(tab, at)
+    tab.press_in(interruption, "enter")
+    wait(500ms)
+    if is_finger { tab.finger_up() }
+    if interruption == "Help" { tab.click("Got it") }
+    if not is_finger { tab.hover(css(".advice")) }
+    if interruption == "Harvest now" { tab.press_in("Start over", "enter") }
+    tab.press("p")
+    wait(500ms)
+    expect tab.is_visible("Pause") and not has_paddle_at(tab, at)
+    tab.press("p")
+  }
+}
