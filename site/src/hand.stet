@@ -35,6 +35,11 @@ pub fn lift(event: PointerEvent) {
   @position = @pointers.last()?.position
 }
 
+pub fn let_go() {
+  @pointers = []
+  @position = none
+}
+
 // Whether a finger that's being lifted was down only for a moment.
 pub fn ends_tap(event: PointerEvent) -> Bool {
   since = @pointers.first_where(it => it.id == event.id)?.touched_at else return false

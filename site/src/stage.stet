@@ -39,6 +39,9 @@ fn press(event: PointerEvent) {
 }
 
 fn animate(canvas: HTMLCanvasElement) {
+  // The harvest took the last canvas away, so it never heard its pointers leave.
+  hand.let_go()
+
   var sheets = Easel(canvas, game.today.valley, scale_for(canvas))
   var last_frame = await Window.next_frame()
   loop {
