@@ -18,3 +18,11 @@ test "the day waits while the help is read, and the picture says how to go on" {
   tab.click(css("#valley"))
   expect tab.is_visible("Pause")
 }
+
+test "holding P down pauses the day, and leaves it paused" {
+  tab = open_valley()
+  tab.click("Let the water go")
+  tab.key_down("p")
+  tab.key_repeat("p")
+  expect tab.is_visible("Go on")
+}
