@@ -26,3 +26,21 @@ test "holding P down pauses the day, and leaves it paused" {
   tab.key_repeat("p")
   expect tab.is_visible("Go on")
 }
+
+test "a shortcut that's held leaves the day running or stopped as its first press did" {
+  set_time_limit(2m)
+  tab = open_valley()
+  for command in commands {
+    // P is tried at dawn, in play and in a pause.
+    for _ in 0..3 {
+      tab.key_down(command.keys)
+      main_button = tab.texts(css(".controls > .primary"))
+      for _ in 0..3 {
+        tab.key_repeat(command.keys)
+        expect tab.texts(css(".controls > .primary")) == main_button
+      }
+
+      tab.key_up(command.keys)
+    }
+  }
+}
