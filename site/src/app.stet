@@ -27,7 +27,7 @@ fn press_key(event: KeyEvent) {
   if game.phase == :playing { hand.press_key(event) }
   match @listener.press(event, help.commands) else return {
     :slap => game.slap()
-    :pause => game.play_or_pause()
+    :pause => if not event.repeat { game.play_or_pause() }
   }
 }
 
