@@ -26,3 +26,22 @@ test "the sun can be seen in a pause at noon" {
   tab.click("Pause")
   expect not is_sun_covered(tab, 120)
 }
+
+test "no banner covers the sun or leaves the page, at any time of day, on any size of screen" {
+  set_time_limit(5m)
+  tab = open_valley()
+  var now = 0
+  for second in [0, 1, 40, 80, 119, 121, 160, 200, 239] {
+    if second > now {
+      tab.press("p")
+      wait(1s * (second - now))
+      tab.press("p")
+      now = second
+    }
+
+    for (wide, high) in [(1700, 884), (768, 1024), (844, 390), (568, 320), (360, 740)] {
+      tab.resize(wide, high)
+      expect not is_sun_covered(tab, second) and not tab.overflows_horizontally(css("html"))
+    }
+  }
+}
