@@ -51,23 +51,25 @@ button { border-radius: var(--hand-drawn) }
 #valley { touch-action: none; cursor: pointer }
 #valley.playing { cursor: none }
 
+/* The banner keeps to the side of the sky that the sun isn't on. */
 .banner {
   position: absolute;
-  inset: 1.6% 0 auto;
+  inset: 1.6% 1.5% auto auto;
   width: fit-content;
-  max-width: 96%;
-  margin: auto;
+  max-width: 83%;
+  margin: 0;
   padding: 0.35em 1em;
   border: 2px solid var(--ink);
   border-radius: var(--hand-drawn);
   background: var(--paper);
-  font-size: max(1.45cqw, 9px);
+  font-size: clamp(1.45cqw, 9px, 2cqw);
   line-height: 1.3;
   text-align: center;
   rotate: -0.6deg;
   pointer-events: none;
 }
 
+.banner.afternoon { inset: 1.6% auto auto 1.5% }
 .banner strong { display: block; color: #b3341f; font-size: 1.1em }
 
 .accounts { display: flex; justify-content: space-between; align-items: baseline; margin: 0 }
@@ -98,7 +100,7 @@ button { border-radius: var(--hand-drawn) }
 
 @media (max-width: 34rem) and (orientation: portrait) {
   .turn-phone { display: block }
-  .banner { position: static; margin-top: 0.5rem; font-size: 0.8rem }
+  .banner { position: static; max-width: 96%; margin: 0.5rem auto 0; font-size: 0.8rem }
 }
 
 @media (max-width: 60rem) {

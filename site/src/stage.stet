@@ -4,6 +4,7 @@ import browser
 import ./game
 import ./hand
 import ./picture/easel { Easel, scale_for }
+import ./rules/sky { day_ticks }
 
 pub view Stage() {
   <canvas
@@ -25,7 +26,9 @@ pub view Stage() {
       "Press the picture to let the water go, and shoo it along with your paddle."
     </p>
   } else if game.phase == :paused {
-    <p class="banner"><strong>"Paused"</strong>"Press the picture to go on."</p>
+    <p class="banner" class.afternoon={game.today.tick > day_ticks / 2}>
+      <strong>"Paused"</strong>"Press the picture to go on."
+    </p>
   }
 }
 

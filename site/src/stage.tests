@@ -18,6 +18,14 @@ fn is_sun_covered(tab: BrowserTab, second: Int) -> Bool {
   })
 }
 
+// In any valley, the highest eyes are more than 150 units down the picture.
+fn are_eyes_covered(tab: BrowserTab) -> Bool {
+  picture = tab.bounding_box(css("#valley"))
+  sky = 150.0 * picture.width / width
+  land = BoundingBox { ..picture, y: picture.y + sky, height: picture.height - sky }
+  tab.bounding_box(css(".banner")).overlaps(land)
+}
+
 test "the sun can be seen in a pause at noon" {
   set_time_limit(4m)
   tab = open_valley()
@@ -27,7 +35,7 @@ test "the sun can be seen in a pause at noon" {
   expect not is_sun_covered(tab, 120)
 }
 
-test "no banner covers the sun or leaves the page, at any time of day, on any size of screen" {
+test "no banner covers the sun or a farmer's eyes, at any time of day, on any size of screen" {
   set_time_limit(5m)
   tab = open_valley()
   var now = 0
@@ -41,7 +49,8 @@ test "no banner covers the sun or leaves the page, at any time of day, on any si
 
     for (wide, high) in [(1700, 884), (768, 1024), (844, 390), (568, 320), (360, 740)] {
       tab.resize(wide, high)
-      expect not is_sun_covered(tab, second) and not tab.overflows_horizontally(css("html"))
+      expect not is_sun_covered(tab, second) and not are_eyes_covered(tab)
+      expect not tab.overflows_horizontally(css("html"))
     }
   }
 }
