@@ -61,6 +61,7 @@ spec fn entries(events: [Event], farm: Farm) -> Int {
 }
 
 pub fn Day.new(take valley: Valley) -> Day {
+  claim identical(result.valley, old valley)
   claim result.tick == 0 and result.water.in_canal.size == 700
   claim every farm in 0..7 { not result.scene.has_wet_feet[farm] }
 
@@ -84,7 +85,7 @@ pub fn Day.nearest_drop(self, farm: Farm) -> Drop? {
 
 pub fn Day.slap(edit self, at: Vector) -> Bool {
   // A slap does nothing until the next tick.
-  claim identical(@water, old @water) and @gates == old @gates
+  claim identical(@valley, old @valley) and identical(@water, old @water) and @gates == old @gates
   claim @tick == old @tick and @feet_dry_at == old @feet_dry_at
 
   @paddle.slap(at)
@@ -92,6 +93,12 @@ pub fn Day.slap(edit self, at: Vector) -> Bool {
 
 // Moves the day on by a tick, with the paddle wherever the player holds it.
 pub fn Day.advance(edit self, hand: Vector?) -> List<Event> {
+  // No farmer takes up another habit, and no gate or bend is moved.
+  claim identical(@valley, old @valley)
+
+  // A field gains a drop at a time, so two can't share a stroke, or slip past a twentieth together.
+  claim every farm in 0..farm_count { @water.in_fields[farm] <= (old @water).in_fields[farm] + 1 }
+
   // No drop gets through a shut gate, and neither a field nor the sun gives one back.
   claim every farm in 0..farm_count {
     (old @gates)[farm] or @water.in_fields[farm] == (old @water).in_fields[farm]
