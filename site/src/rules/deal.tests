@@ -1,5 +1,6 @@
 import ./habits { Scene, gates_for }
 import ./herder { drops_needed }
+import ./sky
 import ./valley { Seed, Valley, last_seed }
 
 fn dealt(seed: Int) -> List<Habit> {
@@ -44,6 +45,36 @@ test "no valley's deal locks a farmer out of a fair share" {
     shares = shares_with_perfect_aim(village)
     expect shares.all(share => share >= 70) and shares.sum() <= 700
   }
+}
+
+// The same herder, but with the real clouds and wet feet, and gates that let in a drop every fourth
+// tick. Each second, the paddle comes to the sneaky farmer or leaves.
+fn shares_by_sunset(village: [Habit]) -> List<Size> {
+  needed = List.filled_by(7, farm => drops_needed(village, farm))
+  var shares: List<Size> = List.filled(7, 0), dry_at = List.filled(7, 0)
+  for tick in 0..7200 by 4 {
+    if shares.all(share => share >= 70) { break }
+    scene = Scene {
+      drops_in_field: shares,
+      has_wet_feet: dry_at.map(dry => tick < dry),
+      is_paddle_near: List.filled(7, tick / 30 % 2 == 0),
+      is_water_near: List.filled(7, true),
+      is_sun_hidden: sky.is_sun_hidden(tick),
+    }
+
+    for farm, is_open in gates_for(village, scene) {
+      if not is_open or shares[farm] >= needed[farm] { continue }
+      shares[farm] += 1
+      if shares[farm] % 20 == 0 { dry_at[farm] = tick + 150 }
+    }
+  }
+
+  shares
+}
+
+test "in every valley, the clouds and wet feet leave time for all seven shares" {
+  set_time_limit(2m)
+  for village in every_deal() { expect shares_by_sunset(village).all(share => share >= 70) }
 }
 
 test "every valley has the brief's three habits, and one that calls for overwatering" {
