@@ -11,13 +11,13 @@ fn after_seconds(seed: Seed, seconds: Int, hand: Vector? = none) -> Day {
 
 test "left alone, a valley doesn't share its water fairly" {
   set_time_limit(3m)
-  shares = after_seconds(each(1..=8), 240).water.in_fields
+  shares = after_seconds(each(1..=9), 240).water.in_fields
   expect shares[6] < 70 and shares.any(share => share > 140)
 }
 
 test "a herder with one paddle can give all seven a fair share" {
   set_time_limit(3m)
-  seed: Seed = each(1..=8)
+  seed: Seed = each(1..=9)
   var day = Day(Valley(seed))
   herd_all_day(edit day, winning_orders(seed))
   expect day.water.in_fields.all(share => share >= 70)

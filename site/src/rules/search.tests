@@ -19,18 +19,23 @@ pub fn winning_orders(seed: Seed) -> List<Order> {
     4 => [block(0, 3, 11)]
     5 => [dam(1, 34, 47), dam(5, 73, 96), block(2, 35, 54), block(1, 14, 32), dam(0, 28, 34)]
     6 => [block(0, 0, 19), dam(1, 30, 37), block(4, 97, 120)]
+    9 => [
+      dam(0, 13, 29), dam(5, 132, 163), block(2, 61, 86), block(2, 47, 61), block(3, 86, 92),
+      dam(2, 68, 74), dam(3, 48, 62), block(4, 72, 78), block(4, 62, 70),
+    ]
     else => []
   }
 }
 
 // To mend spoiled orders, set this to 600, and run
 //     stet test --optimized site/src/rules/search.tests --only mending
-// It fails with a valley's new orders, to write above. Set it back to 0 once it passes.
+// It fails with a valley's new orders, to write above. Set it back to 0 once it passes. From
+// nothing, valley 9 takes some 2,000 tries.
 const mending_tries = 0
 
 test "the winning orders need no mending" {
   set_time_limit(30m)
-  seed: Seed = each(1..=8)
+  seed: Seed = each(1..=9)
   expect find_orders(seed, winning_orders(seed), mending_tries) == winning_orders(seed)
 }
 
