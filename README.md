@@ -11,6 +11,18 @@ It's a web page written in Stet, whose pages are experimental. It has been tried
     stet prove
     stet release        # writes the site to site/dist
 
+## Questions for the owner
+
+- **Must every valley be winnable?** New valley picks from all 99,999, and nothing shows that each can
+  be won. A search found a win in 19 of the first 20. In valley 17, 2,000 tries left it 23 drops short,
+  though a person may do better. New valley could pick only from those with a known win.
+- **Should the page ask before it throws a day away?** Start over, another valley, Back and a reload
+  each drop the day in play, or a harvest picture that wasn't saved. Harvest now doesn't ask either.
+- **Should a flooded field's leaves stay countable?** Past about 14 they crowd together, so that the
+  stalk stays on its farm. Whose beans are taller can then be read only from the figures.
+- **Should the notebook have an eraser?** A guess that was checked and right stays inked in, so a second
+  player on the same browser sees it.
+
 ## How to play
 
 - Move the paddle with the mouse, a finger or the arrow keys. Click, tap or press S to slap the water.
@@ -30,11 +42,12 @@ It's a web page written in Stet, whose pages are experimental. It has been tried
 
 **Proved**
 
-The proofs cover the rules and where each farmer looks. They stop short of the drawing and the
+The proofs cover the rules, and where each farmer looks. They mostly stop short of the drawing and the
 controls, and don't say that the game never panics.
 
 - The drops in the canal, in the fields and lost to the sun always add up to 700, and no drop is in
   the canal twice.
+- No farmer's habit changes during a day.
 - At every tick, each gate is open exactly when its farmer's habit says so, and what the farmers go by
   is really so:
   - The beans are the accounts.
@@ -51,13 +64,17 @@ controls, and don't say that the game never panics.
 - No drop gets through a shut gate. Each drop that a field gains was in the canal, within 15 units of
   that field's gate, and is never in the canal again. Neither a field nor the sun gives one back. That
   an open gate does let drops in is only tested.
-- A tick reports each drop that enters a field, with the field's next stroke, and just those gates that
-  moved.
+- A field gains at most one drop in a tick. The tick reports that drop, with the field's next stroke,
+  and just those gates that moved.
 - Each of a field's drops has a stroke of its own: a cell of the field, and a coat. The first 70 are
   the first coat, and any more go over it. Drawing them is only tested.
 - In every valley, the patient habit is at the far end, beans are watched only from next door, and Rosa
   never watches a gate upstream. No two farmers wait for each other, and nor does a longer ring of them.
 - The day is judged a feast exactly when every field has at least 70.
+- A guess gets no mark until it's checked, and is then right exactly when it's the notebook's answer for
+  that habit. That those answers are worded rightly is only tested.
+- A note is played only after the speaker has said that it would be heard at once. That the speaker
+  reads the browser rightly was only tried by hand.
 
 **Only tested**
 
@@ -65,10 +82,10 @@ controls, and don't say that the game never panics.
   and nap in the bends, and each leaves the canal at most once.
 - A seed always gives the same valley, and other seeds give other habits and bends.
 - Each of the 99,999 valleys has the brief's three habits, and none locks a farmer out of a fair share.
-  That's for an imagined herder who has perfect aim, and never has to wait long for a cloud or dry feet.
-- A scripted player with one paddle wins valleys 1 to 8, none of which is won by leaving it alone. If a
+  That's for an imagined herder who has water at every gate and perfect aim, and waits for the real
+  clouds and dry feet.
+- A scripted player with one paddle wins valleys 1 to 9, none of which is won by leaving it alone. If a
   change to the drops' motion spoils its orders, site/src/rules/search.tests says how to find new ones.
-  Nothing shows that every valley can be won: 600 tries found that player no win in valley 9.
 - What the canvas shows, which tests read back from its pixels in a few valleys:
   - Pupils, sight lines and rings, in the frame in which each of the eight habits opens a gate, and in
     which it shuts one.
@@ -76,11 +93,15 @@ controls, and don't say that the game never panics.
     flood's coats take turns in three blues, so that each shows on the one under it.
   - The lettered figures and the sun's flecks, in both pictures.
   - Leaves, gates, the puddle and the cloud.
-- The controls, and the figures beside the picture.
+- The controls, with up to three fingers, and the figures beside the picture.
+- Guesses come back after a reload, and in another tab.
+- Which notes a field and a gate play.
+- On five sizes of screen, no banner covers the sun or a farmer's eyes.
 - On six sizes of phone screen, the whole valley and the Pause button are in view during play.
 
 The lettered words were only checked by eye, and no test counts the drops that are drawn in the canal.
-Nobody has listened to the sounds.
+Counted by hand in a pause, they matched the accounts. At dawn, a drop that jumps is also still drawn in
+the pond. Nobody has listened to the sounds.
 
 ## The code
 
