@@ -11,8 +11,14 @@ fn after_seconds(seed: Seed, seconds: Int, hand: Vector? = none) -> Day {
 
 test "left alone, a valley doesn't share its water fairly" {
   set_time_limit(3m)
-  shares = after_seconds(each(1..=9), 240).water.in_fields
+  shares = after_seconds(each(1..=8), 240).water.in_fields
   expect shares[6] < 70 and shares.any(share => share > 140)
+}
+
+test "left alone, valley 9 floods the far end, and leaves Bram with nothing" {
+  set_time_limit(2m)
+  shares = after_seconds(9, 240).water.in_fields
+  expect shares[6] > 140 and shares[3] == 0
 }
 
 test "a herder with one paddle can give all seven a fair share" {
