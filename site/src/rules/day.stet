@@ -152,6 +152,12 @@ pub fn Day.advance(edit self, hand: Vector?) -> List<Event> {
   }
 
   events.append(let_in(edit @water, edit @feet_dry_at, @valley, @gates, @tick))
+  prove every event in events {
+    if event is :entered(drop, farm, _) {
+      drop.position.distance_to(@valley.plots[farm].gate) < 15.0
+    }
+  }
+
   @scene = look_around(@valley, @water, @paddle, @feet_dry_at, @tick)
   were_open = replace(edit @gates, gates_for(@valley.habits, @scene))
   events.append(gate_moves(were_open, @gates))
