@@ -11,18 +11,6 @@ It's a web page written in Stet, whose pages are experimental. It has been tried
     stet prove
     stet release        # writes the site to site/dist
 
-## Questions for the owner
-
-- **Must every valley be winnable?** New valley picks from all 99,999, and nothing shows that each can
-  be won. A search found a win in 19 of the first 20. In valley 17, 2,000 tries left it 23 drops short,
-  though a person may do better. New valley could pick only from those with a known win.
-- **Should the page ask before it throws a day away?** Start over, another valley, Back and a reload
-  each drop the day in play, or a harvest picture that wasn't saved. Harvest now doesn't ask either.
-- **Should a flooded field's leaves stay countable?** Past about 14 they crowd together, so that the
-  stalk stays on its farm. Whose beans are taller can then be read only from the figures.
-- **Should the notebook have an eraser?** A guess that was checked and right stays inked in, so a second
-  player on the same browser sees it.
-
 ## How to play
 
 - Move the paddle with the mouse, a finger or the arrow keys. Click, tap or press S to slap the water.
@@ -32,11 +20,21 @@ It's a web page written in Stet, whose pages are experimental. It has been tried
 - Follow each farmer's eyes, and guess their habit in the notebook. Check says whether you're right.
   Your browser keeps your guesses for each valley. After a harvest you can ask for the answers, which
   show until the page is reloaded.
+- Erase guesses pauses the day and asks first. It then clears the guesses and marks of the valley on
+  show, for good, and hides its answers. Other valleys' guesses and the day are unchanged.
 - Beans grow a leaf for every 10 drops. One farmer in each valley opens only while a neighbor is two
   leaves ahead, so that neighbor has to be overwatered.
 - The day ends at sunset, when the canal is empty, or when you say, with a picture that you can save.
+- While a day is playing or paused, Start over, Go, New valley and Harvest now each pause it and ask
+  first. No, or Escape, leaves it paused and unchanged. Harvest now doesn't ask once all seven have 70,
+  and none of them asks at dawn or at the harvest. **Back and a reload never ask,** so they can lose a
+  day.
 - A valley's number is its seed, which reshuffles the habits and bends. It's in the address, as in
   `?valley=7`, so you can send one to a friend.
+- Not every valley need be winnable, but the game deals only those that are. New valley picks from a list
+  of at least 30, which has valley 1, and never picks the one on show. Each has been won with one paddle,
+  and none is won by leaving it alone, though Ines may get her share unaided. Any other number can be
+  typed or linked to, and has "No win is known for this valley." beside it.
 
 ## The rules that it keeps
 
