@@ -86,6 +86,19 @@ test "the page fits a phone, upright or sideways, with the whole valley in view 
   expect picture.width > 0.7 * F64(wide) or picture.height > 0.9 * F64(high)
 }
 
+test "on a sideways phone, the totals and the advice are in view during play" {
+  tab = open_valley()
+  tab.resize(844, 390)
+  tab.click("Let the water go")
+  wait(8s)
+  for target in [css("#valley"), "Pause", css(".accounts"), css(".advice")] {
+    expect is_on_screen(tab.bounding_box(target), 844, 390)
+  }
+
+  expect figures(tab, ".accounts b") == [673, 20, 7, 700]
+  expect tab.bounding_box(css("#valley")).height > 381.0
+}
+
 test "the page survives someone who presses things at random" {
   set_time_limit(4m)
   open_valley().run_random_steps(30)
