@@ -1,6 +1,6 @@
 import test_tabs { BoundingBox, BrowserTab, css, wait }
 
-import ./looking { color_at, figures, open_valley, shows, strokes_seen }
+import ./looking { color_at, figures, open_tablet, open_valley, shows, strokes_seen }
 import ./picture/fields { Patch, flood_blue }
 import ./picture/weather { sun_position, sun_yellow }
 import ./rules/day { Day }
@@ -97,6 +97,30 @@ test "on a sideways phone, the totals and the advice are in view during play" {
 
   expect figures(tab, ".accounts b") == [673, 20, 7, 700]
   expect tab.bounding_box(css("#valley")).height > 381.0
+}
+
+// Each screen's width and height, and how wide the valley has room to be there.
+const screens = [
+  (320, 568, 312), (360, 740, 352), (390, 664, 382), (568, 320, 401), (640, 360, 473),
+  (667, 375, 500), (740, 360, 523), (844, 340, 494), (844, 390, 568), (932, 430, 628),
+  (960, 700, 793), (980, 420, 589),
+]
+
+// The first advice is the longest, and by the second stop the figures have grown.
+test "on any phone, all that's needed in play is in view at once, and the valley is as large" {
+  set_time_limit(4m)
+  tab = if each(false, true) { open_tablet() } else { open_valley() }
+  tab.click("Let the water go")
+  for seconds in [1s, 30s] {
+    wait(seconds)
+    for (wide, high, valley_width) in screens {
+      tab.resize(wide, high)
+      boxes = tab.bounding_boxes(css("#valley, .controls button, .accounts span, .advice"))
+      expect boxes.size == 11 and boxes.all(box => is_on_screen(box, wide, high))
+      expect boxes.all(box => boxes.count(other => other.overlaps(box)) == 1)
+      expect tab.bounding_box(css("#valley")).width >= F64(valley_width)
+    }
+  }
 }
 
 test "the page survives someone who presses things at random" {
