@@ -95,7 +95,8 @@ controls, and don't say that the game never panics.
 - Guesses come back after a reload, and in another tab.
 - Which notes a field and a gate play.
 - On five sizes of screen, no banner covers the sun or a farmer's eyes.
-- On six sizes of phone screen, the whole valley and the Pause button are in view during play.
+- On twelve sizes of small screen, the whole valley, the buttons, the totals and the advice are in view
+  during play.
 
 The lettered words were only checked by eye, and no test counts the drops that are drawn in the canal.
 Counted by hand in a pause, they matched the accounts. At dawn, a drop that jumps is also still drawn in

@@ -112,15 +112,25 @@ button { border-radius: var(--hand-drawn) }
   .stage { position: relative; top: 0 }
 }
 
-/* A phone on its side has no room above the picture, so the buttons go beside it. */
+/* A phone on its side has no room above the picture, so the buttons, the totals and the advice go
+   beside it, in all the width that it leaves. */
 @media (max-width: 60rem) and (orientation: landscape) {
   main {
     grid-template:
-      "stage header"
-      "side side"
-      / minmax(0, calc((100dvh - 0.5rem) * 1280 / 860)) 9.5rem;
-    column-gap: 0.4rem;
+      "stage header" auto
+      "stage accounts" auto
+      "stage advice" 1fr
+      / minmax(0, calc((100dvh - 0.5rem) * 1280 / 860)) minmax(9.5rem, 1fr);
+    gap: 0.3rem 0.4rem;
   }
 
-  main > header { align-content: start }
+  main > header { gap: 0.3rem }
+  main > aside { display: contents }
+  main > aside > * { grid-column: 1 / -1 }
+  h1 canvas { width: 9.5rem }
+  .controls > .small { padding-inline: 0.2rem; font-size: 0.75rem }
+  .accounts { grid-area: accounts; font-size: 0.75rem }
+  .accounts span { font-size: 0.7rem; line-height: 1.1 }
+  .accounts b { font-size: 0.9rem }
+  .advice { grid-area: advice; align-self: start; padding: 0.25rem 0.4rem; font-size: 0.75rem; line-height: 1.25 }
 }
