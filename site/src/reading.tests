@@ -41,6 +41,11 @@ pub fn flecks_seen(tab: BrowserTab, sun: Vector, scale: F64) -> Int {
   }
 }
 
+// Water is pale, so this much blue is a drop's body.
+pub fn is_drop_blue(tab: BrowserTab, point: Vector) -> Bool {
+  colors_around(tab, point).any(color => color.r < 150 and color.b > color.r + 60)
+}
+
 // How anyone would write the digits. They owe nothing to the picture's own, which they check.
 const digit_shapes: List<Text> = [
   ".###.  ..#..  .###.  ####.  ...#.  #####  ..##.  #####  .###.  .###.",
