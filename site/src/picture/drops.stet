@@ -52,6 +52,9 @@ pub fn Stamps.stamp(self, crayon: Crayon, id: Int, pose: Pose, at: Vector) {
 // The herd is drawn as it was `lag` seconds before the latest tick, so that it moves smoothly on a
 // screen that's faster than the ticks.
 pub fn Stamps.draw_herd(self, crayon: Crayon, today: Day, lag: F64, seconds: F64) {
+  claim every drop in today.water.in_canal { Stamps.stamp(id: drop.id) called }
+  claim Stamps.stamp.calls.size == today.water.in_canal.size
+
   for drop in today.water.in_canal {
     beat = (seconds * 8.0 + F64(drop.id) * 0.37).to_int_clamped(0)
     pose: Pose = if drop.velocity.length() > 85.0 {

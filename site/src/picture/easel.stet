@@ -49,6 +49,10 @@ pub fn scale_for(canvas: HTMLCanvasElement) -> F64 {
 }
 
 pub fn Easel.draw(self, today: Day, news: [News], hand: Vector?, lag: F64, seconds: F64) {
+  // Each drop in the canal is drawn, and there's one more stamp for each that's flying out of it.
+  claim every drop in today.water.in_canal { Stamps.stamp(id: drop.id) called }
+  claim Stamps.stamp.calls.size == today.water.in_canal.size + leaps.drops_in_the_air(news)
+
   @crayon.pen.draw_image(@backdrop, 0, 0, width, height)
   weather.draw_weather(@crayon, today.tick, today.water.lost_to_sun, seconds)
   for farm in 0..farm_count { Farmyard { today, news, farm, seconds }.draw_crop(@crayon) }

@@ -21,7 +21,15 @@ pub fn still_leaping(news: [News], farm: Farm) -> Size {
   )
 }
 
+pub spec fn drops_in_the_air(news: [News]) -> Int {
+  news.count(
+    item => item.event is :evaporated(_) or (item.event is :entered(_, _, _) and item.age < 0.5)
+  )
+}
+
 pub fn draw_leaps(crayon: Crayon, stamps: Stamps, today: Day, news: [News]) {
+  claim Stamps.stamp.calls.size == drops_in_the_air(news)
+
   for item in news {
     match item.event {
       :entered(drop, farm, stroke) if item.age < leap_seconds => {
