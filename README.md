@@ -99,8 +99,7 @@ controls, and don't say that the game never panics.
   during play.
 
 The lettered words were only checked by eye, and no test counts the drops that are drawn in the canal.
-Counted by hand in a pause, they matched the accounts. At dawn, a drop that jumps is also still drawn in
-the pond. Nobody has listened to the sounds.
+Counted by hand in a pause, they matched the accounts. Nobody has listened to the sounds.
 
 ## The code
 

@@ -4,6 +4,7 @@ import browser
 
 import ../rules/day { Day }
 import ../rules/vector { Vector, heading, xy }
+import ../rules/water { Drop }
 import ./crayon { Crayon, drop_blue, jitter, new_sheet, wobble }
 
 const navy = "#15397f"
@@ -55,7 +56,18 @@ pub fn Stamps.draw_herd(self, crayon: Crayon, today: Day, lag: F64, seconds: F64
   claim every drop in today.water.in_canal { Stamps.stamp(id: drop.id) called }
   claim Stamps.stamp.calls.size == today.water.in_canal.size
 
-  for drop in today.water.in_canal {
+  var jumping = List<(Drop, F64)>()
+  for index, drop in today.water.in_canal {
+    invariant Stamps.stamp.calls.size + jumping.size == index
+    invariant every done in today.water.in_canal[..index] {
+      Stamps.stamp(id: done.id) called or jumping.any(it => it.0.id == done.id)
+    }
+
+    if today.tick == 0 and jump_of(drop, seconds) is some(part) {
+      jumping.push((drop, part))
+      continue
+    }
+
     beat = (seconds * 8.0 + F64(drop.id) * 0.37).to_int_clamped(0)
     pose: Pose = if drop.velocity.length() > 85.0 {
       if beat % 2 == 0 { :bolting_left } else { :bolting_right }
@@ -67,13 +79,9 @@ pub fn Stamps.draw_herd(self, crayon: Crayon, today: Day, lag: F64, seconds: F64
 
     @stamp(crayon, drop.id, pose, drop.position - drop.velocity * lag)
   }
-}
 
-// Until they're let go, the drops take turns to jump out of the crowd and see what's going on.
-pub fn Stamps.draw_impatience(self, crayon: Crayon, today: Day, seconds: F64) {
-  for drop in today.water.in_canal {
-    part = (seconds * 0.7 + F64(drop.id) * 17.37).floor_mod(36.0)
-    if part >= 1.0 { continue }
+  // Those that jump go over the rest.
+  for (drop, part) in jumping {
     rise = 4.0 * part * (1.0 - part)
     pose: Pose = if part < 0.5 { :bolting_left } else { :bolting_right }
     crayon.at(
@@ -82,6 +90,13 @@ pub fn Stamps.draw_impatience(self, crayon: Crayon, today: Day, seconds: F64) {
       scale: 1.0 + 1.5 * rise,
     )
   }
+}
+
+// Until they're let go, the drops take turns to jump out of the crowd and see what's going on. This
+// gives how far through its jump a drop is, from 0 to 1.
+fn jump_of(drop: Drop, seconds: F64) -> F64? {
+  part = (seconds * 0.7 + F64(drop.id) * 17.37).floor_mod(36.0)
+  if part < 1.0 { part } else { none }
 }
 
 fn scribble_drop(crayon: Crayon, variant: Size, pose: Pose) {

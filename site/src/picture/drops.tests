@@ -1,4 +1,4 @@
-import test_tabs { becomes_true, wait }
+import test_tabs { wait }
 
 import ../looking { open_valley }
 import ../reading { is_drop_blue }
@@ -14,9 +14,19 @@ test "at dawn, a drop that jumps leaves its place in the pond empty" {
   waiting = Day(Valley(1)).water.in_canal
   outermost = waiting.max_by(drop => drop.position.x) else panic("there are 700")
   its_side = outermost.position + xy(3.0, -2.0)
-  expect is_drop_blue(tab, its_side)
 
-  // Each drop's turn comes round in under a minute.
-  expect becomes_true(1m, () => not is_drop_blue(tab, its_side))
-  expect becomes_true(2s, () => is_drop_blue(tab, its_side))
+  // Each drop's turn comes round in 52 seconds, and it's in the air for five of these frames.
+  frames = List.filled_by(52 * 4, _ => {
+    wait(250ms)
+    is_drop_blue(tab, its_side)
+  })
+
+  // Another drop's white rim may pass over the place, but only for a frame.
+  var empty = 0, longest = 0
+  for is_there in frames {
+    empty = if is_there { 0 } else { empty + 1 }
+    longest = max(longest, empty)
+  }
+
+  expect longest == 5
 }

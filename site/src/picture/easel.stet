@@ -64,7 +64,6 @@ pub fn Easel.draw(self, today: Day, news: [News], hand: Vector?, lag: F64, secon
   }
 
   for farm in 0..farm_count { Farmyard { today, news, farm, seconds }.draw_keeper(@crayon) }
-  if today.tick == 0 { @stamps.draw_impatience(@crayon, today, seconds) }
   leaps.draw_leaps(@crayon, @stamps, today, news)
   if hand is some(at) { blade.draw_paddle(@crayon, today.paddle, at) }
   @crayon.pen.draw_image(@grain, 0, 0, width, height)
