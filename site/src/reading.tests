@@ -2,7 +2,7 @@
 import test_tabs { BrowserTab }
 
 import ./looking { color_at, colors_around, is_like, shows }
-import ./picture/crayon { drop_blue }
+import ./picture/crayon { drop_blue, ink, leaf_green }
 import ./picture/fields { Patch, flood_blues }
 import ./rules/strokes { Slot }
 import ./rules/vector { Vector, heading, xy }
@@ -39,6 +39,30 @@ pub fn flecks_seen(tab: BrowserTab, sun: Vector, scale: F64) -> Int {
 
     count += 1
   }
+}
+
+// A stalk's count of leaves: the number that's lettered on it, or else the leaves that stand apart.
+pub fn stalk_seen(tab: BrowserTab, foot: Vector, scale: F64) -> Int {
+  lettered = read_line(tab, "##", foot - xy(0.0, 64.0 * scale), 16.0 * scale, ink)
+  lettered.to_int() else [-17.0, 17.0].sum(x => leaves_up(tab, foot + xy(x * scale, 0.0), scale))
+}
+
+// Goes up beside a stalk, where only its leaves reach. A leaf is a patch of green that's thicker than
+// a blade of grass, and ends at a gap that's wider than a fleck of the paper.
+fn leaves_up(tab: BrowserTab, from: Vector, scale: F64) -> Int {
+  var leaves = 0, green = 0, gap = 0
+  for height in 12..145 {
+    color = color_at(tab, from - xy(0.0, F64(height) * scale))
+    if is_like(color, "#63bb4a") or is_like(color, leaf_green) {
+      (green, gap) = (green + 1, 0)
+      if green == 5 { leaves += 1 }
+    } else {
+      gap += 1
+      if gap == 3 { green = 0 }
+    }
+  }
+
+  leaves
 }
 
 // Water is pale, so this much blue is a drop's body.
