@@ -76,33 +76,35 @@ pub fn stalk_height(leaves: Int) -> F64 {
 
 // A beanpole whose top marks a fair share, with its foot at the origin.
 pub fn draw_beans(crayon: Crayon, drops: Size, color: Str, seconds: F64) {
-  leaves = leaves_for(drops)
+  joints = joints_of(leaves_for(drops), seconds)
   crayon.line([Vector {}, xy(1.0, -stalk_height(rows))], wood, 3.0)
-  joints = List.filled_by(leaves + 1, joint => {
+  crayon.line([Vector {}] + joints, leaf_green, 3.2)
+  for index, leaf in leaves_on(joints) {
+    crayon.shape(leaf, "#63bb4a", outline: leaf_green)
+    if drops >= fair_share and index < rows {
+      draw_pod(crayon, joints[index + 1], side_of(index), color)
+    }
+  }
+}
+
+// Where the stalk bends, from the ground up. Each joint but the first has a leaf.
+fn joints_of(leaves: Size, seconds: F64) -> List<Vector> {
+  List.filled_by(leaves + 1, joint => {
     sway = (seconds * 1.6).sin() * stalk_height(joint) * 0.02
     xy(side_of(joint) * 3.5 + sway, -stalk_height(joint))
   })
-
-  crayon.line([Vector {}] + joints, leaf_green, 3.2)
-  for leaf in 1..=leaves {
-    draw_leaf(crayon, joints[leaf], side_of(leaf))
-    if drops >= fair_share and leaf <= rows {
-      draw_pod(crayon, joints[leaf], -side_of(leaf), color)
-    }
-  }
 }
 
 fn side_of(joint: Int) -> F64 {
   if joint % 2 == 0 { 1.0 } else { -1.0 }
 }
 
-fn draw_leaf(crayon: Crayon, stem: Vector, side: F64) {
+// The outline of each leaf.
+fn leaves_on(joints: [Vector]) -> List<List<Vector>> {
   blade = [Vector {}, xy(2.0, -7.0), xy(9.0, -9.0), xy(18.0, -5.0), xy(12.0, 3.0), xy(5.0, 4.0)]
-  crayon.shape(
-    blade.map(point => stem + xy(point.x * side, point.y)),
-    "#63bb4a",
-    outline: leaf_green,
-  )
+  List.filled_by(joints.size - 1, index => {
+    blade.map(point => joints[index + 1] + xy(point.x * side_of(index + 1), point.y))
+  })
 }
 
 fn draw_pod(crayon: Crayon, stem: Vector, side: F64, color: Str) {
