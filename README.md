@@ -23,7 +23,8 @@ It's a web page written in Stet, whose pages are experimental. It has been tried
 - Erase guesses pauses the day and asks first. It then clears the guesses and marks of the valley on
   show, for good, and hides its answers. Other valleys' guesses and the day are unchanged.
 - Beans grow a leaf for every 10 drops. One farmer in each valley opens only while a neighbor is two
-  leaves ahead, so that neighbor has to be overwatered.
+  leaves ahead, so that neighbor has to be overwatered. A stalk with more than 14 leaves shows 14, and
+  wears a tag with its count.
 - The day ends at sunset, when the canal is empty, or when you say, with a picture that you can save.
 - While a day is playing or paused, Start over, Go, New valley and Harvest now each pause it and ask
   first. No, or Escape, leaves it paused and unchanged. Harvest now doesn't ask once all seven have 70,
@@ -90,7 +91,9 @@ controls, and don't say that the game never panics.
   - Every field's strokes, in the valley and in the harvest picture, as far as a field's 322nd. A
     flood's coats take turns in three blues, so that each shows on the one under it.
   - The lettered figures and the sun's flecks, in both pictures.
-  - Leaves, gates, the puddle and the cloud.
+  - Each count of leaves up to 21, and 28, which is also read in the harvest picture.
+  - Gates, the puddle and the cloud.
+- No two leaves of a stalk touch, and no leaf is over the canal, up to the 70 that a field could grow.
 - The controls, with up to three fingers, and the figures beside the picture.
 - Guesses come back after a reload, and in another tab.
 - Which notes a field and a gate play.

@@ -1,5 +1,5 @@
 // Reads the accounts off a picture, from its pixels alone.
-import test_tabs { BrowserTab }
+import test_tabs { BrowserTab, TestColor }
 
 import ./looking { color_at, colors_around, is_like, shows }
 import ./picture/crayon { drop_blue, ink, leaf_green }
@@ -44,7 +44,7 @@ pub fn flecks_seen(tab: BrowserTab, sun: Vector, scale: F64) -> Int {
 // A stalk's count of leaves: the number that's lettered on it, or else the leaves that stand apart.
 pub fn stalk_seen(tab: BrowserTab, foot: Vector, scale: F64) -> Int {
   lettered = read_line(tab, "##", foot - xy(0.0, 64.0 * scale), 16.0 * scale, ink)
-  lettered.to_int() else [-17.0, 17.0].sum(x => leaves_up(tab, foot + xy(x * scale, 0.0), scale))
+  lettered.to_int() else [-18.0, 18.0].sum(x => leaves_up(tab, foot + xy(x * scale, 0.0), scale))
 }
 
 // Goes up beside a stalk, where only its leaves reach. A leaf is a patch of green that's thicker than
@@ -52,8 +52,8 @@ pub fn stalk_seen(tab: BrowserTab, foot: Vector, scale: F64) -> Int {
 fn leaves_up(tab: BrowserTab, from: Vector, scale: F64) -> Int {
   var leaves = 0, green = 0, gap = 0
   for height in 12..145 {
-    color = color_at(tab, from - xy(0.0, F64(height) * scale))
-    if is_like(color, "#63bb4a") or is_like(color, leaf_green) {
+    at = from - xy(0.0, F64(height) * scale)
+    if [-1.0, 1.0].any(x => is_leaf_green(color_at(tab, at + xy(x * scale, 0.0)))) {
       (green, gap) = (green + 1, 0)
       if green == 5 { leaves += 1 }
     } else {
@@ -64,6 +64,8 @@ fn leaves_up(tab: BrowserTab, from: Vector, scale: F64) -> Int {
 
   leaves
 }
+
+fn is_leaf_green(color: TestColor) -> Bool { is_like(color, "#63bb4a") or is_like(color, leaf_green) }
 
 // Water is pale, so this much blue is a drop's body.
 pub fn is_drop_blue(tab: BrowserTab, point: Vector) -> Bool {

@@ -5,7 +5,8 @@ import ../rules/strokes { Slot, columns, rows, slot_of }
 import ../rules/valley { Valley }
 import ../rules/vector { Vector, heading, xy }
 import ../rules/water { Farm, fair_share }
-import ./crayon { Crayon, jitter, leaf_green, wood }
+import ./crayon { Crayon, jitter, leaf_green, oval, paper, wood }
+import ./lettering { write }
 
 pub const flood_blue = "#1450c8"
 
@@ -14,6 +15,11 @@ pub const flood_blue = "#1450c8"
 pub const flood_blues: List<Text> = [flood_blue, "#74c4fa", "#0a2470"]
 
 const cell = xy(16.0, 14.0)
+const leaf_step = 13.0
+
+// A stalk has no room to keep more leaves apart, so one that has more wears its count on a tag.
+const most_leaves_drawn = 14
+const tag_center = xy(0.0, -64.0)
 
 // These are measured as `Valley.on_farm` takes them.
 pub const field_foot = xy(0.0, -56.0)
@@ -67,31 +73,47 @@ test "up to a field's 700th drop, no coat has the color of the two under it" {
   }
 }
 
-// A stalk grows a step for each leaf. Past a fair share the steps shrink, so that it stays on its
-// farm.
+// A stalk grows a step for each leaf. Past a fair share the steps shrink, and then they stop, so
+// that it stays clear of the canal above it.
 pub fn stalk_height(leaves: Int) -> F64 {
-  extra = F64(max(leaves - rows, 0))
-  8.0 + 13.0 * F64(min(leaves, rows)) + 70.0 * extra / (extra + 5.0)
+  extra = F64(leaves.clamp(rows, most_leaves_drawn) - rows)
+  8.0 + leaf_step * F64(min(leaves, rows)) + 34.0 * extra / (extra + 3.0)
 }
 
 // A beanpole whose top marks a fair share, with its foot at the origin.
 pub fn draw_beans(crayon: Crayon, drops: Size, color: Str, seconds: F64) {
-  joints = joints_of(leaves_for(drops), seconds)
+  leaves = leaves_for(drops)
+  joints = joints_of(leaves, seconds)
   crayon.line([Vector {}, xy(1.0, -stalk_height(rows))], wood, 3.0)
   crayon.line([Vector {}] + joints, leaf_green, 3.2)
-  for index, leaf in leaves_on(joints) {
-    crayon.shape(leaf, "#63bb4a", outline: leaf_green)
-    if drops >= fair_share and index < rows {
-      draw_pod(crayon, joints[index + 1], side_of(index), color)
+  if drops >= fair_share {
+    // The pods shrink as the leaves close up, since green ones would fill the gaps.
+    room = (joints[1].y - joints[2].y) / leaf_step
+    for joint in 1..=rows {
+      crayon.at(joints[joint], () => draw_pod(crayon, -side_of(joint), color), scale: room)
     }
+  }
+
+  for leaf in leaves_on(joints) { crayon.shape(leaf, "#63bb4a", outline: leaf_green) }
+  if leaves > most_leaves_drawn {
+    crayon.shape(oval(tag_center, xy(20.0, 15.0)), paper, outline: wood)
+    write(crayon, "{leaves}", tag_center, 16.0)
   }
 }
 
-// Where the stalk bends, from the ground up. Each joint but the first has a leaf.
+// Where the stalk bends, from the ground up. Each joint but the first has a leaf, and those are
+// evenly spaced up to the top.
 fn joints_of(leaves: Size, seconds: F64) -> List<Vector> {
-  List.filled_by(leaves + 1, joint => {
-    sway = (seconds * 1.6).sin() * stalk_height(joint) * 0.02
-    xy(side_of(joint) * 3.5 + sway, -stalk_height(joint))
+  (lowest, top, drawn) = (stalk_height(1), stalk_height(leaves), min(leaves, most_leaves_drawn))
+  List.filled_by(drawn + 1, joint => {
+    height = if joint <= 1 {
+      stalk_height(joint)
+    } else {
+      lowest + (top - lowest) * F64(joint - 1) / F64(drawn - 1)
+    }
+
+    sway = (seconds * 1.6).sin() * height * 0.02
+    xy(side_of(joint) * 3.5 + sway, -height)
   })
 }
 
@@ -107,12 +129,6 @@ fn leaves_on(joints: [Vector]) -> List<List<Vector>> {
   })
 }
 
-fn draw_pod(crayon: Crayon, stem: Vector, side: F64, color: Str) {
-  crayon.line(
-    [xy(5.0, 0.0), xy(11.0, 2.0), xy(15.0, 8.0)].map(
-      point => stem + xy(point.x * side, point.y - 5.0)
-    ),
-    color,
-    4.6,
-  )
+fn draw_pod(crayon: Crayon, side: F64, color: Str) {
+  crayon.line([xy(side * 5.0, -5.0), xy(side * 11.0, -3.0), xy(side * 15.0, 3.0)], color, 4.6)
 }

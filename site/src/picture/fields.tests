@@ -71,6 +71,14 @@ fn is_over_water(place: Valley, point: Vector) -> Bool {
 type Leaves = Int where 0 <= it <= 70
 
 test "no leaf is over the canal, or off the picture" (seed: Seed, some_count: Leaves) {
+  expect_leaves_on_land(seed, some_count)
+}
+
+test "nor in the valleys where the canal comes closest to Priya's stalk and to Bram's" {
+  expect_leaves_on_land(each(6076, 11605), 14)
+}
+
+fn expect_leaves_on_land(seed: Seed, some_count: Leaves) {
   place = Valley(seed)
   for farm in 0..7 {
     for (count, seconds) in [(some_count, 0.0), (70, gusts[0]), (70, gusts[1])] {

@@ -81,14 +81,16 @@ fn draw_bunting(sheet: Crayon, shares: [Size]) {
 fn draw_neighbor(sheet: Crayon, shares: [Size], farm: Farm) {
   (who, drops, x) = (neighbor_at(farm), shares[farm], middle_of(farm))
   sheet.at(
-    xy(x + 42.0, ground_y),
-    () => draw_beans(sheet, drops, who.color, F64(farm)),
-    scale: 2.25,
-  )
-  sheet.at(
     xy(x - 38.0, ground_y),
     () => draw_farmer(sheet, who, stance_of(shares, farm)),
     scale: 1.55,
+  )
+
+  // The beans go in front, so that no hat or hand hides a leaf.
+  sheet.at(
+    xy(x + 42.0, ground_y),
+    () => draw_beans(sheet, drops, who.color, F64(farm)),
+    scale: 2.25,
   )
   sheet.at(xy(x + 34.0, ground_y + 6.0), () => draw_basket(sheet, who, drops))
   patch_of(farm).draw_soil(sheet)
