@@ -67,6 +67,9 @@ controls, and don't say that the game never panics.
   and just those gates that moved.
 - Each of a field's drops has a stroke of its own: a cell of the field, and a coat. The first 70 are
   the first coat, and any more go over it. Drawing them is only tested.
+- Each drop in the canal is stamped on the picture once, at any moment of dawn, in play and in the
+  harvest picture. The only other stamps are one for each drop that's flying to a field or the sun.
+  That a stamp shows, and in the right place, is only tested.
 - In every valley, the patient habit is at the far end, beans are watched only from next door, and Rosa
   never watches a gate upstream. No two farmers wait for each other, and nor does a longer ring of them.
 - The day is judged a feast exactly when every field has at least 70.
@@ -91,6 +94,7 @@ controls, and don't say that the game never panics.
   - Every field's strokes, in the valley and in the harvest picture, as far as a field's 322nd. A
     flood's coats take turns in three blues, so that each shows on the one under it.
   - The lettered figures and the sun's flecks, in both pictures.
+  - A drop at the place of each of 191, in both pictures, and the gap that one leaves as it jumps at dawn.
   - Each count of leaves up to 21, and 28, which is also read in the harvest picture.
   - Gates, the puddle and the cloud.
 - No two leaves of a stalk touch, and no leaf is over the canal, up to the 70 that a field could grow.
@@ -101,8 +105,7 @@ controls, and don't say that the game never panics.
 - On twelve sizes of small screen, the whole valley, the buttons, the totals and the advice are in view
   during play.
 
-The lettered words were only checked by eye, and no test counts the drops that are drawn in the canal.
-Counted by hand in a pause, they matched the accounts. Nobody has listened to the sounds.
+The lettered words were only checked by eye. Nobody has listened to the sounds.
 
 ## The code
 

@@ -47,8 +47,8 @@ pub fn stalk_seen(tab: BrowserTab, foot: Vector, scale: F64) -> Int {
   lettered.to_int() else [-18.0, 18.0].sum(x => leaves_up(tab, foot + xy(x * scale, 0.0), scale))
 }
 
-// Goes up beside a stalk, where only its leaves reach. A leaf is a patch of green that's thicker than
-// a blade of grass, and ends at a gap that's wider than a fleck of the paper.
+// Goes up beside a stalk, where only its leaves reach. A leaf is a patch of green that's thicker
+// than a blade of grass, and ends at a gap that's wider than a fleck of the paper.
 fn leaves_up(tab: BrowserTab, from: Vector, scale: F64) -> Int {
   var leaves = 0, green = 0, gap = 0
   for height in 12..145 {
@@ -65,11 +65,18 @@ fn leaves_up(tab: BrowserTab, from: Vector, scale: F64) -> Int {
   leaves
 }
 
-fn is_leaf_green(color: TestColor) -> Bool { is_like(color, "#63bb4a") or is_like(color, leaf_green) }
+fn is_leaf_green(color: TestColor) -> Bool {
+  is_like(color, "#63bb4a") or is_like(color, leaf_green)
+}
 
 // Water is pale, so this much blue is a drop's body.
 pub fn is_drop_blue(tab: BrowserTab, point: Vector) -> Bool {
   colors_around(tab, point).any(color => color.r < 150 and color.b > color.r + 60)
+}
+
+// How many of these places have a drop standing on them. In a crowd, one may stand in for another.
+pub fn drops_seen_at(tab: BrowserTab, places: [Vector]) -> Int {
+  places.count(place => [xy(0.0, 0.0), xy(0.0, -7.0)].any(part => is_drop_blue(tab, place + part)))
 }
 
 // How anyone would write the digits. They owe nothing to the picture's own, which they check.

@@ -33,6 +33,11 @@ pub fn Sitting.play_seconds(edit self, seconds: Int) {
   @let_page_catch_up(seconds * 4)
 }
 
+// Where each drop in the canal is in this frame, which falls between two ticks.
+pub fn Sitting.places_of_drops(self) -> List<Vector> {
+  @today.water.in_canal.map(drop => drop.position + drop.velocity * @seconds_owed)
+}
+
 // Plays up to the next frame in which a gate moves, and gives the farms whose gates did.
 pub fn Sitting.play_until_gates_move(edit self) -> List<Farm> {
   var moved = List<Farm>(), frames = 0

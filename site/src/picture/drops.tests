@@ -1,8 +1,10 @@
 import test_tabs { wait }
 
 import ../looking { open_valley }
-import ../reading { is_drop_blue }
+import ../reading { drops_seen_at, is_drop_blue }
 import ../rules/valley { Valley }
+import ../sitting { Sitting }
+import ./harvest_picture { bed_of }
 
 with test_tabs
 
@@ -29,4 +31,18 @@ test "at dawn, a drop that jumps leaves its place in the pond empty" {
   }
 
   expect longest == 5
+}
+
+test "each of the 191 drops left in the canal is seen, in the valley and in the harvest picture" {
+  set_time_limit(5m)
+  var sitting = Sitting(2)
+  sitting.play_seconds(100)
+  (tab, water) = (sitting.tab, sitting.today.water)
+  expect water.in_canal.size == 191 and water.lost_to_sun == 40
+  expect drops_seen_at(tab, sitting.places_of_drops()) == 191
+
+  // The herd left the pond long ago.
+  expect drops_seen_at(tab, Day(Valley(2)).water.in_canal[..50].map(drop => drop.position)) == 0
+  tab.click("Harvest now")
+  expect drops_seen_at(tab, List.filled_by(191, index => bed_of(index, 191))) == 191
 }

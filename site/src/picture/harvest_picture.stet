@@ -18,6 +18,10 @@ const ground_y = 560.0
 const scale = 2.0
 
 pub fn paint_harvest(canvas: HTMLCanvasElement, water: Water, seed: Seed) {
+  // Each drop in the canal is drawn once.
+  claim every drop in water.in_canal { Stamps.stamp(id: drop.id) called }
+  claim Stamps.stamp.calls.size == water.in_canal.size
+
   sheet = crayon.on_canvas(canvas, width, height, scale)
   draw_sunset(sheet, water.lost_to_sun)
   draw_bunting(sheet, water.in_fields)
@@ -130,6 +134,11 @@ fn draw_basket(sheet: Crayon, who: Neighbor, drops: Size) {
   )
 }
 
+// The drops that were left in the canal sleep in a row along the bottom.
+pub fn bed_of(index: Size, count: Size) -> Vector {
+  xy(15.0 + (width - 30.0) * (F64(index) + 0.5) / F64(count), 786.0 + 17.0 * wobble(index))
+}
+
 fn draw_leftovers(sheet: Crayon, leftovers: [Drop]) {
   sheet.shape(
     wavy_edge(752.0, 4.0) + wavy_edge(810.0, 4.0).reversed(),
@@ -139,7 +148,6 @@ fn draw_leftovers(sheet: Crayon, leftovers: [Drop]) {
   )
   stamps = Stamps()
   for i, drop in leftovers {
-    x = 15.0 + (width - 30.0) * (F64(i) + 0.5) / F64(leftovers.size)
-    stamps.stamp(sheet, drop.id, :asleep, xy(x, 786.0 + 17.0 * wobble(i)))
+    stamps.stamp(sheet, drop.id, :asleep, bed_of(i, leftovers.size))
   }
 }
