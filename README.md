@@ -96,6 +96,7 @@ controls, and don't say that the game never panics.
   - The lettered figures and the sun's flecks, in both pictures.
   - A drop at the place of each of 191, in both pictures, and the gap that one leaves as it jumps at dawn.
   - Each count of leaves up to 21, and 28, which is also read in the harvest picture.
+  - The words of the harvest's verdict, and of a farmer's cry.
   - Gates, the puddle and the cloud.
 - No two leaves of a stalk touch, and no leaf is over the canal, up to the 70 that a field could grow.
 - The controls, with up to three fingers, and the figures beside the picture.
@@ -105,7 +106,7 @@ controls, and don't say that the game never panics.
 - On twelve sizes of small screen, the whole valley, the buttons, the totals and the advice are in view
   during play.
 
-The lettered words were only checked by eye. Nobody has listened to the sounds.
+The other lettered words were only checked by eye. Nobody has listened to the sounds.
 
 ## The code
 

@@ -1,11 +1,14 @@
-import test_tabs { css, role, wait }
+import test_tabs { BrowserTab, css, role, wait }
 
 import ./looking { figures, open_valley, strokes_seen }
 import ./picture/fields { flood_blue }
 import ./picture/harvest_picture { patch_of }
+import ./reading { read_words }
 import ./rules/day { Day }
 import ./rules/neighbors { neighbor_at }
 import ./rules/valley { Valley }
+import ./rules/vector { xy }
+import ./sitting { Sitting }
 
 with test_tabs
 
@@ -65,4 +68,24 @@ test "starting over while drops are in the air leaves the fields bare" {
   tab.double_click("Start over")
   wait(250ms)
   expect strokes_seen(tab, fields.Patch.on_farm(Valley(1), 0), neighbor_at(0).color) == 0
+}
+
+fn expect_headline(tab: BrowserTab, words: Str) {
+  expect read_words(tab, words.size, xy(560.0, 102.0), 44.0, "#b3341f") == words
+}
+
+test "the picture says that Ines is still waiting when she is" {
+  set_time_limit(5m)
+  var sitting = Sitting(2)
+  sitting.play_seconds(100)
+  sitting.tab.click("Harvest now")
+  expect_headline(sitting.tab, "INES IS STILL WAITING")
+}
+
+test "the picture says that Ines got her share when she did, and others didn't" {
+  set_time_limit(5m)
+  var sitting = Sitting(9)
+  while sitting.today.water.in_fields[6] < 70 { sitting.play_seconds(10) }
+  sitting.tab.click("Harvest now")
+  expect_headline(sitting.tab, "INES GOT HER SHARE")
 }

@@ -79,7 +79,7 @@ pub fn drops_seen_at(tab: BrowserTab, places: [Vector]) -> Int {
   places.count(place => [xy(0.0, 0.0), xy(0.0, -7.0)].any(part => is_drop_blue(tab, place + part)))
 }
 
-// How anyone would write the digits. They owe nothing to the picture's own, which they check.
+// How anyone would write the digits and letters. They owe nothing to the picture's own, which they check.
 const digit_shapes: List<Text> = [
   ".###.  ..#..  .###.  ####.  ...#.  #####  ..##.  #####  .###.  .###.",
   "#...#  .##..  #...#  ....#  ..##.  #....  .#...  ....#  #...#  #...#",
@@ -90,58 +90,97 @@ const digit_shapes: List<Text> = [
   ".###.  ..#..  #####  ####.  ...#.  ####.  .###.  .#...  .###.  .##..",
 ]
 
-// Gives `wording` with each # replaced by the digit that's lettered in its place, or by ? if that
-// place has none. The words only say where to look, and aren't read.
+const letter_shapes: List<Text> = [
+  "..#..  ####.  ..###  ###..  #####  #####  ..###  #...#  .###.",
+  "..#..  #...#  .#...  #..#.  #....  #....  .#...  #...#  ..#..",
+  ".#.#.  #...#  #....  #...#  #....  #....  #....  #...#  ..#..",
+  ".#.#.  ####.  #....  #...#  ####.  ####.  #....  #####  ..#..",
+  "#####  #...#  #....  #...#  #....  #....  #.###  #...#  ..#..",
+  "#...#  #...#  .#...  #..#.  #....  #....  .#..#  #...#  ..#..",
+  "#...#  ####.  ..###  ###..  #####  #....  ..###  #...#  .###.",
+
+  "...#.  #...#  #....  #...#  #...#  .###.  ####.  .###.  ####.",
+  "...#.  #..#.  #....  ##.##  ##..#  #...#  #...#  #...#  #...#",
+  "...#.  #.#..  #....  ##.##  ##..#  #...#  #...#  #...#  #...#",
+  "...#.  ##...  #....  #.#.#  #.#.#  #...#  ####.  #...#  ####.",
+  "...#.  #.#..  #....  #.#.#  #..##  #...#  #....  #.#.#  #.#..",
+  "#..#.  #..#.  #....  #...#  #..##  #...#  #....  #..#.  #..#.",
+  ".##..  #...#  #####  #...#  #...#  .###.  #....  .##.#  #...#",
+
+  ".####  #####  #...#  #...#  #...#  #...#  #...#  #####  .#...",
+  "#....  ..#..  #...#  #...#  #...#  .#.#.  .#.#.  ...#.  .#...",
+  "#....  ..#..  #...#  .#.#.  #.#.#  .#.#.  .#.#.  ...#.  .#...",
+  ".###.  ..#..  #...#  .#.#.  #.#.#  ..#..  ..#..  ..#..  .#...",
+  "....#  ..#..  #...#  .#.#.  ##.##  .#.#.  ..#..  .#...  .#...",
+  "....#  ..#..  #...#  ..#..  ##.##  .#.#.  ..#..  .#...  .....",
+  "####.  ..#..  .###.  ..#..  .#.#.  #...#  ..#..  #####  .#...",
+]
+
+// Each mark, and the points that it passes through.
+const digits = shapes_in(digit_shapes, "0123456789")
+const letters = shapes_in(letter_shapes, "ABCDEFGHIJKLMNOPQRSTUVWXYZ!")
+
+// Gives `wording` with each # replaced by the digit that's lettered in its place, and each * by the
+// letter, or by ? if that place has none. The rest only says where to look, and isn't read.
 pub fn read_line(tab: BrowserTab, wording: Str, center: Vector, size: F64, color: Str) -> Text {
   unit = size / 10.0
   var line = ""
   for index, letter in wording.bytes {
     middle = center + xy((F64(index) + 0.5 - F64(wording.size) / 2.0) * 9.0 * unit, 0.0)
-    line.add(
-      if letter == '#' {
-        read_digit(ink_around(tab, middle, unit, color))
-      } else {
-        "{Char(letter)}"
-      }
-    )
+    line.add(match letter {
+      '#' => read_mark(ink_around(tab, middle, unit, color), digits)
+      '*' => read_mark(ink_around(tab, middle, unit, color), letters)
+      else => "{Char(letter)}"
+    })
   }
 
   line
 }
 
+// Reads a line of so many capitals. A place that has none reads as a space.
+pub fn read_words(tab: BrowserTab, length: Size, center: Vector, size: F64, color: Str) -> Text {
+  read_line(tab, "*".repeat(length), center, size, color).replace("?", " ")
+}
+
 // A letter is 6 units wide and 10 high. These points are measured from its middle.
 fn ink_around(tab: BrowserTab, middle: Vector, unit: F64, color: Str) -> List<Vector> {
-  grid = List.filled_by(9 * 13, cell => xy(F64(cell % 9 - 4), F64(cell / 9 - 6)))
+  // The smallest letters' strokes are so thin that they could fall between whole units.
+  fine = if unit < 1.5 { 2 } else { 1 }
+  (across, down) = (8 * fine + 1, 12 * fine + 1)
+  grid = List.filled_by(across * down, cell => xy(F64(cell % across), F64(cell / across)) / F64(fine) - xy(4.0, 6.0))
   grid.filter(point => is_like(color_at(tab, middle + point * unit), color))
 }
 
-fn read_digit(inked: [Vector]) -> Text {
+fn read_mark(inked: [Vector], shapes: Map<u8, List<Vector>>) -> Text {
   var best = "?", least = 3.0
-  for digit in 0..10 {
+  for mark, upright in shapes {
     // A child's letters lean, and sit a little off their line.
     for pose in 0..27 {
       nudge = xy(F64(pose % 3 - 1), F64(pose / 3 % 3 - 1)) * 0.5
       lean = F64(pose / 9 - 1) * 0.07
-      shape = shape_of(digit).map(point => point + nudge + xy(-point.y, point.x) * lean)
+      shape = upright.map(point => point + nudge + xy(-point.y, point.x) * lean)
       misfit = strays(inked, shape) + strays(shape, inked)
-      if misfit < least { (best, least) = ("{digit}", misfit) }
+      if misfit < least { (best, least) = ("{Char(mark)}", misfit) }
     }
   }
 
   best
 }
 
-fn shape_of(digit: Size) -> List<Vector> {
-  var points = List<Vector>()
-  for row, line in digit_shapes {
-    for column in 0..5 {
-      if line[digit * 7 + column] == '#' {
-        points.push(xy(F64(column - 2) * 1.4, F64(row - 3) * 1.65))
+fn shapes_in(sheet: [Text], marks: Str) -> Map<u8, List<Vector>> {
+  across = (sheet[0].size + 2) / 7
+  var shapes = Map<u8, List<Vector>>()
+  for index, mark in marks.bytes {
+    for row in 0..7 {
+      for column in 0..5 {
+        if sheet[index / across * 7 + row][index % across * 7 + column] == '#' {
+          shapes.get_or_insert(mark, []).push(xy(F64(column - 2) * 1.4, F64(row - 3) * 1.65))
+        }
       }
     }
   }
 
-  points
+  shapes
 }
 
 // The mean square of the distance from each point to the nearest of the others.

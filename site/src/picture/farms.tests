@@ -1,6 +1,8 @@
 import test_tabs { BrowserTab, wait }
 
 import ../looking { open_valley, shows }
+import ../reading { read_words }
+import ../sitting { Sitting }
 
 with test_tabs
 
@@ -39,4 +41,25 @@ test "Rosa's twenty drops grow two leaves" {
   pole = Valley(1).on_farm(0, beans_foot)
   leaf_spots = [xy(-12.0, -24.0), xy(12.0, -37.0), xy(-12.0, -50.0), xy(12.0, -63.0)]
   expect leaf_spots.map(spot => shows(tab, pole + spot, "#63bb4a")) == [true, true, false, false]
+}
+
+// A cry is green as a gate opens, and brown as it shuts.
+fn cry_seen(sitting: Sitting, farm: Farm) -> Text {
+  above = gaze.eyes_of(sitting.today, farm) - xy(0.0, 48.0)
+  color = if sitting.today.gates[farm] { leaf_green } else { plank_brown }
+  read_words(sitting.tab, 5, above, 13.0, color)
+}
+
+test "each farmer cries what their gate did, as Rosa does at her twentieth drop and 5 seconds on" {
+  set_time_limit(3m)
+  var sitting = Sitting(2), rosa = List<(Int, Int, Text)>()
+  while rosa.size < 2 {
+    for farm in sitting.play_until_gates_move() {
+      (today, cry) = (sitting.today, cry_seen(sitting, farm))
+      expect cry == if today.gates[farm] { "OPEN!" } else { "SHUT!" }
+      if farm == 0 { rosa.push((today.tick / 30, today.water.in_fields[0], cry)) }
+    }
+  }
+
+  expect rosa[0] == (6, 20, "SHUT!") and rosa[1].0 == 11 and rosa[1].2 == "OPEN!"
 }
