@@ -72,6 +72,8 @@ controls, and don't say that the game never panics.
   That a stamp shows, and in the right place, is only tested.
 - In every valley, the patient habit is at the far end, beans are watched only from next door, and Rosa
   never watches a gate upstream. No two farmers wait for each other, and nor does a longer ring of them.
+- The valley that's picked for New valley is on the list, and isn't the one on show. That the listed ones
+  can be won, and that the button goes to that pick, is only tested.
 - The day is judged a feast exactly when every field has at least 70.
 - A guess gets no mark until it's checked, and is then right exactly when it's the notebook's answer for
   that habit. That those answers are worded rightly is only tested.
@@ -86,8 +88,8 @@ controls, and don't say that the game never panics.
 - Each of the 99,999 valleys has the brief's three habits, and none locks a farmer out of a fair share.
   That's for an imagined herder who has water at every gate and perfect aim, and waits for the real
   clouds and dry feet.
-- A scripted player with one paddle wins valleys 1 to 9, none of which is won by leaving it alone. If a
-  change to the drops' motion spoils its orders, site/src/rules/search.tests says how to find new ones.
+- A scripted player with one paddle wins each of the 41 valleys on the list, and none of them is won by
+  leaving it alone.
 - What the canvas shows, which tests read back from its pixels in a few valleys:
   - Pupils, sight lines and rings, in the frame in which each of the eight habits opens a gate, and in
     which it shuts one.
@@ -112,6 +114,21 @@ The other lettered words were only checked by eye. Nobody has listened to the so
 
 In site/src, rules/ has the game with no page in it, and day.stet there is the place to start. picture/
 draws it. The files beside them are the state (game.stet and hand.stet) and the views.
+
+### Making the list of valleys again
+
+The list is in site/src/rules/winnable.stet, and the orders that win each valley are in search.tests beside
+it. Any change to the drops' motion may spoil them, and the tests then fail.
+
+1. In search.tests, set `last_searched` to 50 and `search_tries` to 200.
+2. Run `stet test --optimized site/src/rules/search.tests --only "searching again"`. A try takes about a
+   second, so allow an hour or two.
+3. It fails with a line for each valley to list, with its orders, or to take off. Make those changes. If
+   fewer than 30 are left, or valley 1 isn't among them, raise either number and run it again. Valleys 9,
+   11, 12, 14 and 20 each needed more than 200 tries, and fewer than 2,000.
+4. Set the two numbers back, and run `stet test`.
+
+### Parts
 
 The page uses Stet's look, icons, dialog, shortcuts and toasts. It leaves these parts:
 

@@ -92,6 +92,7 @@ button { border-radius: var(--hand-drawn) }
 .valley-picker input { width: 4.8rem; min-height: 0; padding-block: 0.15rem; background: transparent }
 .valley-picker > button { align-self: center; margin: 0 }
 .valley-picker > [type="button"] { flex: auto }
+.valley-picker > small { width: 100% }
 
 .help { width: min(36rem, 94vw); max-width: none; background: var(--paper) }
 .help li { margin-block: 0.4rem }

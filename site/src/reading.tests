@@ -79,7 +79,8 @@ pub fn drops_seen_at(tab: BrowserTab, places: [Vector]) -> Int {
   places.count(place => [xy(0.0, 0.0), xy(0.0, -7.0)].any(part => is_drop_blue(tab, place + part)))
 }
 
-// How anyone would write the digits and letters. They owe nothing to the picture's own, which they check.
+// How anyone would write the digits and letters. They owe nothing to the picture's own, which they
+// check.
 const digit_shapes: List<Text> = [
   ".###.  ..#..  .###.  ####.  ...#.  #####  ..##.  #####  .###.  .###.",
   "#...#  .##..  #...#  ....#  ..##.  #....  .#...  ....#  #...#  #...#",
@@ -147,7 +148,10 @@ fn ink_around(tab: BrowserTab, middle: Vector, unit: F64, color: Str) -> List<Ve
   // The smallest letters' strokes are so thin that they could fall between whole units.
   fine = if unit < 1.5 { 2 } else { 1 }
   (across, down) = (8 * fine + 1, 12 * fine + 1)
-  grid = List.filled_by(across * down, cell => xy(F64(cell % across), F64(cell / across)) / F64(fine) - xy(4.0, 6.0))
+  grid = List.filled_by(
+    across * down,
+    cell => xy(F64(cell % across), F64(cell / across)) / F64(fine) - xy(4.0, 6.0),
+  )
   grid.filter(point => is_like(color_at(tab, middle + point * unit), color))
 }
 

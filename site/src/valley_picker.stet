@@ -4,15 +4,13 @@ import router
 
 import ./game
 import ./rules/valley { Seed, last_seed }
+import ./rules/winnable { deal_valley, winnable }
 
 fn go_to(seed: Int) {
   if seed != game.seed { router.push("?valley={seed}") }
 }
 
-// Picks any valley but this one.
-fn shuffle() {
-  go_to((game.seed + Random.below(last_seed - 1)) % last_seed + 1)
-}
+fn shuffle() { go_to(deal_valley(game.seed)) }
 
 pub view ValleyPicker() {
   var typed: Seed? = game.seed
@@ -29,6 +27,7 @@ pub view ValleyPicker() {
     <button class="small" type="button" on.click={shuffle()}>
       <Icon name={icons.dices}/>"New valley"
     </button>
+    if not winnable.has(game.seed) { <small>"No win is known for this valley."</small> }
     if @typed is none {
       <small class="danger" role="alert">"Choose a valley from 1 to {last_seed}."</small>
     }

@@ -40,3 +40,32 @@ test "a number that isn't a valley is refused in the field, and ignored in the a
   tab.press("enter")
   expect tab.is_disabled("Go") and tab.is_visible("Choose a valley from 1 to 99999.")
 }
+
+test "New valley deals only from the list, and never the valley on show" {
+  set_time_limit(4m)
+  tab = open_valley()
+  for _ in 0..50 {
+    before = tab.value("Valley")
+    tab.click("New valley")
+    dealt = tab.value("Valley")
+    expect dealt != before and tab.address() == "/?valley={dealt}"
+    expect winnable.any(seed => "{seed}" == dealt) and tab.count(css("dialog[open]")) == 0
+  }
+}
+
+test "a valley that isn't on the list says so by its number, and can be played" {
+  set_time_limit(2m)
+  warning = "No win is known for this valley."
+  tab = open_valley(address: "/?valley=17")
+  expect tab.texts(css(".valley-picker small")) == [warning]
+  tab.click("Let the water go")
+  wait(20s)
+  expect figures(tab, ".accounts b")[1] > 0
+  tab.visit("/?valley=1")
+  expect not tab.is_visible(warning)
+  tab.type("Valley", "99999")
+  tab.click("Go")
+  expect tab.is_visible(warning)
+  tab.click("New valley")
+  expect not tab.is_visible(warning)
+}

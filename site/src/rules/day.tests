@@ -1,6 +1,4 @@
 import ./guesses { Guess, right_guess }
-import ./herder { herd_all_day }
-import ./search { winning_orders }
 import ./valley { Seed }
 
 fn after_seconds(seed: Seed, seconds: Int, hand: Vector? = none) -> Day {
@@ -19,14 +17,6 @@ test "left alone, valley 9 floods the far end, and leaves Bram with nothing" {
   set_time_limit(2m)
   shares = after_seconds(9, 240).water.in_fields
   expect shares[6] > 140 and shares[3] == 0
-}
-
-test "a herder with one paddle can give all seven a fair share" {
-  set_time_limit(3m)
-  seed: Seed = each(1..=9)
-  var day = Day(Valley(seed))
-  herd_all_day(edit day, winning_orders(seed))
-  expect day.water.in_fields.all(share => share >= 70)
 }
 
 test "however the paddle thrashes, each drop is between the banks or has left just once" (

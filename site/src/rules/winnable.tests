@@ -1,0 +1,27 @@
+import ./day { Day }
+import ./herder { herd_all_day }
+import ./search { winning_orders }
+import ./valley { Valley }
+
+expect winnable.size >= 30 and Set.of(winnable).size == winnable.size and winnable.has(1)
+
+test "a herder with one paddle can give all seven a fair share, in each valley on the list" {
+  set_time_limit(10m)
+  seed = each(winnable)
+  var day = Day(Valley(seed))
+  herd_all_day(edit day, winning_orders(seed))
+  expect day.water.in_fields.all(share => share >= 70)
+}
+
+test "no valley on the list is won by leaving it alone" {
+  set_time_limit(10m)
+  var day = Day(Valley(each(winnable)))
+  while not day.is_over() { _ = day.advance(none) }
+  expect day.water.in_fields.any(share => share < 70)
+}
+
+test "every other valley on the list gets dealt" {
+  on_show: Seed = each(1, 17, 50)
+  dealt = Set.of(List.filled_by(2000, _ => deal_valley(on_show)))
+  expect winnable.all(seed => dealt.has(seed) == (seed != on_show))
+}
