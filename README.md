@@ -75,6 +75,9 @@ controls, and don't say that the game never panics.
 - The valley that's picked for New valley is on the list, and isn't the one on show. That the listed ones
   can be won, and that the button goes to that pick, is only tested.
 - The day is judged a feast exactly when every field has at least 70.
+- No control starts the day over, changes the valley or harvests without a yes, except at dawn, at the
+  harvest, or to harvest a day that was judged a feast. That the question pauses the day, and that a no
+  leaves it unchanged, is only tested.
 - A guess gets no mark until it's checked, and is then right exactly when it's the notebook's answer for
   that habit. That those answers are worded rightly is only tested.
 - A note is played only after the speaker has said that it would be heard at once. That the speaker
@@ -121,7 +124,7 @@ The list is in site/src/rules/winnable.stet, and the orders that win each valley
 it. Any change to the drops' motion may spoil them, and the tests then fail.
 
 1. In search.tests, set `last_searched` to 50 and `search_tries` to 200.
-2. Run `stet test --optimized site/src/rules/search.tests --only "searching again"`. A try takes about a
+2. Run `stet test -v --optimized site/src/rules/search.tests --only "searching again"`. A try takes about a
    second, so allow an hour or two.
 3. It fails with a line for each valley to list, with its orders, or to take off. Make those changes. If
    fewer than 30 are left, or valley 1 isn't among them, raise either number and run it again. Valleys 9,

@@ -1,6 +1,7 @@
 // The picture doubles as the accounts.
 import test_tabs { BrowserTab, wait }
 
+import ./looking { click_and_agree }
 import ./picture/crayon { drop_blue, ink }
 import ./picture/fields { Patch }
 import ./picture/harvest_picture { patch_of }
@@ -65,7 +66,7 @@ test "the harvest picture has the accounts, however deep the flood" {
   set_time_limit(5m)
   sitting = flooded_valley()
   (tab, water) = (sitting.tab, sitting.today.water)
-  tab.click("Harvest now")
+  click_and_agree(tab, "Harvest now")
   for farm, drops in water.in_fields {
     who = neighbor_at(farm)
     expect coats_seen(tab, patch_of(farm), who.color) == coats_for(drops)
@@ -82,7 +83,7 @@ test "each of the ten digits can be read, and bare sky can't" {
   set_time_limit(2m)
   seed = each(12345, 67890)
   tab = Sitting(seed).tab
-  tab.click("Harvest now")
+  click_and_agree(tab, "Harvest now")
   expect_figures(tab, "Valley {seed}, fair shares for 0 of 7", subtitle, 19.0)
   expect read_line(tab, "#", subtitle + xy(0.0, 40.0), 19.0, ink) == "?"
 }

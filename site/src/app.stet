@@ -1,8 +1,11 @@
 // Seven Gates, Seven Neighbors: herd seven hundred drops down a canal, and share them out fairly.
+import router
+import widgets/dialog
 import widgets/shortcuts
 import widgets/toasts
 
 import ./accounts { Accounts }
+import ./asking
 import ./chimes
 import ./controls { Controls }
 import ./game
@@ -11,6 +14,7 @@ import ./harvest { HarvestPicture }
 import ./help
 import ./notebook { Notebook }
 import ./rules/advice { advice_for }
+import ./rules/verdict
 import ./speaker { Speaker, WebAudio }
 import ./stage { Stage }
 import ./title { Title }
@@ -20,6 +24,14 @@ with Speaker = WebAudio {}
 
 // Every note goes through the one function that's proved to ask first.
 claim never uses Speaker.play except [chimes.chime]
+
+// No control ends a day without the player's leave, unless it's to harvest one that's won.
+claim before router.push(_) { asking.may_end_day returned true }
+claim before game.start_over() { asking.may_end_day returned true }
+
+claim before game.harvest_now() {
+  asking.may_end_day returned true or verdict.verdict_on returned :feast
+}
 
 var listener = shortcuts.Listener()
 
@@ -49,6 +61,7 @@ view Page() {
       <Notebook/>
       <ValleyPicker/>
     </aside>
+    <dialog.ConfirmDialog/>
     <toasts.ToastList/>
   </main>
 }

@@ -1,18 +1,33 @@
 // The buttons that start, stop and end the day.
 import icons { Icon }
 
+import ./asking { may_end_day }
 import ./chimes
 import ./game
 import ./harvest
 import ./help { Help }
+import ./rules/verdict { verdict_on }
+
+action harvest_now() {
+  skip if running
+
+  is_won = verdict_on(game.today.water.in_fields) == :feast
+  if is_won or await may_end_day("Harvest now?") { game.harvest_now() }
+}
+
+action start_over() {
+  skip if running
+
+  if await may_end_day("Start over?") { game.start_over() }
+}
 
 pub view Controls() {
   <div class="controls">
     <MainButton/>
-    <button class="small" disabled={game.phase is :dawn | :harvest} on.click={game.harvest_now()}>
+    <button class="small" disabled={game.phase is :dawn | :harvest} on.click={harvest_now()}>
       "Harvest now"
     </button>
-    <button class="small" disabled={game.phase == :dawn} on.click={game.start_over()}>
+    <button class="small" disabled={game.phase == :dawn} on.click={start_over()}>
       "Start over"
     </button>
     <Help/>

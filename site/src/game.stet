@@ -29,7 +29,7 @@ fn seed_in(query: Str?) -> Seed? { Seed.of(try query?.to_int()) }
 task follow_address {
   restart on @seed
 
-  if @seed != @today.valley.seed { start_over() }
+  if @seed != @today.valley.seed { go_to_dawn() }
 }
 
 pub fn play() {
@@ -47,7 +47,9 @@ pub fn play_or_pause() {
 
 pub fn harvest_now() { @phase = :harvest }
 
-pub fn start_over() {
+pub fn start_over() { go_to_dawn() }
+
+fn go_to_dawn() {
   @today = Day(Valley(@seed))
   @phase = :dawn
   @lag = 0.0

@@ -113,13 +113,14 @@ test "however fingers come and go, the paddle is under the last one down, and no
   }
 }
 
-// The key takes the picture away from under the mouse, as sunset does.
+// The keys take the picture away from under the mouse, as sunset does.
 test "a paddle that was in the water at the harvest isn't there the next day" {
   set_time_limit(2m)
   tab = open_valley()
   tab.click("Let the water go")
   tab.point_at(valley_canvas, 660.0, 620.0)
   tab.press_in("Harvest now", "enter")
+  tab.press_in("Yes", "enter")
   tab.click("Start over")
   tab.click("Let the water go")
   wait(500ms)
@@ -141,6 +142,7 @@ test "a paddle that's let go is gone, whatever came between the player and the p
     wait(500ms)
     expect has_paddle_at(tab, at)
     tab.press_in(interruption, "enter")
+    if interruption is not "Pause" | "Help" { tab.press_in("Yes", "enter") }
     wait(500ms)
     if is_finger { tab.finger_up() }
     if interruption == "Help" { tab.click("Got it") }

@@ -1,10 +1,11 @@
 import test_tabs { BrowserTab, css, role, wait }
 
-import ./looking { figures, open_valley, strokes_seen }
+import ./looking { click_and_agree, figures, open_valley, strokes_seen }
 import ./picture/fields { flood_blue }
 import ./picture/harvest_picture { patch_of }
 import ./reading { read_words }
 import ./rules/day { Day }
+import ./rules/herder { aim_of }
 import ./rules/neighbors { neighbor_at }
 import ./rules/valley { Valley }
 import ./rules/vector { xy }
@@ -35,7 +36,7 @@ test "an early harvest can be saved, and a second try keeps the notebook" {
   expect tab.is_disabled("Harvest now")
   tab.click("Let the water go")
   wait(8s)
-  tab.click("Harvest now")
+  click_and_agree(tab, "Harvest now")
   tab.press("p")
   wait(10s)
   expect figures(tab, ".accounts b") == [673, 20, 7, 700]
@@ -65,7 +66,7 @@ test "starting over while drops are in the air leaves the fields bare" {
   tab = open_valley()
   tab.click("Let the water go")
   expect test_tabs.becomes_true(10s, () => figures(tab, ".share b")[0] > 5)
-  tab.double_click("Start over")
+  click_and_agree(tab, "Start over")
   wait(250ms)
   expect strokes_seen(tab, fields.Patch.on_farm(Valley(1), 0), neighbor_at(0).color) == 0
 }
@@ -78,7 +79,7 @@ test "the picture says that Ines is still waiting when she is" {
   set_time_limit(5m)
   var sitting = Sitting(2)
   sitting.play_seconds(100)
-  sitting.tab.click("Harvest now")
+  click_and_agree(sitting.tab, "Harvest now")
   expect_headline(sitting.tab, "INES IS STILL WAITING")
 }
 
@@ -86,6 +87,28 @@ test "the picture says that Ines got her share when she did, and others didn't" 
   set_time_limit(5m)
   var sitting = Sitting(9)
   while sitting.today.water.in_fields[6] < 70 { sitting.play_seconds(10) }
-  sitting.tab.click("Harvest now")
+  click_and_agree(sitting.tab, "Harvest now")
   expect_headline(sitting.tab, "INES GOT HER SHARE")
+}
+
+// The herder moves the mouse once a second, and keeps it off the picture's round corner.
+test "once all seven have 70, Harvest now doesn't ask, and the picture says so" {
+  set_time_limit(8m)
+  var sitting = Sitting(35)
+  tab = copy sitting.tab
+  while sitting.today.water.in_fields.any(share => share < 70) {
+    expect not sitting.today.is_over()
+    aim = aim_of(sitting.today, [])
+    sitting.hold_paddle(xy(max(aim.x.round(), 20.0), max(aim.y.round(), 20.0)))
+    sitting.play_seconds(1)
+  }
+
+  // The rest still ask, since they'd throw the win away.
+  for button in ["Start over", "New valley"] {
+    tab.click(button)
+    tab.click("No")
+  }
+
+  tab.click("Harvest now")
+  expect_headline(tab, "BEANS FOR ALL SEVEN!")
 }

@@ -22,6 +22,12 @@ pub fn open_tablet() -> BrowserTab {
   tab
 }
 
+// Presses a button that asks first, and says yes.
+pub fn click_and_agree(tab: BrowserTab, button: Str) {
+  tab.click(button)
+  tab.click("Yes")
+}
+
 pub fn color_at(tab: BrowserTab, point: Vector) -> TestColor {
   tab.color_at(css(".stage canvas"), point.x, point.y)
 }

@@ -1,7 +1,7 @@
 import random
 import test_tabs { BrowserTab, css, wait }
 
-import ./looking { figures, open_valley }
+import ./looking { click_and_agree, figures, open_valley }
 import ./rules/neighbors { Neighbor }
 
 with test_tabs
@@ -113,7 +113,7 @@ test "the answers show in their own valley until a reload, and rub out no guess"
   tab = open_valley()
   tab.type("Rosa's habit", "Copies the gate upstream")
   tab.click("Let the water go")
-  tab.click("Harvest now")
+  click_and_agree(tab, "Harvest now")
   tab.click("Show habits")
   expect tab.count(css(".known")) == 7
   tab.click("New valley")

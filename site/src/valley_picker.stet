@@ -2,15 +2,18 @@
 import icons { Icon }
 import router
 
+import ./asking { may_end_day }
 import ./game
 import ./rules/valley { Seed, last_seed }
 import ./rules/winnable { deal_valley, winnable }
 
-fn go_to(seed: Int) {
-  if seed != game.seed { router.push("?valley={seed}") }
-}
+fn go_to(seed: Int) { router.push("?valley={seed}") }
 
-fn shuffle() { go_to(deal_valley(game.seed)) }
+action shuffle() {
+  skip if running
+
+  if await may_end_day("Go to a new valley?") { go_to(deal_valley(game.seed)) }
+}
 
 pub view ValleyPicker() {
   var typed: Seed? = game.seed
@@ -21,7 +24,16 @@ pub view ValleyPicker() {
     @typed = game.seed
   }
 
-  <form class="valley-picker" on.submit={if @typed is some(seed) { go_to(seed) }}>
+  // After a no, the field has the number of the valley on show again.
+  action go_to_typed() {
+    skip if running
+
+    seed = @typed else return
+    if seed == game.seed { return }
+    if await may_end_day("Go to valley {seed}?") { go_to(seed) } else { @typed = game.seed }
+  }
+
+  <form class="valley-picker" on.submit={go_to_typed()}>
     <label>"Valley" <input inputmode="numeric" value={edit @typed} on.focus={game.pause()}/></label>
     <button class="small" disabled={@typed is none or @typed == game.seed}>"Go"</button>
     <button class="small" type="button" on.click={shuffle()}>

@@ -1,6 +1,6 @@
 import test_tabs { css, wait }
 
-import ./looking { figures, open_valley, shows }
+import ./looking { click_and_agree, figures, open_valley, shows }
 import ./picture/farms { plank_brown }
 import ./rules/valley { Valley }
 import ./rules/vector { xy }
@@ -14,7 +14,7 @@ test "another valley starts a fresh day, with its own picture and notebook, and 
   tab.click("Let the water go")
   wait(8s)
   tab.type("Valley", "4")
-  tab.click("Go")
+  click_and_agree(tab, "Go")
   wait(1s)
   expect tab.address() == "/?valley=4" and figures(tab, ".accounts b") == [700, 0, 0, 700]
   expect shows(tab, Valley(4).plots[0].gate - xy(0.0, 10.0), plank_brown)

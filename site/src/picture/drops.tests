@@ -1,6 +1,6 @@
 import test_tabs { wait }
 
-import ../looking { open_valley }
+import ../looking { click_and_agree, open_valley }
 import ../reading { drops_seen_at, is_drop_blue }
 import ../rules/valley { Valley }
 import ../sitting { Sitting }
@@ -43,6 +43,6 @@ test "each of the 191 drops left in the canal is seen, in the valley and in the 
 
   // The herd left the pond long ago.
   expect drops_seen_at(tab, Day(Valley(2)).water.in_canal[..50].map(drop => drop.position)) == 0
-  tab.click("Harvest now")
+  click_and_agree(tab, "Harvest now")
   expect drops_seen_at(tab, List.filled_by(191, index => bed_of(index, 191))) == 191
 }

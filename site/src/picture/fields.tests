@@ -1,5 +1,6 @@
 import test_tabs { wait }
 
+import ../looking { click_and_agree }
 import ../reading { stalk_seen }
 import ../rules/valley { Seed }
 import ../sitting { Sitting }
@@ -14,7 +15,7 @@ test "a stalk of 28 leaves can be read, like the rest, in both pictures" with te
   wait(2s)
   expect List.filled_by(7, farm => stalk_seen(tab, place.on_farm(farm, beans_foot), 1.0))
     == [8, 8, 0, 28, 2, 0, 0]
-  tab.click("Harvest now")
+  click_and_agree(tab, "Harvest now")
   expect List.filled_by(7, farm => stalk_seen(tab, xy(139.0 + 181.0 * F64(farm), 560.0), 2.25))
     == [8, 8, 0, 28, 2, 0, 0]
 }

@@ -26,10 +26,13 @@ pub type Post = in_gate(Farm) | below_gate(Farm)
 pub fn herd_all_day(edit today: Day, orders: [Order]) {
   var hand = Vector {}
   while not today.is_over() {
-    aim = ordered_post(today, orders) else guard(today) else hold_back(today) else sweep_on(today)
-    hand += (aim - hand).limited_to(30.0)
+    hand += (aim_of(today, orders) - hand).limited_to(30.0)
     _ = today.advance(hand)
   }
+}
+
+pub fn aim_of(today: Day, orders: [Order]) -> Vector {
+  ordered_post(today, orders) else guard(today) else hold_back(today) else sweep_on(today)
 }
 
 fn ordered_post(today: Day, orders: [Order]) -> Vector? {

@@ -1,0 +1,22 @@
+// The question that comes before anything that can't be undone.
+import widgets/dialog
+
+import ./game
+
+// The day waits for the answer, and is left paused.
+pub fn is_sure(question: Str, detail: Str) -> Bool {
+  claim if result { dialog.confirm returned true }
+
+  game.pause()
+  await dialog.confirm(question, detail: detail, accept: "Yes", decline: "No", is_destructive: true)
+}
+
+// At dawn and at the harvest, there's no day under way to lose.
+pub fn may_end_day(question: Str) -> Bool {
+  claim if result {
+    (old game.phase) is :dawn | :harvest or dialog.confirm returned true
+  }
+
+  game.phase is :dawn | :harvest
+    or await is_sure(question, "This day will end, and you can't go back to it.")
+}
