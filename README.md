@@ -80,6 +80,8 @@ controls, and don't say that the game never panics.
   leaves it unchanged, is only tested.
 - A guess gets no mark until it's checked, and is then right exactly when it's the notebook's answer for
   that habit. That those answers are worded rightly is only tested.
+- Guesses are erased only after a yes. That leaves none for one valley, and every other valley's as they
+  were. That it's the valley on show, and that the browser keeps the change, is only tested.
 - A note is played only after the speaker has said that it would be heard at once. That the speaker
   reads the browser rightly was only tried by hand.
 

@@ -94,7 +94,8 @@ button { border-radius: var(--hand-drawn) }
 .valley-picker > [type="button"] { flex: auto }
 .valley-picker > small { width: 100% }
 
-.help { width: min(36rem, 94vw); max-width: none; background: var(--paper) }
+dialog { background: var(--paper) }
+.help { width: min(36rem, 94vw); max-width: none }
 .help li { margin-block: 0.4rem }
 
 .turn-phone { display: none; margin: 0; color: var(--faint-ink); font-size: 0.8rem; text-align: center }

@@ -33,6 +33,8 @@ claim before game.harvest_now() {
   asking.may_end_day returned true or verdict.verdict_on returned :feast
 }
 
+claim before notebook.erase(_) { asking.is_sure returned true }
+
 var listener = shortcuts.Listener()
 
 fn press_key(event: KeyEvent) {

@@ -2,6 +2,7 @@
 import json { Json }
 import storage
 
+import ./asking { is_sure }
 import ./game
 import ./rules/guesses { Guess, Note, right_guess }
 import ./rules/neighbors { neighbor_at }
@@ -12,6 +13,15 @@ import ./rules/water { Farm, fair_share, farm_count }
 // first one taught.
 data Book { notes: Map<(Seed, Farm), Note> = Map() }
 Book is Json
+
+fn Book.erase(edit self, seed: Seed) {
+  // That valley's page is left blank, and every other is as it was.
+  claim every page: Seed, farm: Farm {
+    @notes.get((page, farm)) == if page == seed { none } else { (old @notes).get((page, farm)) }
+  }
+
+  @notes.retain((line, _) => line.0 != seed)
+}
 
 live book = storage.slot("notebook", Book {})
 
@@ -32,6 +42,20 @@ fn write_down(farm: Farm, note: Note) {
   @book.change(it => it.notes[(seed, farm)] = note)
 }
 
+pub fn erase(seed: Seed) {
+  @book.change(it => it.erase(seed))
+  _ = @revealed.swap_remove(seed)
+}
+
+action ask_to_erase() {
+  skip if running
+
+  seed = game.today.valley.seed
+  if await is_sure("Erase your guesses for valley {seed}?", "They can't be brought back.") {
+    erase(seed)
+  }
+}
+
 pub view Notebook() {
   <ol class="notebook" aria-label="The neighbors, from the spring down" tabindex="-1">
     for farm in 0..farm_count { <Entry farm={farm}/> }
@@ -39,6 +63,7 @@ pub view Notebook() {
   if game.phase == :harvest {
     <button class="small" on.click={@revealed.add(game.today.valley.seed)}>"Show habits"</button>
   }
+  <button class="small" on.click={ask_to_erase()}>"Erase guesses"</button>
 }
 
 view Entry(farm: Farm) {

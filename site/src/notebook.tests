@@ -3,6 +3,7 @@ import test_tabs { BrowserTab, css, wait }
 
 import ./looking { click_and_agree, figures, open_valley }
 import ./rules/neighbors { Neighbor }
+import ./sitting { Sitting }
 
 with test_tabs
 
@@ -130,4 +131,75 @@ test "a guess can be checked even if the browser won't save it" {
   tab.type("Otto's habit", "Copies the gate upstream")
   tab.click("Check Otto's habit")
   expect tab.texts(css(".known")) == ["✓ Copies the gate upstream"]
+}
+
+const blank: List<Text> = List.filled(7, "unsure ")
+
+fn check_guess(tab: BrowserTab, name: Str, wording: Str) {
+  tab.type("{name}'s habit", wording)
+  tab.click("Check {name}'s habit")
+}
+
+test "erasing blanks the valley on show for good, in every tab, and no other valley" {
+  set_time_limit(3m)
+  tab = open_valley(address: "/?valley=2")
+  check_guess(tab, "Rosa", "Shuts while their feet are wet")
+  tab.visit("/?valley=1")
+  check_guess(tab, "Otto", "Copies the gate upstream")
+  check_guess(tab, "Rosa", "Copies the gate upstream")
+  tab.type("Ines's habit", "Shuts while the paddle is near")
+  other = open_valley()
+  expect written(other)[..2] == ["copycat Not quite. Keep watching.", "✓ Copies the gate upstream"]
+  click_and_agree(tab, "Erase guesses")
+  expect written(tab) == blank and written(other) == blank
+  tab.reload()
+  expect written(tab) == blank
+  tab.visit("/?valley=2")
+  expect written(tab)[0] == "✓ Shuts while their feet are wet"
+}
+
+test "the eraser asks at any time of day, and a no leaves the guesses" {
+  set_time_limit(3m)
+  tab = open_valley()
+  check_guess(tab, "Otto", "Copies the gate upstream")
+  for phase in ["dawn", "play", "harvest"] {
+    if phase == "play" { tab.click("Let the water go") }
+    if phase == "harvest" { click_and_agree(tab, "Harvest now") }
+    tab.click("Erase guesses")
+    tab.click("No")
+    tab.click("Erase guesses")
+    tab.press("escape")
+    expect written(tab)[1] == "✓ Copies the gate upstream"
+  }
+}
+
+test "the day waits for the eraser's question, and goes on unchanged after either answer" {
+  set_time_limit(3m)
+  var sitting = Sitting(2)
+  for answer in ["No", "Yes"] {
+    sitting.play_seconds(6)
+    sitting.tab.click("Erase guesses")
+    wait(5s)
+    sitting.tab.click(answer)
+    sitting.tab.click("Go on")
+  }
+
+  sitting.play_seconds(6)
+}
+
+test "erasing hides the answers of the valley on show, and leaves another's" {
+  set_time_limit(3m)
+  tab = open_valley()
+  for _ in 0..2 {
+    tab.click("New valley")
+    tab.click("Let the water go")
+    click_and_agree(tab, "Harvest now")
+    tab.click("Show habits")
+    expect tab.count(css(".known")) == 7
+  }
+
+  click_and_agree(tab, "Erase guesses")
+  expect written(tab) == blank and tab.is_visible("Save the picture")
+  tab.back()
+  expect tab.count(css(".known")) == 7
 }
