@@ -67,21 +67,22 @@ controls, and don't say that the game never panics.
   and just those gates that moved.
 - Each of a field's drops has a stroke of its own: a cell of the field, and a coat. The first 70 are
   the first coat, and any more go over it. Drawing them is only tested.
-- Each drop in the canal is stamped on the picture once, at any moment of dawn, in play and in the
-  harvest picture. The only other stamps are one for each drop that's flying to a field or the sun.
-  That a stamp shows, and in the right place, is only tested.
+- Each drop in the canal gets one stamp, at any moment of dawn, in play and in the harvest picture. The
+  valley has just as many more stamps as there are drops flying to a field or the sun. That a stamp
+  shows, and in the right place, and that a drop that flies to the sun has left the canal, is only tested.
 - In every valley, the patient habit is at the far end, beans are watched only from next door, and Rosa
   never watches a gate upstream. No two farmers wait for each other, and nor does a longer ring of them.
 - The valley that's picked for New valley is on the list, and isn't the one on show. That the listed ones
   can be won, and that the button goes to that pick, is only tested.
 - The day is judged a feast exactly when every field has at least 70.
-- No control starts the day over, changes the valley or harvests without a yes, except at dawn, at the
-  harvest, or to harvest a day that was judged a feast. That the question pauses the day, and that a no
-  leaves it unchanged, is only tested.
+- Start over, Go, New valley and Harvest now act only after a yes, except at dawn, at the harvest, or to
+  harvest after a verdict of a feast. That a yes does act, that the verdict is today's, that the question
+  pauses the day, and that a no leaves it unchanged, is only tested.
 - A guess gets no mark until it's checked, and is then right exactly when it's the notebook's answer for
   that habit. That those answers are worded rightly is only tested.
-- Guesses are erased only after a yes. That leaves none for one valley, and every other valley's as they
-  were. That it's the valley on show, and that the browser keeps the change, is only tested.
+- The eraser acts only after a yes. Erasing a valley from the notebook leaves it no guesses, and every
+  other valley's as they were. That the button erases the valley on show, and that the browser keeps the
+  change, is only tested.
 - A note is played only after the speaker has said that it would be heard at once. That the speaker
   reads the browser rightly was only tried by hand.
 
@@ -103,7 +104,7 @@ controls, and don't say that the game never panics.
   - The lettered figures and the sun's flecks, in both pictures.
   - A drop at the place of each of 191, in both pictures, and the gap that one leaves as it jumps at dawn.
   - Each count of leaves up to 21, and 28, which is also read in the harvest picture.
-  - The words of the harvest's verdict, and of a farmer's cry.
+  - The words of each of the harvest's three verdicts, and of a farmer's cry.
   - Gates, the puddle and the cloud.
 - No two leaves of a stalk touch, and no leaf is over the canal, up to the 70 that a field could grow.
 - The controls, with up to three fingers, and the figures beside the picture.
