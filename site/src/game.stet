@@ -47,6 +47,8 @@ pub fn play_or_pause() {
 
 pub fn harvest_now() { @phase = :harvest }
 
+// A control has to ask before it calls this, as app.stet claims. A new address, as from Back,
+// doesn't.
 pub fn start_over() { go_to_dawn() }
 
 fn go_to_dawn() {
