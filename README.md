@@ -17,6 +17,9 @@ It's a web page written in Stet, whose pages are experimental. It has been tried
   P pauses. If several fingers are down, the latest has the paddle.
 - Hold the paddle in a gate to send the drops past it, or midstream to dam them. Drops nap in the
   shady bends, where the sun can't take them, though a crowded bend slowly spills.
+- You have three planks, each of which stops every drop from both sides. A right click lays one across the
+  water, and so does B, at the paddle. Or press Plank, which shows how many are in hand, and then the
+  picture. Pressing Plank again cancels that. See [Planks](#planks).
 - Follow each farmer's eyes, and guess their habit in the notebook. Check says whether you're right.
   Your browser keeps your guesses for each valley. After a harvest you can ask for the answers, which
   show until the page is reloaded or you erase them.
@@ -25,7 +28,10 @@ It's a web page written in Stet, whose pages are experimental. It has been tried
 - Beans grow a leaf for every 10 drops. One farmer in each valley opens only while a neighbor is two
   leaves ahead, so that neighbor has to be overwatered. A stalk with more than 14 leaves shows 14, and
   wears a tag with its count.
-- The day ends at sunset, when the canal is empty, or when you say, with a picture that you can save.
+- Past 70, a bar in the notebook stands for all of that field's drops, and its blue part is the excess.
+- The time to sunset is beside the totals, rounded up to a second. The sun says how many drops it took.
+- The day ends at sunset, when the canal is empty, or when you say, with a picture that you can save. A
+  feast for which no plank stood while the day ran is also lettered "With the paddle alone!".
 - While a day is playing or paused, Start over, Go, New valley and Harvest now each pause it and ask
   first. No, or Escape, leaves it paused and unchanged. Harvest now doesn't ask once all seven have 70,
   and none of them asks at dawn or at the harvest. **Back and a reload never ask,** so they can lose a
@@ -36,6 +42,23 @@ It's a web page written in Stet, whose pages are experimental. It has been tried
   of at least 30, which has valley 1, and never picks the one on show. Each has been won with one paddle,
   and none is won by leaving it alone, though Ines may get her share unaided. Any other number can be
   typed or linked to, and has "No win is known for this valley." beside it.
+
+### Planks
+
+- A plank goes from bank to bank, a bend's pool included. It stands between Rosa's gate and Ines's, at
+  least 60 units along the canal from any gate or other plank. The picture is 1,280 units wide.
+- It takes the allowed place nearest to the press. If that's over 120 units away, or all three are standing,
+  nothing is laid and the page says why. The same press within 40 units of a plank lifts the nearest one
+  instead. These distances are to the nearest part of the plank, and not to its middle.
+- Planks can be laid and lifted at dawn, in play and in a pause. That never slaps, starts or resumes the
+  day, and never moves a drop. Start over and another valley begin with all three in hand.
+- At dawn and in a pause, the paddle doesn't move, so B goes by the mouse if that's over the picture. With
+  no mouse there and no paddle, the page says so.
+- The Plank button is good for one press, even if that's refused.
+- Laid in a crowd, a plank leaves each drop on the side where it was. Drops that it holds are still in the
+  canal, so the sun takes them unless they're in a bend's shade.
+- Its tag is the number of drops between it and the next plank upstream, or the spring.
+- No habit heeds a plank. It isn't the paddle, and Ines sees near water over it.
 
 ## The rules that it keeps
 
