@@ -173,3 +173,32 @@ test "a paddle midstream below a bend holds the herd back, and fills the pool" {
 fn napping(day: Day) -> Size {
   day.water.in_canal.count(drop => day.valley.canal.is_in_pool(drop.station, drop.position))
 }
+
+// Sweeps down the canal, slapping as it goes, and boils down where every drop was at each second.
+fn fingerprint_of_day(take day: Day) -> u64 {
+  var print = u64(0)
+  while not day.is_over() {
+    hand = day.valley.canal.stations[day.tick / 12].center
+    _ = day.advance(hand)
+    if day.tick % 30 != 0 { continue }
+    _ = day.slap(hand)
+    for drop in day.water.in_canal {
+      for part in [F64(drop.id), drop.position.x, drop.position.y] {
+        print = print *% 31 +% part.bits()
+      }
+    }
+  }
+
+  print
+}
+
+// These were recorded before there were planks.
+const days_before_planks: List<(Seed, u64)> = [
+  (1, 15794244048732187624), (2, 470210958427149834), (9, 12853720792938389239),
+]
+
+test "a day with no plank goes exactly as it did before there were any" {
+  set_time_limit(2m)
+  (seed, print) = each(days_before_planks)
+  expect fingerprint_of_day(Day(Valley(seed))) == print
+}
