@@ -5,6 +5,7 @@ import ./crowd
 import ./habits { Scene, are_kept, gates_for }
 import ./herd { Surroundings }
 import ./paddle { Paddle }
+import ./planks { Outcome, Plank, are_well_placed }
 import ./sky { day_ticks, ticks_a_second }
 import ./valley { Plot, Valley }
 import ./vector { Vector }
@@ -26,6 +27,7 @@ pub type Day {
   pub readonly valley: Valley,
   pub readonly water: Water,
   pub readonly paddle: Paddle = Paddle {},
+  pub readonly planks: List<Plank> = [],
   pub readonly tick: Int = 0,
   pub readonly scene: Scene,
   pub readonly gates: List<Bool>,
@@ -47,6 +49,7 @@ pub type Day {
   claim every farm, plot in @valley.plots {
     @scene.is_water_near[farm] == any drop in @water.in_canal { is_in_sight(drop, plot) }
   }
+  claim are_well_placed(@planks, @valley)
 
 pub spec fn is_in_sight(drop: Drop, plot: Plot) -> Bool { -40 < drop.station - plot.station < 40 }
 
@@ -62,7 +65,7 @@ spec fn entries(events: [Event], farm: Farm) -> Int {
 
 pub fn Day.new(take valley: Valley) -> Day {
   claim identical(result.valley, old valley)
-  claim result.tick == 0 and result.water.in_canal.size == 700
+  claim result.tick == 0 and result.water.in_canal.size == 700 and result.planks.is_empty()
   claim every farm in 0..7 { not result.scene.has_wet_feet[farm] }
 
   water = Water(id => herd.drop_in_pond(valley.canal, id))
@@ -89,6 +92,13 @@ pub fn Day.slap(edit self, at: Vector) -> Bool {
   claim @tick == old @tick and @feet_dry_at == old @feet_dry_at
 
   @paddle.slap(at)
+}
+
+pub fn Day.lay_or_lift(edit self, at: Vector) -> Outcome {
+  // No drop, gate, paddle or clock is moved.
+  claim identical(self, Day { ..old self, planks: @planks })
+
+  planks.lay_or_lift(edit @planks, @valley, at)
 }
 
 // Moves the day on by a tick, with the paddle wherever the player holds it.

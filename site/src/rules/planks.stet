@@ -1,0 +1,96 @@
+// The player's three planks: where one may stand, and what a press does with them.
+import ./canal { Canal }
+import ./valley { Valley }
+import ./vector { Vector }
+import ./water { last_farm }
+
+pub const plank_count = 3
+
+const lay_range = 120.0
+const lift_range = 40.0
+const least_gap = 12  // In stations, which makes 60 units.
+
+// A plank stands halfway between this station and the one before. A drop belongs to its nearest
+// station, so that says which side of the plank it's on.
+pub data Plank { station: Int }
+
+pub fn Plank.middle(self, dug: Canal) -> Vector {
+  dug.stations[@station - 1].center.toward(dug.stations[@station].center, 0.5)
+}
+
+pub fn Plank.downstream(self, dug: Canal) -> Vector {
+  (dug.stations[@station].center - dug.stations[@station - 1].center).with_length(1.0)
+}
+
+// Where it meets the left bank and the right.
+pub fn Plank.ends(self, dug: Canal) -> (Vector, Vector) {
+  (above, below) = (dug.stations[@station - 1], dug.stations[@station])
+  (
+    above.beside(-above.left).toward(below.beside(-below.left), 0.5),
+    above.beside(above.right).toward(below.beside(below.right), 0.5),
+  )
+}
+
+// How far a point is from the nearest part of the plank.
+pub fn Plank.distance_to(self, dug: Canal, point: Vector) -> F64 {
+  (left, right) = @ends(dug)
+  span = right - left
+  point.distance_to(left.toward(right, ((point - left).dot(span) / span.dot(span)).clamp(0.0, 1.0)))
+}
+
+// The rule in the picture's units, five to a station. It's kept apart from `is_allowed`, which it
+// checks. A gate may be half a station from its own, so it's given that much more room.
+pub spec fn are_well_placed(planks: [Plank], place: Valley) -> Bool {
+  planks.size <= 3 and every i, plank in planks {
+    place.plots[0].station < plank.station < place.plots[6].station
+      and (every plot in place.plots {
+        (10 * (plank.station - plot.station) - 5).abs() >= 2 * 60 + 5
+      })
+      and every j, other in planks { i == j or (5 * (plank.station - other.station)).abs() >= 60 }
+  }
+}
+
+fn is_allowed(plank: Plank, planks: [Plank], place: Valley) -> Bool {
+  place.plots.all(plot => not (-least_gap < plank.station - plot.station <= least_gap))
+    and planks.all(other => (plank.station - other.station).abs() >= least_gap)
+}
+
+fn allowed_places(planks: [Plank], place: Valley) -> List<Plank> {
+  var places = List<Plank>()
+  for station in place.plots[0].station + 1..place.plots[last_farm].station {
+    if is_allowed(Plank { station }, planks, place) { places.push(Plank { station }) }
+  }
+
+  places
+}
+
+fn nearest_within(range: F64, planks: [Plank], dug: Canal, point: Vector) -> Plank? {
+  nearest = try planks.min_by(plank => plank.distance_to(dug, point))
+  if nearest.distance_to(dug, point) <= range { nearest } else { none }
+}
+
+pub type Outcome = laid | lifted | too_far | none_in_hand
+
+pub fn lay_or_lift(edit planks: List<Plank>, place: Valley, at: Vector) -> Outcome {
+  proved require are_well_placed(planks, place)
+  claim are_well_placed(planks, place)
+
+  // A press lays one plank, lifts one, or is refused, and the others stay where they are.
+  claim match result {
+    :laid => planks.size == (old planks).size + 1 and every kept in old planks { planks.has(kept) }
+    :lifted => planks.size == (old planks).size - 1
+      and every kept in planks { (old planks).has(kept) }
+    :too_far => planks == old planks and planks.size < 3
+    :none_in_hand => planks == old planks and planks.size == 3
+  }
+
+  if nearest_within(lift_range, planks, place.canal, at) is some(plank) {
+    _ = planks.remove(planks.find(plank) else panic("it's standing"))
+    return :lifted
+  }
+
+  if planks.size == plank_count { return :none_in_hand }
+  places = allowed_places(planks, place)
+  planks.push(nearest_within(lay_range, places, place.canal, at) else return :too_far)
+  :laid
+}

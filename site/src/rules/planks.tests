@@ -1,0 +1,117 @@
+import ./day { Day }
+import ./valley { Seed }
+import ./vector { xy }
+
+// The middle of the canal, so many units below a farm's gate.
+pub fn below_gate(place: Valley, farm: Int, units: Int) -> Vector {
+  place.canal.stations[place.plots[farm].station + units / 5].center
+}
+
+// How far down the canal a point on it is, in units.
+fn units_down(dug: Canal, point: Vector) -> F64 {
+  nearest = dug.nearest_station(point)
+  5.0 * F64(nearest) + (point - dug.stations[nearest].center).dot(dug.stations[nearest].downstream)
+}
+
+test "a press in the pond is refused, one on a gate lays a plank near it, and a fourth is refused" {
+  var day = Day(Valley(2))
+  place = copy day.valley
+  expect day.lay_or_lift(place.canal.stations[0].center) == :too_far and day.planks.is_empty()
+  expect day.lay_or_lift(place.plots[2].gate) == :laid
+  from_gate = units_down(place.canal, day.planks[0].middle(place.canal))
+    - units_down(place.canal, place.plots[2].gate)
+  expect 60.0 <= from_gate.abs() < 65.0
+  for farm in [4, 5] {
+    expect day.lay_or_lift(below_gate(place, farm, 100)) == :laid
+  }
+
+  expect day.lay_or_lift(below_gate(place, 0, 200)) == :none_in_hand and day.planks.size == 3
+  expect day.lay_or_lift(below_gate(place, 4, 100)) == :lifted
+  expect day.lay_or_lift(below_gate(place, 0, 200)) == :laid
+}
+
+test "a press lays a plank from 120 units away, and no further" {
+  var day = Day(Valley(2))
+  bank = Plank { station: day.valley.plots[0].station + 76 }.ends(day.valley.canal).0
+  expect day.lay_or_lift(bank - xy(0.0, 123.0)) == :too_far
+  expect day.lay_or_lift(bank - xy(0.0, 119.0)) == :laid
+}
+
+test "a press within 40 units of any part of a plank lifts it, and one beyond lays another" {
+  var day = Day(Valley(2))
+  dug = copy day.valley.canal
+  _ = day.lay_or_lift(dug.pools[0].center)
+  plank = copy day.planks[0]
+  for part in [plank.ends(dug).0, plank.middle(dug), plank.ends(dug).1] {
+    for way in [plank.downstream(dug), plank.downstream(dug) * -1.0] {
+      var near = copy day, beyond = copy day
+      expect near.lay_or_lift(part + way * 39.0) == :lifted and near.planks.is_empty()
+      expect beyond.lay_or_lift(part + way * 41.0) == :laid
+      expect (beyond.planks[1].station - plank.station).abs() >= 12
+    }
+  }
+}
+
+test "a press between two planks lifts the nearer" {
+  var day = Day(Valley(2))
+  dug = copy day.valley.canal
+  both = [Plank { station: 530 }, Plank { station: 542 }]
+  for plank in both { _ = day.lay_or_lift(plank.middle(dug)) }
+  expect day.planks == both
+  (part, left) = each((0.45, 1), (0.55, 0))
+  expect day.lay_or_lift(both[0].middle(dug).toward(both[1].middle(dug), part)) == :lifted
+  expect day.planks == [both[left]]
+}
+
+// Every place that the rules allow, by distances that are measured on the ground.
+fn places_by_the_rules(day: Day, room_for_gates: F64) -> List<Plank> {
+  dug = day.valley.canal
+  gates = day.valley.plots.map(plot => units_down(dug, plot.gate))
+  List.filled_by(dug.stations.size, station => Plank { station }).filter(plank => {
+    down = 5.0 * F64(plank.station) - 2.5
+    gates[0] < down < gates[6]
+      and gates.all(gate => (gate - down).abs() >= room_for_gates)
+      and day.planks.all(other => (other.station - plank.station).abs() * 5 >= 60)
+  })
+}
+
+// Planks go by stations, so a place that's less than one inside the limit may be passed over.
+test "wherever the presses fall, each lifts the nearest plank or takes the nearest allowed place" (
+  seed: Seed,
+  presses: List<(u8, u8)>,
+) {
+  set_time_limit(2m)
+  var day = Day(Valley(seed))
+  dug = copy day.valley.canal
+  for (x, y) in presses {
+    (at, before) = (xy(F64(x) * 5.0, F64(y) * 3.37), copy day)
+    to_lift = before.planks.map(plank => plank.distance_to(dug, at)).min() else 1000.0
+    to_lay =
+      places_by_the_rules(before, 65.0).map(plank => plank.distance_to(dug, at)).min() else 1000.0
+    match day.lay_or_lift(at) {
+      :lifted =>
+        expect to_lift <= 40.0 and day.planks.all(plank => plank.distance_to(dug, at) >= to_lift)
+      :none_in_hand => expect to_lift > 40.0 and before.planks.size == 3
+      :too_far => expect to_lift > 40.0 and to_lay > 120.0
+      :laid => {
+        laid = day.planks[before.planks.size]
+        expect to_lift > 40.0 and laid.distance_to(dug, at) <= min(to_lay, 120.0)
+        expect places_by_the_rules(before, 60.0).has(laid)
+      }
+    }
+  }
+}
+
+test "a plank goes straight across, from bank to bank, a pool included" (seed: Seed) {
+  day = Day(Valley(seed))
+  dug = day.valley.canal
+  for plank in places_by_the_rules(day, 60.0) {
+    (left, right) = plank.ends(dug)
+    expect (right - left).with_length(1.0).dot(plank.downstream(dug)).abs() < 0.03
+    expect left.distance_to(right) > 59.5
+  }
+
+  for pool in dug.pools {
+    expect Plank { station: pool.station }.distance_to(dug, pool.center + pool.outward * 30.0) < 6.0
+  }
+}
