@@ -5,7 +5,7 @@ import ./crowd
 import ./habits { Scene, are_kept, gates_for }
 import ./herd { Surroundings }
 import ./paddle { Paddle }
-import ./planks { Outcome, Plank, are_well_placed }
+import ./planks { Outcome, Plank, are_on_same_sides, are_well_placed }
 import ./sky { day_ticks, ticks_a_second }
 import ./valley { Plot, Valley }
 import ./vector { Vector }
@@ -129,6 +129,15 @@ pub fn Day.advance(edit self, hand: Vector?) -> List<Event> {
 
   claim every drop in @water.in_canal { (old @water).holds(drop.id) }
 
+  // No drop crosses a plank, not even in the tick in which it leaves the canal.
+  claim @planks == old @planks
+  claim every drop in @water.in_canal { has_kept_sides(drop, old @water, @planks) }
+  claim every event in result {
+    if event is :entered(drop, _, _) | :evaporated(drop) {
+      has_kept_sides(drop, old @water, @planks)
+    }
+  }
+
   // A field gains just the drops that entered it, and the picture hears of each gate that moves.
   claim every farm in 0..farm_count {
     @water.in_fields[farm] == (old @water).in_fields[farm] + entries(result, farm)
@@ -154,7 +163,7 @@ pub fn Day.advance(edit self, hand: Vector?) -> List<Event> {
   var events = List<Event>()
   @tick += 1
   @paddle.move_to(hand)
-  move_herd(edit @water, @valley, @gates, @paddle, @tick)
+  move_herd(edit @water, @valley, @gates, @planks, @paddle, @tick)
   if not sky.is_sun_hidden(@tick) {
     if shine(edit @water, @valley, edit @sunlight, edit @rng) is some(drop) {
       events.push(:evaporated(drop))
@@ -174,15 +183,29 @@ pub fn Day.advance(edit self, hand: Vector?) -> List<Event> {
   events
 }
 
-fn move_herd(edit water: Water, valley: Valley, gates: [Bool], paddle: Paddle, tick: Int) {
+spec fn has_kept_sides(drop: Drop, before: Water, planks: [Plank]) -> Bool {
+  any earlier in before.in_canal {
+    earlier.id == drop.id and are_on_same_sides(earlier, drop, planks)
+  }
+}
+
+fn move_herd(
+  edit water: Water,
+  valley: Valley,
+  gates: [Bool],
+  planks: [Plank],
+  paddle: Paddle,
+  tick: Int,
+) {
   claim every drop in water.in_canal { (old water).holds(drop.id) }
+  claim every drop in water.in_canal { has_kept_sides(drop, old water, planks) }
 
   var open_plots = List<Plot>()
   for farm, plot in valley.plots {
     if gates[farm] { open_plots.push(plot) }
   }
 
-  around = Surroundings { canal: valley.canal, open_plots, paddle, tick }
+  around = Surroundings { canal: valley.canal, open_plots, planks, paddle, tick }
   for index, shove in crowd.shoves(water.in_canal) {
     water.move(index, around.step(water.in_canal[index], shove))
   }

@@ -200,5 +200,11 @@ const days_before_planks: List<(Seed, u64)> = [
 test "a day with no plank goes exactly as it did before there were any" {
   set_time_limit(2m)
   (seed, print) = each(days_before_planks)
-  expect fingerprint_of_day(Day(Valley(seed))) == print
+  var day = Day(Valley(seed))
+  if each(false, true) {
+    pool = day.valley.canal.pools[0].center
+    expect day.lay_or_lift(pool) == :laid and day.lay_or_lift(pool) == :lifted
+  }
+
+  expect fingerprint_of_day(day) == print
 }

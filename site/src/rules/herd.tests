@@ -9,7 +9,10 @@ fn after_a_while(
 ) -> Drop {
   var drop = Drop { id: 0, position: from, station: place.canal.nearest_station(from) }
   for tick in 0..60 {
-    drop = Surroundings { canal: place.canal, open_plots, paddle: held, tick }.step(drop, Vector {})
+    drop = Surroundings { canal: place.canal, open_plots, planks: [], paddle: held, tick }.step(
+      drop,
+      Vector {},
+    )
   }
 
   drop

@@ -1,8 +1,8 @@
 // The player's three planks: where one may stand, and what a press does with them.
-import ./canal { Canal }
+import ./canal { Canal, Station }
 import ./valley { Valley }
 import ./vector { Vector }
-import ./water { last_farm }
+import ./water { Drop, last_farm }
 
 pub const plank_count = 3
 
@@ -13,6 +13,14 @@ const least_gap = 12  // In stations, which makes 60 units.
 // A plank stands halfway between this station and the one before. A drop belongs to its nearest
 // station, so that says which side of the plank it's on.
 pub data Plank { station: Int }
+
+pub fn Plank.is_below(self, station: Int) -> Bool { station < @station }
+
+pub spec fn are_on_same_sides(one: Drop, other: Drop, planks: [Plank]) -> Bool {
+  every plank in planks {
+    (one.station < plank.station) == (other.station < plank.station)
+  }
+}
 
 pub fn Plank.middle(self, dug: Canal) -> Vector {
   dug.stations[@station - 1].center.toward(dug.stations[@station].center, 0.5)
@@ -25,10 +33,8 @@ pub fn Plank.downstream(self, dug: Canal) -> Vector {
 // Where it meets the left bank and the right.
 pub fn Plank.ends(self, dug: Canal) -> (Vector, Vector) {
   (above, below) = (dug.stations[@station - 1], dug.stations[@station])
-  (
-    above.beside(-above.left).toward(below.beside(-below.left), 0.5),
-    above.beside(above.right).toward(below.beside(below.right), 0.5),
-  )
+  line = Station { center: @middle(dug), downstream: @downstream(dug) }
+  (line.beside(-max(above.left, below.left)), line.beside(max(above.right, below.right)))
 }
 
 // How far a point is from the nearest part of the plank.
@@ -93,4 +99,17 @@ pub fn lay_or_lift(edit planks: List<Plank>, place: Valley, at: Vector) -> Outco
   places = allowed_places(planks, place)
   planks.push(nearest_within(lay_range, places, place.canal, at) else return :too_far)
   :laid
+}
+
+// The number that a plank wears.
+pub fn Plank.tag(self, planks: [Plank], drops: [Drop]) -> Size {
+  // It counts the drops above the plank that have no other plank between them and it.
+  claim result == drops.count(drop => {
+    drop.station < @station and not planks.any(other => drop.station < other.station < @station)
+  })
+
+  upstream = planks.filter(other => @is_below(other.station)).max_by(other => other.station)
+  drops.count(drop => {
+    @is_below(drop.station) and not (upstream is some(next) and next.is_below(drop.station))
+  })
 }

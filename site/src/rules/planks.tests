@@ -107,8 +107,11 @@ test "a plank goes straight across, from bank to bank, a pool included" (seed: S
   dug = day.valley.canal
   for plank in places_by_the_rules(day, 60.0) {
     (left, right) = plank.ends(dug)
-    expect (right - left).with_length(1.0).dot(plank.downstream(dug)).abs() < 0.03
-    expect left.distance_to(right) > 59.5
+    for station in dug.stations[plank.station - 1..=plank.station] {
+      expect (right - left).with_length(1.0).dot(station.downstream).abs() < 0.1
+      expect station.across(left) < 0.5 - station.left
+        and station.across(right) > station.right - 0.5
+    }
   }
 
   for pool in dug.pools {
