@@ -41,6 +41,7 @@ fn press_key(event: KeyEvent) {
   if game.phase == :playing { hand.press_key(event) }
   match @listener.press(event, help.commands) else return {
     :slap => game.slap()
+    :plank => if not event.repeat { game.lay_or_lift_at_paddle() }
     :pause => if not event.repeat { game.play_or_pause() }
   }
 }

@@ -29,6 +29,8 @@ pub fn announce(event: Event) {
 }
 
 pub fn splash() { chime(420.0, 90.0, 0.25, 0.12) }
+pub fn thud() { chime(190.0, 70.0, 0.18, 0.16) }
+pub fn pop() { chime(150.0, 330.0, 0.16, 0.1) }
 
 pub fn chime(from: F64, to: F64, seconds: F64, loudness: F64) {
   // A browser holds back the notes that it can't play yet, and would later sound them all at once.

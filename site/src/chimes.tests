@@ -1,6 +1,7 @@
 import test_tabs { css, wait }
 
-import ./looking { figures, open_tablet, open_valley }
+import ./looking { figures, open_tablet, open_valley, right_click_at }
+import ./rules/vector { xy }
 import ./speaker { Speaker }
 
 // Keeps the pitch that each note ends on. A browser that doesn't yet allow sound stops its clock,
@@ -39,4 +40,11 @@ test "notes don't pile up while the first finger is down"
   tab.finger_down(css("#valley"), 640.0, 700.0)
   wait(8s)
   expect figures(tab, ".share b")[0] == 20 and Speaker.held_back == 0
+}
+
+test "laying and lifting each have a sound, and a refusal has none"
+    with test_tabs, Speaker = Ear {} {
+  tab = open_valley()
+  for at in [xy(640.0, 300.0), xy(640.0, 20.0), xy(640.0, 300.0)] { right_click_at(tab, at) }
+  expect Speaker.heard == [70.0, 330.0]
 }

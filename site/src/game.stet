@@ -1,5 +1,6 @@
 // The game's state: the day that's being played, and whether its clock is running.
 import router
+import widgets/toasts
 
 import ./chimes
 import ./hand
@@ -7,6 +8,7 @@ import ./picture/leaps { News, news_seconds }
 import ./rules/day { Day }
 import ./rules/sky { tick_seconds }
 import ./rules/valley { Seed, Valley }
+import ./rules/vector { Vector }
 
 pub type Phase = dawn | playing | paused | harvest
 
@@ -61,6 +63,28 @@ fn go_to_dawn() {
 pub fn slap() {
   if @phase != :playing { return }
   if @today.slap(hand.position else return) { chimes.splash() }
+}
+
+pub fn lay_or_lift(at: Vector) {
+  // It never slaps, starts or resumes the day, and never moves a drop.
+  claim Day.slap never called and @phase == old @phase
+  claim identical(@today.water, old @today.water)
+
+  match @today.lay_or_lift(at) {
+    :laid => chimes.thud()
+    :lifted => chimes.pop()
+    :too_far => toasts.show("Too far. Planks go across the canal, between Rosa's gate and Ines's.")
+    :none_in_hand => toasts.show("All three planks are standing. Lift one first.")
+  }
+}
+
+// In a pause, the paddle stays in the picture after the hand has left.
+pub fn lay_or_lift_at_paddle() {
+  if @phase == :harvest { return }
+  match hand.position else @today.paddle.position {
+    some(at) => lay_or_lift(at)
+    none => toasts.show("B lays a plank at the paddle, which isn't in the picture.")
+  }
 }
 
 // Runs the ticks that have come due. Their length is fixed, so the day goes the same on any screen.

@@ -15,7 +15,7 @@ var held_keys = Set<Text>()
 // The last of these has the paddle, and hands it back to the one before as it leaves.
 var pointers: List<Pointer> = []
 
-fn place_of(event: PointerEvent) -> Vector { xy(event.x, event.y) * (width / event.width) }
+pub fn place_of(event: PointerEvent) -> Vector { xy(event.x, event.y) * (width / event.width) }
 
 pub fn grab(event: PointerEvent, may_be_tap: Bool) {
   lift(event)

@@ -4,10 +4,11 @@ import widgets/shortcuts { Command }
 
 import ./game
 
-pub type Shortcut = slap | pause
+pub type Shortcut = slap | plank | pause
 
 pub const commands = [
   Command { id: Shortcut.slap, label: "Slap the water", keys: "s" },
+  Command { id: Shortcut.plank, label: "Lay or lift a plank, at the paddle", keys: "b" },
   Command { id: Shortcut.pause, label: "Pause, or go on", keys: "p" },
 ]
 

@@ -28,6 +28,13 @@ pub fn click_and_agree(tab: BrowserTab, button: Str) {
   tab.click("Yes")
 }
 
+// The mouse then leaves the picture, so that the paddle is out of it.
+pub fn right_click_at(tab: BrowserTab, point: Vector) {
+  tab.point_at(css("#valley"), point.x, point.y)
+  tab.right_click(css("#valley"))
+  tab.hover(css(".advice"))
+}
+
 pub fn color_at(tab: BrowserTab, point: Vector) -> TestColor {
   tab.color_at(css(".stage canvas"), point.x, point.y)
 }

@@ -2,7 +2,7 @@
 import test_tabs { BrowserTab, TestColor }
 
 import ./looking { color_at, colors_around, is_like, shows }
-import ./picture/crayon { drop_blue, ink, leaf_green }
+import ./picture/crayon { drop_blue, ink, leaf_green, wood }
 import ./picture/fields { Patch, flood_blues }
 import ./rules/strokes { Slot }
 import ./rules/vector { Vector, heading, xy }
@@ -67,6 +67,20 @@ fn leaves_up(tab: BrowserTab, from: Vector, scale: F64) -> Int {
 
 fn is_leaf_green(color: TestColor) -> Bool {
   is_like(color, "#63bb4a") or is_like(color, leaf_green)
+}
+
+// The number on a plank's tag, or none if there's no tag there. Its edges say how long that is.
+pub fn tag_seen(tab: BrowserTab, middle: Vector) -> Int? {
+  length = try [3, 2, 1].first_where(count => {
+    [-1.0, 1.0].all(side => shows(tab, middle + xy(side * (4.0 + 7.5 * F64(count)), 0.0), wood))
+  })
+
+  marks = List.filled_by(length, index => {
+    center = middle + xy((F64(index) + 0.5 - F64(length) / 2.0) * 9.0 * 1.7, 0.0)
+    read_mark(ink_around(tab, center, 1.7, ink, is_fine: true), digits)
+  })
+
+  marks.join("").to_int() else panic("a tag can't be read")
 }
 
 // Water is pale, so this much blue is a drop's body.
@@ -144,9 +158,9 @@ pub fn read_words(tab: BrowserTab, length: Size, center: Vector, size: F64, colo
 }
 
 // A letter is 6 units wide and 10 high. These points are measured from its middle.
-fn ink_around(tab: BrowserTab, middle: Vector, unit: F64, color: Str) -> List<Vector> {
+fn ink_around(tab: BrowserTab, middle: Vector, unit: F64, color: Str, is_fine: Bool = false) -> List<Vector> {
   // The smallest letters' strokes are so thin that they could fall between whole units.
-  fine = if unit < 1.5 { 2 } else { 1 }
+  fine = if is_fine or unit < 1.5 { 2 } else { 1 }
   (across, down) = (8 * fine + 1, 12 * fine + 1)
   grid = List.filled_by(
     across * down,

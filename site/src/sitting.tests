@@ -2,7 +2,7 @@
 // frame should show.
 import test_tabs { BrowserTab, css, wait }
 
-import ./looking { figures, open_valley }
+import ./looking { figures, open_valley, right_click_at }
 import ./rules/day { Day, Event }
 import ./rules/valley { Seed, Valley }
 import ./rules/vector { Vector }
@@ -17,10 +17,21 @@ pub type Sitting {
 
 // Opens the valley, and lets the water go.
 pub fn Sitting.new(seed: Seed) -> Sitting {
+  sitting = Sitting.at_dawn(seed)
+  sitting.tab.click("Let the water go")
+  sitting
+}
+
+pub fn Sitting.at_dawn(seed: Seed) -> Sitting {
   tab = open_valley(address: "/?valley={seed}")
   wait(1s)
-  tab.click("Let the water go")
   Sitting { tab, today: Day(Valley(seed)) }
+}
+
+pub fn Sitting.right_click(edit self, at: Vector) {
+  right_click_at(@tab, at)
+  _ = @today.lay_or_lift(at)
+  @hand = none
 }
 
 pub fn Sitting.hold_paddle(edit self, at: Vector) {

@@ -14,6 +14,8 @@ pub view Stage() {
     tabindex="0"
     class.playing={game.phase == :playing}
     on.pointerdown={press(event)}
+    on.mousedown={press_right(event)}
+    on.contextmenu.prevent={}
     on.pointermove={hand.follow(event)}
     on.pointerup={if hand.ends_tap(event) { game.slap() }}
     on.pointerleave={hand.lift(event)}
@@ -39,6 +41,12 @@ fn press(event: PointerEvent) {
   hand.grab(event, event.touch and game.phase == :playing)
   if not event.touch { game.slap() }
   game.play()
+}
+
+// A pointerdown would miss this while the left button is held, and a contextmenu would also come
+// from a finger that holds the paddle still.
+fn press_right(event: PointerEvent) {
+  if event.button == 2 { game.lay_or_lift(hand.place_of(event)) }
 }
 
 fn animate(canvas: HTMLCanvasElement) {

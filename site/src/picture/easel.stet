@@ -7,6 +7,7 @@ import ../rules/vector { Vector }
 import ../rules/water { farm_count }
 import ./blade
 import ./crayon { Crayon }
+import ./dams
 import ./drops { Stamps }
 import ./farms { Farmyard }
 import ./fields { Patch }
@@ -57,6 +58,7 @@ pub fn Easel.draw(self, today: Day, news: [News], hand: Vector?, lag: F64, secon
   weather.draw_weather(@crayon, today.tick, today.water.lost_to_sun, seconds)
   for farm in 0..farm_count { Farmyard { today, news, farm, seconds }.draw_crop(@crayon) }
   @stamps.draw_herd(@crayon, today, lag, seconds)
+  dams.draw_planks(@crayon, today)
 
   // Every sight line goes behind every farmer, since a dot on a face looks like a pupil.
   for farm in 0..farm_count {
@@ -66,5 +68,6 @@ pub fn Easel.draw(self, today: Day, news: [News], hand: Vector?, lag: F64, secon
   for farm in 0..farm_count { Farmyard { today, news, farm, seconds }.draw_keeper(@crayon) }
   leaps.draw_leaps(@crayon, @stamps, today, news)
   if hand is some(at) { blade.draw_paddle(@crayon, today.paddle, at) }
+  dams.draw_tags(@crayon, today)
   @crayon.pen.draw_image(@grain, 0, 0, width, height)
 }

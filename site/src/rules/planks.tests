@@ -2,9 +2,9 @@ import ./day { Day }
 import ./valley { Seed }
 import ./vector { xy }
 
-// The middle of the canal, so many units below a farm's gate.
+// The middle of a plank that's so many units below a farm's gate, to within a station.
 pub fn below_gate(place: Valley, farm: Int, units: Int) -> Vector {
-  place.canal.stations[place.plots[farm].station + units / 5].center
+  Plank { station: place.plots[farm].station + units / 5 }.middle(place.canal)
 }
 
 // How far down the canal a point on it is, in units.

@@ -1,0 +1,31 @@
+import ../rules/planks { Plank }
+import ../rules/valley { Seed, Valley, gate_offset }
+import ./gaze { eyes_of }
+
+// Whether a point is within so many units of the widest tag.
+fn is_by_tag(middle: Vector, point: Vector, units: F64) -> Bool {
+  corner = tag_outline(3).map(it => xy(it.x.abs(), it.y.abs()))
+  (wide, high) = (corner.map(it => it.x).max() else 0.0, corner.map(it => it.y).max() else 0.0)
+  (point.x - middle.x).abs() < wide + units and (point.y - middle.y).abs() < high + units
+}
+
+test "wherever a plank stands, its tag is clear of every gate and face, and of the next tag" (
+  seed: Seed,
+) {
+  set_time_limit(2m)
+  today = Day(Valley(seed))
+  place = today.valley
+  for station in place.plots[0].station + 13..=place.plots[6].station - 12 {
+    middle = Plank { station }.middle(place.canal)
+    next = Plank { station: station + 12 }.middle(place.canal)
+    expect not tag_outline(3).any(corner => is_by_tag(middle, next + corner, 0.0))
+    for farm in 0..7 {
+      expect not is_by_tag(middle, eyes_of(today, farm), 25.0)
+
+      // An open gate has slid aside.
+      for x in [-54.0, -39.0, -21.0, 0.0, 21.0] {
+        expect not is_by_tag(middle, place.on_farm(farm, xy(gate_offset + x, -40.0)), 12.0)
+      }
+    }
+  }
+}
