@@ -36,7 +36,11 @@ button { border-radius: var(--hand-drawn) }
 
 .controls { display: flex; flex-wrap: wrap; gap: 0.35rem }
 .controls > button { flex: auto; padding-inline: 0.5rem }
-.controls > .primary { width: 100% }
+
+/* Its width doesn't follow its words, so that Plank stays put under a thumb. */
+.controls > .primary { flex: 9 1 60%; min-width: 9.5rem }
+.controls > .plank { gap: 0.25rem; align-self: stretch; height: auto; background: #f3cf94; color: var(--ink) }
+.controls > .plank[aria-pressed="true"] { background: #8a4416; color: white }
 
 .stage { grid-area: stage; align-self: start; position: sticky; top: 0.75rem; container-type: inline-size }
 
@@ -94,6 +98,11 @@ button { border-radius: var(--hand-drawn) }
 .valley-picker > [type="button"] { flex: auto }
 .valley-picker > small { width: 100% }
 
+/* A refused plank's notice mustn't pile up over the valley, or take a press that's meant for it. */
+.toasts, .toast[data-kind="info"] { pointer-events: none }
+.toast, .toast button { pointer-events: auto }
+.toast[data-kind="info"]:not(:first-child) { display: none }
+
 dialog { background: var(--paper) }
 .help { width: min(36rem, 94vw); max-width: none }
 .help li { margin-block: 0.4rem }
@@ -126,13 +135,17 @@ dialog { background: var(--paper) }
     gap: 0.3rem 0.4rem;
   }
 
-  main > header { gap: 0.3rem }
+  main > header { grid-template-columns: minmax(0, 1fr); gap: 0.3rem }
   main > aside { display: contents }
   main > aside > * { grid-column: 1 / -1 }
   h1 canvas { width: 9.5rem }
+  .controls { gap: 0.25rem }
+  .controls > .primary { height: 2.25rem; min-height: 0; font-size: 0.85rem }
   .controls > .small { padding-inline: 0.2rem; font-size: 0.75rem }
   .accounts { grid-area: accounts; font-size: 0.75rem }
   .accounts span { font-size: 0.7rem; line-height: 1.1 }
   .accounts b { font-size: 0.9rem }
   .advice { grid-area: advice; align-self: start; padding: 0.25rem 0.4rem; font-size: 0.75rem; line-height: 1.25 }
+  .toasts { --toasts-inset: auto 0.25rem 0.25rem auto; width: max(9.5rem, 100vw - 100dvh * 1280 / 860 - 0.25rem) }
+  .toast { gap: 0; padding: 0.25rem 0.4rem; font-size: 0.75rem; line-height: 1.25 }
 }

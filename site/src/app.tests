@@ -116,7 +116,7 @@ test "on any phone, all that's needed in play is in view at once, and the valley
     for (wide, high, valley_width) in screens {
       tab.resize(wide, high)
       boxes = tab.bounding_boxes(css("#valley, .controls button, .accounts span, .advice"))
-      expect boxes.size == 11 and boxes.all(box => is_on_screen(box, wide, high))
+      expect boxes.size == 12 and boxes.all(box => is_on_screen(box, wide, high))
       expect boxes.all(box => boxes.count(other => other.overlaps(box)) == 1)
       expect tab.bounding_box(css("#valley")).width >= F64(valley_width)
     }

@@ -6,9 +6,9 @@ import ./speaker { Speaker }
 
 // Keeps the pitch that each note ends on. A browser that doesn't yet allow sound stops its clock,
 // so the notes that it's given meanwhile are held back, and all start together.
-shared type Ear { is_allowed: Bool = true, heard: List<F64> = [], held_back: Int = 0 }
+pub shared type Ear { pub is_allowed: Bool = true, pub heard: List<F64> = [], pub held_back: Int = 0 }
 
-Ear is Speaker {
+pub Ear is Speaker {
   fn wake(self) -> Bool { @is_allowed }
 
   fn play(edit self, _from: F64, to: F64, _seconds: F64, _loudness: F64) {

@@ -6,6 +6,7 @@ import ./chimes
 import ./game
 import ./harvest
 import ./help { Help }
+import ./rules/planks { plank_count }
 import ./rules/verdict { verdict_on }
 
 action harvest_now() {
@@ -24,6 +25,7 @@ action start_over() {
 pub view Controls() {
   <div class="controls">
     <MainButton/>
+    <PlankButton/>
     <button class="small" disabled={game.phase is :dawn | :harvest} on.click={harvest_now()}>
       "Harvest now"
     </button>
@@ -53,5 +55,20 @@ view MainButton() {
       :paused => { <Icon name={icons.play}/> "Go on" }
       :harvest => { <Icon name={icons.download}/> "Save the picture" }
     }
+  </button>
+}
+
+// It works with none in hand too, to lift one.
+view PlankButton() {
+  live in_hand = plank_count - game.today.planks.size
+
+  <button
+    class="small plank"
+    aria-label="Plank, {@in_hand} in hand"
+    aria-pressed={game.is_plank_next and game.phase != :harvest}
+    disabled={game.phase == :harvest}
+    on.click={game.toggle_plank()}
+  >
+    "Plank "<b>"{@in_hand}"</b>
   </button>
 }

@@ -20,6 +20,9 @@ pub live seed: Seed = seed_in(router.query("valley")) else 1
 pub var today = Day(Valley(@seed))
 pub var phase = Phase.dawn
 
+// Whether the Plank button has claimed the next press on the picture.
+pub var is_plank_next = false
+
 // How many seconds the latest tick is ahead of the screen.
 pub var lag = 0.0
 
@@ -56,6 +59,7 @@ pub fn start_over() { go_to_dawn() }
 fn go_to_dawn() {
   @today = Day(Valley(@seed))
   @phase = :dawn
+  @is_plank_next = false
   @lag = 0.0
   @news = []
 }
@@ -65,11 +69,14 @@ pub fn slap() {
   if @today.slap(hand.position else return) { chimes.splash() }
 }
 
+pub fn toggle_plank() { @is_plank_next = not @is_plank_next }
+
 pub fn lay_or_lift(at: Vector) {
   // It never slaps, starts or resumes the day, and never moves a drop.
   claim Day.slap never called and @phase == old @phase
   claim identical(@today.water, old @today.water)
 
+  @is_plank_next = false
   match @today.lay_or_lift(at) {
     :laid => chimes.thud()
     :lifted => chimes.pop()

@@ -25,7 +25,12 @@ pub fn grab(event: PointerEvent, may_be_tap: Bool) {
 }
 
 pub fn follow(event: PointerEvent) {
-  index = @pointers.find_where(it => it.id == event.id) else return grab(event, false)
+  index = @pointers.find_where(it => it.id == event.id) else {
+    // A finger that came down to lay a plank doesn't take the paddle as it wobbles.
+    if not event.touch { grab(event, false) }
+    return
+  }
+
   @pointers[index].position = place_of(event)
   @position = @pointers.last()?.position
 }

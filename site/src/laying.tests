@@ -1,17 +1,20 @@
-// Laying and lifting planks on the page, with a mouse and the keys.
+// Laying and lifting planks on the page, with a mouse, the keys or a finger.
 import test_tabs { BrowserTab, css, wait }
 
-import ./looking { click_and_agree, figures, open_valley, right_click_at, shows }
+import ./chimes { Ear }
+import ./looking { click_and_agree, figures, open_tablet, open_valley, right_click_at, shows }
 import ./picture/dams { pine }
 import ./reading { tag_seen }
 import ./rules/planks { Plank, below_gate }
 import ./rules/valley { Valley }
 import ./rules/vector { Vector, xy }
 import ./sitting { Sitting }
+import ./speaker { Speaker }
 
 with test_tabs
 
 const valley_canvas = css("#valley")
+const plank_button = css("button.plank")
 const place = Valley(2)
 const pond = place.canal.stations[0].center
 const above_otto = below_gate(place, 0, 235)
@@ -22,18 +25,21 @@ fn tags_at(tab: BrowserTab, middles: [Vector]) -> List<Int?> {
 }
 
 fn totals(tab: BrowserTab) -> List<Int> { figures(tab, ".accounts b")[..3] }
+fn in_hand(tab: BrowserTab) -> Int { figures(tab, ".plank b")[0] }
+fn is_plank_next(tab: BrowserTab) -> Bool { tab.attribute(plank_button, "aria-pressed") == "true" }
 
 test "a plank that's laid at dawn keeps the herd from Otto until it's lifted" {
   set_time_limit(5m)
   var sitting = Sitting.at_dawn(2)
   tab = copy sitting.tab
   sitting.right_click(above_otto)
-  expect tags_at(tab, [above_otto]) == [700]
+  expect tags_at(tab, [above_otto]) == [700] and in_hand(tab) == 2
   tab.click("Let the water go")
   sitting.play_seconds(60)
   expect tab.texts(css(".gate"))[1] == "open" and figures(tab, ".share b")[1..].sum() == 0
   expect figures(tab, ".share b")[0] > 0 and tag_seen(tab, above_otto) == totals(tab)[0]
   sitting.right_click(above_otto)
+  expect in_hand(tab) == 3
   sitting.play_seconds(20)
   expect tag_seen(tab, above_otto) is none and figures(tab, ".share b")[1] > 0
 }
@@ -70,9 +76,9 @@ test "the page says why a plank isn't laid, and only a new day takes the planks 
   tab.click("Let the water go")
   tab.click("Start over")
   tab.click("No")
-  expect tags_at(tab, middles) == [700, 0, 0]
+  expect tags_at(tab, middles) == [700, 0, 0] and in_hand(tab) == 0
   click_and_agree(tab, "Start over")
-  expect tags_at(tab, middles) == [none, none, none]
+  expect tags_at(tab, middles) == [none, none, none] and in_hand(tab) == 3
 }
 
 test "a plank in a bend is drawn from bank to bank, across the pool" {
@@ -117,11 +123,97 @@ test "B lays and lifts at the paddle, once however long it's held, and never sla
   expect tags_at(tab, [above_otto])[0] is not none and tab.is_visible("Go on")
 }
 
-test "B does nothing at the harvest" {
+test "no plank is laid at the harvest" {
   set_time_limit(2m)
   tab = open_valley()
   tab.click("Let the water go")
   click_and_agree(tab, "Harvest now")
   tab.press("b")
-  expect tab.count(css(".toast")) == 0
+  expect tab.count(css(".toast")) == 0 and in_hand(tab) == 3 and tab.is_disabled(plank_button)
+}
+
+// The finger wobbles, as real ones do.
+fn tap_at(tab: BrowserTab, point: Vector) {
+  at = point * (tab.bounding_box(valley_canvas).width / 1280.0)
+  tab.finger_down(valley_canvas, at.x, at.y)
+  tab.finger_move(valley_canvas, at.x + 1.0, at.y)
+  tab.finger_up()
+}
+
+const splash = 90.0
+
+test "on a phone, Plank claims just the next tap, unless it's pressed again" with Speaker = Ear {} {
+  set_time_limit(3m)
+  tab = open_tablet(address: "/?valley=2")
+  tab.resize(844, 390)
+  tab.tap(plank_button)
+  expect is_plank_next(tab) and tab.has_text(css(".banner"), "to lay a plank")
+  tap_at(tab, above_otto)
+  expect in_hand(tab) == 2 and tab.is_visible("Let the water go") and not is_plank_next(tab)
+  tap_at(tab, pond)
+  expect tab.is_visible("Pause") and not Speaker.heard.has(splash)
+
+  below_yuki = below_gate(place, 4, 150)
+  for left in [1, 2] {
+    tab.tap(plank_button)
+    tap_at(tab, below_yuki)
+    expect in_hand(tab) == left and not Speaker.heard.has(splash)
+  }
+
+  for _ in 0..2 { tab.tap(plank_button) }
+  tap_at(tab, below_yuki)
+  expect in_hand(tab) == 2 and Speaker.heard.has(splash)
+
+  tab.tap("Pause")
+  tab.tap(plank_button)
+  tap_at(tab, above_otto)
+  expect in_hand(tab) == 3 and tab.is_visible("Go on")
+}
+
+// Idris shuts his gate while the paddle is near.
+test "a finger that lays a plank never has the paddle, however long it stays" {
+  set_time_limit(2m)
+  (tab, at) = (open_tablet(address: "/?valley=2"), below_gate(place, 5, 80))
+  tab.tap("Let the water go")
+  tab.tap(plank_button)
+  tab.finger_down(valley_canvas, at.x, at.y)
+  tab.finger_move(valley_canvas, at.x - 20.0, at.y)
+  wait(2s)
+  expect in_hand(tab) == 2 and tab.texts(css(".gate"))[5] == "open"
+  tab.finger_up()
+
+  // An ordinary finger does, and lays nothing if it brings up the browser's menu.
+  tab.finger_down(valley_canvas, at.x, at.y)
+  wait(2s)
+  tab.fire_event(valley_canvas, "contextmenu")
+  expect in_hand(tab) == 2 and tab.texts(css(".gate"))[5] == "shut"
+}
+
+test "another valley begins with three in hand, and with the next press unclaimed" {
+  set_time_limit(2m)
+  tab = open_valley(address: "/?valley=2")
+  tab.click(plank_button)
+  tab.click(valley_canvas)
+  expect in_hand(tab) == 2 and tab.is_visible("Let the water go")
+  tab.click(plank_button)
+  tab.click("New valley")
+  expect in_hand(tab) == 3 and not is_plank_next(tab)
+}
+
+test "on a sideways phone, refusals show one at a time, and beside the valley" {
+  set_time_limit(3m)
+  tab = open_tablet(address: "/?valley=2")
+  (wide, high) = each((844, 390), (568, 320))
+  tab.resize(wide, high)
+  for _ in 0..3 {
+    tab.tap(plank_button)
+    tap_at(tab, pond)
+  }
+
+  wait(1s)
+  notice = tab.bounding_box(css(".toasts"))
+  expect tab.has_text(css(".toasts"), "Too far.") and notice.height < 100.0
+  for target in [valley_canvas, plank_button, css(".accounts")] {
+    expect not notice.overlaps(tab.bounding_box(target))
+  }
 }

@@ -13,10 +13,10 @@ pub fn open_valley(address: Str = "/") -> BrowserTab {
   tab
 }
 
-pub fn open_tablet() -> BrowserTab {
+pub fn open_tablet(address: Str = "/") -> BrowserTab {
   tab = open_blank_tab()
   tab.add_touch_screen()
-  tab.visit("/")
+  tab.visit(address)
   tab.resize(1700, 884)
   tab.set_frame_rate(4)
   tab

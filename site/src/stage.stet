@@ -25,11 +25,16 @@ pub view Stage() {
   if game.phase == :dawn {
     <p class="banner">
       <strong>"Can you get 70 drops to everyone, even Ines at the far end?"</strong>
-      "Press the picture to let the water go, and shoo it along with your paddle."
+      if game.is_plank_next {
+        "Press the canal to lay a plank, or press a plank to lift it."
+      } else {
+        "Press the picture to let the water go, and shoo it along with your paddle."
+      }
     </p>
   } else if game.phase == :paused {
     <p class="banner" class.afternoon={game.today.tick > day_ticks / 2}>
-      <strong>"Paused"</strong>"Press the picture to go on."
+      <strong>"Paused"</strong>
+      if game.is_plank_next { "Press the canal or a plank." } else { "Press the picture to go on." }
     </p>
   }
 }
@@ -38,6 +43,7 @@ pub view Stage() {
 // it takes a quick tap.
 fn press(event: PointerEvent) {
   if event.button != 0 { return }
+  if game.is_plank_next { return game.lay_or_lift(hand.place_of(event)) }
   hand.grab(event, event.touch and game.phase == :playing)
   if not event.touch { game.slap() }
   game.play()
