@@ -80,6 +80,9 @@ button { border-radius: var(--hand-drawn) }
 .accounts span { color: var(--faint-ink); font-size: 0.75rem; text-align: center }
 .accounts b { display: block; color: var(--primary-text); font-size: 1.35rem; line-height: 1.1 }
 
+.time { margin: 0; color: var(--faint-ink); font-size: 0.75rem; line-height: 1.1; text-align: center }
+.time b { color: #b3341f; font-size: 1.35rem; font-variant-numeric: tabular-nums }
+
 .advice {
   display: grid;
   align-items: center;
@@ -130,6 +133,7 @@ dialog { background: var(--paper) }
     grid-template:
       "stage header" auto
       "stage accounts" auto
+      "stage time" auto
       "stage advice" 1fr
       / minmax(0, calc((100dvh - 0.5rem) * 1280 / 860)) minmax(9.5rem, 1fr);
     gap: 0.3rem 0.4rem;
@@ -144,7 +148,8 @@ dialog { background: var(--paper) }
   .controls > .small { padding-inline: 0.2rem; font-size: 0.75rem }
   .accounts { grid-area: accounts; font-size: 0.75rem }
   .accounts span { font-size: 0.7rem; line-height: 1.1 }
-  .accounts b { font-size: 0.9rem }
+  .accounts b, .time b { font-size: 0.9rem }
+  .time { grid-area: time }
   .advice { grid-area: advice; align-self: start; padding: 0.25rem 0.4rem; font-size: 0.75rem; line-height: 1.25 }
   .toasts { --toasts-inset: auto 0.25rem 0.25rem auto; width: max(9.5rem, 100vw - 100dvh * 1280 / 860 - 0.25rem) }
   .toast { gap: 0; padding: 0.25rem 0.4rem; font-size: 0.75rem; line-height: 1.25 }

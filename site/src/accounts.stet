@@ -1,5 +1,6 @@
 // The day's figures, in words.
 import ./game
+import ./rules/sky { seconds_to_sunset }
 import ./rules/water { drop_count }
 
 pub view Accounts() {
@@ -16,4 +17,10 @@ pub view Accounts() {
     " = "
     <span><b>"{drop_count}"</b>" drops"</span>
   </p>
+}
+
+pub view TimeLeft() {
+  live seconds = seconds_to_sunset(game.today.tick)
+
+  <p class="time" role="timer"><b>"{@seconds / 60}:{(@seconds % 60).zero_pad(2)}"</b>" to sunset"</p>
 }

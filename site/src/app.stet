@@ -4,7 +4,7 @@ import widgets/dialog
 import widgets/shortcuts
 import widgets/toasts
 
-import ./accounts { Accounts }
+import ./accounts { Accounts, TimeLeft }
 import ./asking
 import ./chimes
 import ./controls { Controls }
@@ -58,6 +58,7 @@ view Page() {
     <aside>
       <p class="turn-phone">"Turn your phone sideways for a bigger valley."</p>
       <Accounts/>
+      <TimeLeft/>
       <p class="advice" role="status">
         if game.phase == :harvest { "{harvest.summary()}" } else { "{advice_for(game.today)}" }
       </p>

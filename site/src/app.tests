@@ -1,6 +1,6 @@
 import test_tabs { BoundingBox, BrowserTab, css, wait }
 
-import ./looking { color_at, figures, open_tablet, open_valley, shows, strokes_seen }
+import ./looking { color_at, figures, open_tablet, open_valley, shows, strokes_seen, time_left }
 import ./picture/fields { Patch, flood_blue }
 import ./picture/weather { sun_position, sun_yellow }
 import ./rules/day { Day }
@@ -51,6 +51,20 @@ test "the strokes in the fields and the figures both match the day" {
   }
 }
 
+test "the time to sunset is rounded up, and waits with the day" {
+  set_time_limit(2m)
+  tab = open_valley()
+  wait(2s)
+  expect tab.texts(css(".time")) == ["4:00 to sunset"]
+  tab.click("Let the water go")
+  wait(750ms)
+  expect time_left(tab) == "4:00"
+  wait(500ms)
+  tab.click("Pause")
+  wait(2s)
+  expect time_left(tab) == "3:59"
+}
+
 test "a cloud covers the sun from the seventh second to the thirteenth" {
   tab = open_valley()
   tab.click("Let the water go")
@@ -91,7 +105,9 @@ test "on a sideways phone, the totals and the advice are in view during play" {
   tab.resize(844, 390)
   tab.click("Let the water go")
   wait(8s)
-  for target in [css("#valley"), "Pause", css(".accounts"), css(".advice")] {
+  for target in [
+    css("#valley"), "Pause", css(".plank"), css(".accounts"), css(".time"), css(".advice"),
+  ] {
     expect is_on_screen(tab.bounding_box(target), 844, 390)
   }
 
@@ -115,8 +131,8 @@ test "on any phone, all that's needed in play is in view at once, and the valley
     wait(seconds)
     for (wide, high, valley_width) in screens {
       tab.resize(wide, high)
-      boxes = tab.bounding_boxes(css("#valley, .controls button, .accounts span, .advice"))
-      expect boxes.size == 12 and boxes.all(box => is_on_screen(box, wide, high))
+      boxes = tab.bounding_boxes(css("#valley, .controls button, .accounts span, .time, .advice"))
+      expect boxes.size == 13 and boxes.all(box => is_on_screen(box, wide, high))
       expect boxes.all(box => boxes.count(other => other.overlaps(box)) == 1)
       expect tab.bounding_box(css("#valley")).width >= F64(valley_width)
     }

@@ -1,6 +1,6 @@
 import test_tabs { BrowserTab, css, role, wait }
 
-import ./looking { click_and_agree, figures, open_valley, strokes_seen }
+import ./looking { click_and_agree, figures, open_valley, strokes_seen, time_left }
 import ./picture/fields { flood_blue }
 import ./picture/harvest_picture { patch_of }
 import ./reading { read_words }
@@ -18,8 +18,9 @@ test "sunset brings the harvest, whose picture has the day's strokes" {
   tab = open_valley()
   tab.click("Let the water go")
   wait(238s)
-  expect tab.is_visible("Pause")
+  expect tab.is_visible("Pause") and time_left(tab) == "0:02"
   wait(3s)
+  expect time_left(tab) == "0:00"
   expect tab.texts(css(".advice")) == ["Ines is still waiting (4 of 7 had a fair share)"]
 
   var same = Day(Valley(1))

@@ -2,7 +2,9 @@
 import test_tabs { BrowserTab, css, wait }
 
 import ./chimes { Ear }
-import ./looking { click_and_agree, figures, open_tablet, open_valley, right_click_at, shows }
+import ./looking {
+  click_and_agree, figures, open_tablet, open_valley, right_click_at, shows, time_left,
+}
 import ./picture/dams { pine }
 import ./reading { tag_seen }
 import ./rules/planks { Plank, below_gate }
@@ -33,9 +35,10 @@ test "a plank that's laid at dawn keeps the herd from Otto until it's lifted" {
   var sitting = Sitting.at_dawn(2)
   tab = copy sitting.tab
   sitting.right_click(above_otto)
-  expect tags_at(tab, [above_otto]) == [700] and in_hand(tab) == 2
+  expect tags_at(tab, [above_otto]) == [700] and in_hand(tab) == 2 and time_left(tab) == "4:00"
   tab.click("Let the water go")
   sitting.play_seconds(60)
+  expect time_left(tab) == "3:00"
   expect tab.texts(css(".gate"))[1] == "open" and figures(tab, ".share b")[1..].sum() == 0
   expect figures(tab, ".share b")[0] > 0 and tag_seen(tab, above_otto) == totals(tab)[0]
   sitting.right_click(above_otto)
@@ -59,6 +62,7 @@ test "a plank that's laid in a crowd in a pause, and lifted, leaves the day as i
   tab.click("Go on")
   sitting.play_seconds(70)
   expect figures(tab, ".share b") == [80, 80, 0, 283, 26, 0, 0] and totals(tab)[2] == 40
+  expect time_left(tab) == "2:20"
 }
 
 test "the page says why a plank isn't laid, and only a new day takes the planks up" {
@@ -213,7 +217,7 @@ test "on a sideways phone, refusals show one at a time, and beside the valley" {
   wait(1s)
   notice = tab.bounding_box(css(".toasts"))
   expect tab.has_text(css(".toasts"), "Too far.") and notice.height < 100.0
-  for target in [valley_canvas, plank_button, css(".accounts")] {
+  for target in [valley_canvas, plank_button, css(".accounts"), css(".time")] {
     expect not notice.overlaps(tab.bounding_box(target))
   }
 }

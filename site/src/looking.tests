@@ -64,3 +64,5 @@ pub fn strokes_seen(tab: BrowserTab, patch: Patch, hex: Str) -> Int {
 pub fn figures(tab: BrowserTab, selector: Str) -> List<Int> {
   tab.texts(css(selector)).map(text => text.to_int() else panic("it's a figure"))
 }
+
+pub fn time_left(tab: BrowserTab) -> Text { tab.texts(css(".time b"))[0] }
