@@ -107,7 +107,7 @@ button { border-radius: var(--hand-drawn) }
 .toast[data-kind="info"]:not(:first-child) { display: none }
 
 dialog { background: var(--paper) }
-.help { width: min(36rem, 94vw); max-width: none }
+.help { width: min(46rem, 94vw); max-width: none }
 .help li { margin-block: 0.4rem }
 
 .turn-phone { display: none; margin: 0; color: var(--faint-ink); font-size: 0.8rem; text-align: center }

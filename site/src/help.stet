@@ -41,6 +41,10 @@ pub view Help() {
           "Drops love an open gate. Hold the paddle in it to send them past, or midstream to dam them."
         </li>
         <li>
+          <b>"Lay a plank. "</b>
+          "You have three, and each stops every drop. Right-click the canal between Rosa's gate and Ines's, or press B, or press Plank and then the canal. Do the same on a plank to lift it. Its tag counts the drops behind it, up to the next plank."
+        </li>
+        <li>
           <b>"Hold back. "</b>"Drops that you push into a shady bend nap there, safe from the sun."
         </li>
         <li>

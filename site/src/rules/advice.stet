@@ -29,5 +29,5 @@ pub fn advice_for(today: Day) -> Text {
     }
   }
 
-  "Watch where each farmer looks. To make the herd wait, hold the paddle midstream."
+  "Watch where each farmer looks. To make the herd wait, use a plank or the paddle."
 }

@@ -3,7 +3,7 @@ import ./valley { Valley }
 
 test "the advice follows the day, and gives up only when the water can't go round" {
   var today = Day(Valley(1))
-  expect advice_for(today).starts_with("Watch where")
+  expect advice_for(today).starts_with("Watch where") and advice_for(today).contains("a plank")
   while today.water.in_fields[0] < 70 { _ = today.advance(none) }
   expect advice_for(today).starts_with("Rosa has a fair share.")
   while not advice_for(today).starts_with("There's no longer enough") { _ = today.advance(none) }
