@@ -10,8 +10,8 @@ li {
   border-top: 1px solid #bcd6ea;
 }
 
-.bar { height: 0.7rem; overflow: hidden; border-radius: var(--hand-drawn); background: #f0dfba }
-.bar span { display: block; height: 100% }
+.bar { display: flex; height: 0.7rem; overflow: hidden; border-radius: var(--hand-drawn); background: #f0dfba }
+.excess { flex: auto }
 
 .share { color: var(--faint-ink); text-align: end; white-space: nowrap }
 .fair .share { color: #1f7030 }

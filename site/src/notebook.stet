@@ -4,6 +4,7 @@ import storage
 
 import ./asking { is_sure }
 import ./game
+import ./picture/fields { flood_blue }
 import ./rules/guesses { Guess, Note, right_guess }
 import ./rules/neighbors { neighbor_at }
 import ./rules/valley { Seed }
@@ -70,13 +71,16 @@ view Entry(farm: Farm) {
   live who = neighbor_at(farm)
   live drops = game.today.water.in_fields[farm]
 
+  // Past a fair share, the bar stands for all of the field's drops, so any flood fits.
+  live fair_percent = F64(min(@drops, fair_share)) * 100.0 / F64(max(@drops, fair_share))
+
   <li class.fair={@drops >= fair_share}>
     <strong>{@who.title}</strong>
     <span class="bar">
-      <span
-        style.width="{min(@drops * 100 / fair_share, 100)}%"
-        style.background-color={@who.color}
-      ></span>
+      <span style.width="{@fair_percent}%" style.background-color={@who.color}></span>
+      if @drops > fair_share {
+        <span class="excess" style.background-color={flood_blue}></span>
+      }
     </span>
     <span class="share"><b>"{@drops}"</b>" of {fair_share}"</span>
     <span class="gate" class.open={game.today.gates[farm]}>

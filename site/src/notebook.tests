@@ -203,3 +203,17 @@ test "erasing hides the answers of the valley on show, and leaves another's" {
   tab.back()
   expect tab.count(css(".known")) == 7
 }
+
+test "a bar shows its excess in blue, and a deep flood's is far longer than a small one's" {
+  set_time_limit(5m)
+  var sitting = Sitting(2)
+  sitting.play_seconds(100)
+  tab = sitting.tab
+  expect figures(tab, ".share b") == [80, 80, 0, 283, 26, 0, 0]
+  whole = tab.bounding_boxes(css(".bar"))[0].width
+  excess = tab.bounding_boxes(css(".excess")).map(box => box.width / whole)
+  expect excess.size == 3
+  expect excess[0].is_near(10.0 / 80.0, 0.01) and excess[2].is_near(213.0 / 283.0, 0.01)
+  blue = tab.attribute(css("li:nth-child(4) .excess"), "style") else ""
+  expect blue.contains("rgb(20, 80, 200)")
+}
