@@ -22,5 +22,7 @@ pub view Accounts() {
 pub view TimeLeft() {
   live seconds = seconds_to_sunset(game.today.tick)
 
-  <p class="time" role="timer"><b>"{@seconds / 60}:{(@seconds % 60).zero_pad(2)}"</b>" to sunset"</p>
+  <p class="time" role="timer">
+    <b>"{@seconds / 60}:{(@seconds % 60).zero_pad(2)}"</b>" to sunset"
+  </p>
 }

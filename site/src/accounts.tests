@@ -1,11 +1,11 @@
 // The picture doubles as the accounts.
 import test_tabs { BrowserTab, wait }
 
-import ./looking { click_and_agree }
+import ./looking { click_and_agree, color_at, shows }
 import ./picture/crayon { drop_blue, ink }
 import ./picture/fields { Patch }
 import ./picture/harvest_picture { patch_of }
-import ./picture/weather { sun_position }
+import ./picture/weather { caption_center, sun_position }
 import ./reading { coats_seen, flecks_seen, read_line }
 import ./rules/neighbors { neighbor_at }
 import ./rules/vector { Vector, xy }
@@ -58,7 +58,14 @@ test "the valley's picture has the accounts, however deep the flood" {
   }
 
   sun = sun_position(sitting.today.tick)
-  expect_figures(tab, "{water.lost_to_sun}", sun + xy(-78.0, 8.0), 15.0, color: drop_blue)
+  caption = "Sun took {water.lost_to_sun} drops"
+  expect_figures(
+    tab,
+    caption,
+    caption_center(sitting.today.tick, caption.size),
+    14.0,
+    color: drop_blue,
+  )
   expect test_tabs.becomes_true(1s, () => flecks_seen(tab, sun, 1.0) == water.lost_to_sun)
 }
 
@@ -86,4 +93,30 @@ test "each of the ten digits can be read, and bare sky can't" {
   click_and_agree(tab, "Harvest now")
   expect_figures(tab, "Valley {seed}, fair shares for 0 of 7", subtitle, 19.0)
   expect read_line(tab, "#", subtitle + xy(0.0, 40.0), 19.0, ink) == "?"
+}
+
+// Only a cloud is this white. The paper under the letters is yellower.
+fn has_cloud(tab: BrowserTab, from: Vector, length: F64) -> Bool {
+  List
+    .filled_by(60, step => color_at(tab, from + xy(length * F64(step) / 59.0, 0.0)))
+    .any(color => { color.r > 240 and color.b > 245 })
+}
+
+test "the sun's count says what it is, and is clear of the cloud on either side of the sun" {
+  set_time_limit(5m)
+  var sitting = Sitting(17)
+  tab = copy sitting.tab
+  sitting.play_seconds(29)
+
+  // With capitals this small, the test needs a sharper screen to tell O from D.
+  tab.resize(1700, 884, pixel_ratio: 2.0)
+  sitting.play_seconds(1)
+  center = caption_center(900, 17)
+  expect shows(tab, sun_position(900), "#ffffff") and has_cloud(tab, xy(200.0, 40.0), 100.0)
+  expect read_line(tab, "*** **** ## *****", center, 14.0, drop_blue) == "SUN TOOK 21 DROPS"
+  for _ in 0..20 {
+    corner = caption_center(sitting.today.tick, 17) + xy(-110.0, 11.0)
+    expect corner.x > 0.0 and not has_cloud(tab, corner, 220.0)
+    sitting.play_seconds(1)
+  }
 }

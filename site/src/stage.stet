@@ -32,7 +32,8 @@ pub view Stage() {
       }
     </p>
   } else if game.phase == :paused {
-    <p class="banner" class.afternoon={game.today.tick > day_ticks / 2}>
+    // It changes sides a little after noon, when the sun's caption has cleared the left one.
+    <p class="banner" class.afternoon={game.today.tick > day_ticks * 7 / 12}>
       <strong>"Paused"</strong>
       if game.is_plank_next { "Press the canal or a plank." } else { "Press the picture to go on." }
     </p>

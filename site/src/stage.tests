@@ -1,20 +1,29 @@
 import test_tabs { BoundingBox, BrowserTab, css, wait }
 
 import ./looking { open_valley }
-import ./picture/weather { sun_position }
+import ./picture/weather { caption_center, sun_position }
 import ./rules/valley { width }
 
 with test_tabs
 
-// Whether the banner is over the sun, its rays, or the figure to its left.
+// Whether the banner is over the sun, its rays, or its caption at its longest.
 fn is_sun_covered(tab: BrowserTab, second: Int) -> Bool {
   (picture, sun) = (tab.bounding_box(css("#valley")), sun_position(second * 30))
   unit = picture.width / width
+
+  // There's no caption until the sun has taken a drop, which is after the dawn's wide banner.
+  caption = caption_center(second * 30, 18)
+  (left, right) = if second == 0 {
+    (sun.x - 100.0, sun.x + 50.0)
+  } else {
+    (min(sun.x - 100.0, caption.x - 115.0), max(sun.x + 50.0, caption.x + 115.0))
+  }
+
   tab.bounding_box(css(".banner")).overlaps(BoundingBox {
-    x: picture.x + (sun.x - 100.0) * unit,
-    y: picture.y + (sun.y - 50.0) * unit,
-    width: 150.0 * unit,
-    height: 100.0 * unit,
+    x: picture.x + left * unit,
+    y: picture.y,
+    width: (right - left) * unit,
+    height: (sun.y + 50.0) * unit,
   })
 }
 
@@ -39,7 +48,7 @@ test "no banner covers the sun or a farmer's eyes, at any time of day, on any si
   set_time_limit(5m)
   tab = open_valley()
   var now = 0
-  for second in [0, 1, 40, 80, 119, 121, 160, 200, 239] {
+  for second in [0, 1, 38, 40, 80, 119, 121, 139, 141, 160, 200, 239] {
     if second > now {
       tab.press("p")
       wait(1s * (second - now))

@@ -4,13 +4,20 @@ import math { pi }
 import ../rules/sky { cloud_offset, day_ticks }
 import ../rules/vector { Vector, heading, xy }
 import ./crayon { Crayon, drop_blue, ink, oval, wobble }
-import ./lettering { write }
+import ./lettering { line_width, write }
 
 pub const sun_yellow = "#ffd83d"
 
-pub fn sun_position(tick: Int) -> Vector {
-  part = F64(tick) / F64(day_ticks)
-  xy(130.0 + 1060.0 * part, 60.0 - 10.0 * (part * pi).sin())
+const caption_size = 14.0
+
+// The sun keeps level, which leaves a strip of sky above its clouds for its caption.
+pub fn sun_position(tick: Int) -> Vector { xy(130.0 + 1060.0 * F64(tick) / F64(day_ticks), 60.0) }
+
+// The caption is to the left of the sun's rays, once there's room for it there.
+pub fn caption_center(tick: Int, length: Size) -> Vector {
+  sun = sun_position(tick)
+  side = if sun.x < 300.0 { 1.0 } else { -1.0 }
+  xy(sun.x + side * (58.0 + line_width(length, caption_size) / 2.0), 13.0)
 }
 
 pub fn draw_weather(crayon: Crayon, tick: Int, drops_taken: Size, seconds: F64) {
@@ -26,7 +33,8 @@ pub fn draw_weather(crayon: Crayon, tick: Int, drops_taken: Size, seconds: F64) 
     opacity: opacity,
   )
   if drops_taken > 0 {
-    write(crayon, "{drops_taken}", sun + xy(-78.0, 8.0), 15.0, color: drop_blue)
+    caption = "Sun took {drops_taken.with_noun("drop", "drops")}"
+    write(crayon, caption, caption_center(tick, caption.size), caption_size, color: drop_blue)
   }
 }
 
