@@ -4,11 +4,17 @@ import widgets/toasts
 
 import ./game
 import ./picture/harvest_picture { paint_harvest }
-import ./rules/verdict { count_fair, verdict_on }
+import ./rules/verdict { count_fair, is_won_by_paddle, paddle_praise, verdict_on }
 
 pub fn summary() -> Text {
   shares = game.today.water.in_fields
-  "{verdict_on(shares).headline} ({count_fair(shares)} of 7 had a fair share)"
+  praise = if is_won_by_paddle(shares, game.today.has_used_planks) {
+    " {paddle_praise}"
+  } else {
+    ""
+  }
+
+  "{verdict_on(shares).headline}{praise} ({count_fair(shares)} of 7 had a fair share)"
 }
 
 pub view HarvestPicture() {
@@ -16,7 +22,9 @@ pub view HarvestPicture() {
     id="harvest"
     role="img"
     aria-label="The harvest: {summary()}"
-    on.mount={paint_harvest(element, game.today.water, game.today.valley.seed)}
+    on.mount={paint_harvest(
+      element, game.today.water, game.today.valley.seed, game.today.has_used_planks,
+    )}
   ></canvas>
 }
 

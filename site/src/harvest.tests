@@ -1,12 +1,14 @@
 import test_tabs { BrowserTab, css, role, wait }
 
 import ./looking { click_and_agree, figures, open_valley, strokes_seen, time_left }
+import ./picture/crayon { drop_blue }
 import ./picture/fields { flood_blue }
 import ./picture/harvest_picture { patch_of }
-import ./reading { read_words }
+import ./reading { read_words, tag_seen }
 import ./rules/day { Day }
 import ./rules/herder { aim_of }
 import ./rules/neighbors { neighbor_at }
+import ./rules/planks { below_gate }
 import ./rules/valley { Valley }
 import ./rules/vector { xy }
 import ./sitting { Sitting }
@@ -76,6 +78,8 @@ fn expect_headline(tab: BrowserTab, words: Str) {
   expect read_words(tab, words.size, xy(560.0, 102.0), 44.0, "#b3341f") == words
 }
 
+fn praise_seen(tab: BrowserTab) -> Text { read_words(tab, 22, xy(560.0, 208.0), 26.0, drop_blue) }
+
 test "the picture says that Ines is still waiting when she is" {
   set_time_limit(5m)
   var sitting = Sitting(2)
@@ -90,19 +94,40 @@ test "the picture says that Ines got her share when she did, and others didn't" 
   while sitting.today.water.in_fields[6] < 70 { sitting.play_seconds(10) }
   click_and_agree(sitting.tab, "Harvest now")
   expect_headline(sitting.tab, "INES GOT HER SHARE")
+  expect praise_seen(sitting.tab).is_blank()
 }
 
 // The herder moves the mouse once a second, and keeps it off the picture's round corner.
+fn herd_for_a_second(edit sitting: Sitting) {
+  expect not sitting.today.is_over()
+  aim = aim_of(sitting.today, [])
+  sitting.hold_paddle(xy(max(aim.x.round(), 20.0), max(aim.y.round(), 20.0)))
+  sitting.play_seconds(1)
+}
+
+fn herd_to_a_feast(edit sitting: Sitting) {
+  while sitting.today.water.in_fields.any(share => share < 70) { herd_for_a_second(edit sitting) }
+}
+
 test "once all seven have 70, Harvest now doesn't ask, and the picture says so" {
-  set_time_limit(8m)
+  set_time_limit(12m)
   var sitting = Sitting(35)
   tab = copy sitting.tab
-  while sitting.today.water.in_fields.any(share => share < 70) {
-    expect not sitting.today.is_over()
-    aim = aim_of(sitting.today, [])
-    sitting.hold_paddle(xy(max(aim.x.round(), 20.0), max(aim.y.round(), 20.0)))
-    sitting.play_seconds(1)
+
+  // A plank that's laid and lifted in the same pause never stands while the day runs.
+  if each(false, true) {
+    for _ in 0..10 { herd_for_a_second(edit sitting) }
+    tab.click("Pause")
+    for in_hand in [2, 3] {
+      sitting.right_click(below_gate(sitting.today.valley, 0, 100))
+      wait(1s)
+      expect figures(tab, ".plank b") == [in_hand]
+    }
+
+    tab.click("Go on")
   }
+
+  herd_to_a_feast(edit sitting)
 
   // The rest still ask, since they'd throw the win away.
   for button in ["Start over", "New valley"] {
@@ -112,4 +137,25 @@ test "once all seven have 70, Harvest now doesn't ask, and the picture says so" 
 
   tab.click("Harvest now")
   expect_headline(tab, "BEANS FOR ALL SEVEN!")
+  expect praise_seen(tab) == "WITH THE PADDLE ALONE!"
+  expect tab.has_text(css(".advice"), "Beans for all seven! With the paddle alone!")
+}
+
+test "valley 1 can be won with a plank, and that feast isn't credited to the paddle alone" {
+  set_time_limit(15m)
+  var sitting = Sitting.at_dawn(1)
+  (tab, spot) = (copy sitting.tab, below_gate(sitting.today.valley, 0, 80))
+  sitting.right_click(spot)
+  tab.click("Let the water go")
+  for _ in 0..15 {
+    herd_for_a_second(edit sitting)
+    expect tag_seen(tab, spot) is some(count) and count >= 70
+  }
+
+  sitting.right_click(spot)
+  herd_to_a_feast(edit sitting)
+  tab.click("Harvest now")
+  expect_headline(tab, "BEANS FOR ALL SEVEN!")
+  expect praise_seen(tab).is_blank()
+  expect tab.texts(css(".advice")) == ["Beans for all seven! (7 of 7 had a fair share)"]
 }

@@ -4,7 +4,7 @@ import browser
 import ../rules/neighbors { Neighbor, neighbor_at }
 import ../rules/valley { Seed, height, width }
 import ../rules/vector { Vector, xy }
-import ../rules/verdict { count_fair, verdict_on }
+import ../rules/verdict { count_fair, is_won_by_paddle, paddle_praise, verdict_on }
 import ../rules/water { Drop, Farm, Water, fair_share, farm_count }
 import ./crayon { Crayon, drop_blue, grain, ink, jitter, paper, wobble, wood }
 import ./drops { Stamps }
@@ -17,7 +17,7 @@ import ./weather { draw_sun }
 const ground_y = 560.0
 const scale = 2.0
 
-pub fn paint_harvest(canvas: HTMLCanvasElement, water: Water, seed: Seed) {
+pub fn paint_harvest(canvas: HTMLCanvasElement, water: Water, seed: Seed, has_used_planks: Bool) {
   // Each drop in the canal is drawn once.
   claim every drop in water.in_canal { Stamps.stamp(id: drop.id) called }
   claim Stamps.stamp.calls.size == water.in_canal.size
@@ -32,6 +32,10 @@ pub fn paint_harvest(canvas: HTMLCanvasElement, water: Water, seed: Seed) {
     xy(560.0, 156.0),
     19.0,
   )
+  if is_won_by_paddle(water.in_fields, has_used_planks) {
+    write(sheet, paddle_praise, xy(560.0, 208.0), 26.0, color: drop_blue)
+  }
+
   for farm in 0..farm_count { draw_neighbor(sheet, water.in_fields, farm) }
   draw_leftovers(sheet, water.in_canal)
   accounts = "{water.in_fields.sum()} in the fields, {water.in_canal.size} in the canal, {water.lost_to_sun} to the sun"

@@ -28,6 +28,8 @@ pub type Day {
   pub readonly water: Water,
   pub readonly paddle: Paddle = Paddle {},
   pub readonly planks: List<Plank> = [],
+  // Whether any has stood while the day ran.
+  pub readonly has_used_planks: Bool = false,
   pub readonly tick: Int = 0,
   pub readonly scene: Scene,
   pub readonly gates: List<Bool>,
@@ -65,7 +67,8 @@ spec fn entries(events: [Event], farm: Farm) -> Int {
 
 pub fn Day.new(take valley: Valley) -> Day {
   claim identical(result.valley, old valley)
-  claim result.tick == 0 and result.water.in_canal.size == 700 and result.planks.is_empty()
+  claim result.tick == 0 and result.water.in_canal.size == 700
+  claim result.planks.is_empty() and not result.has_used_planks
   claim every farm in 0..7 { not result.scene.has_wet_feet[farm] }
 
   water = Water(id => herd.drop_in_pond(valley.canal, id))
@@ -90,6 +93,7 @@ pub fn Day.slap(edit self, at: Vector) -> Bool {
   // A slap does nothing until the next tick.
   claim identical(@valley, old @valley) and identical(@water, old @water) and @gates == old @gates
   claim @tick == old @tick and @feet_dry_at == old @feet_dry_at
+  claim @planks == old @planks and @has_used_planks == old @has_used_planks
 
   @paddle.slap(at)
 }
@@ -138,6 +142,9 @@ pub fn Day.advance(edit self, hand: Vector?) -> List<Event> {
     }
   }
 
+  // A plank counts as used once it has stood for a tick.
+  claim @has_used_planks == (old @has_used_planks or @planks.size > 0)
+
   // A field gains just the drops that entered it, and the picture hears of each gate that moves.
   claim every farm in 0..farm_count {
     @water.in_fields[farm] == (old @water).in_fields[farm] + entries(result, farm)
@@ -162,6 +169,7 @@ pub fn Day.advance(edit self, hand: Vector?) -> List<Event> {
   // The farmers are behind the times until the last step, so the helpers get fields and not `self`.
   var events = List<Event>()
   @tick += 1
+  if not @planks.is_empty() { @has_used_planks = true }
   @paddle.move_to(hand)
   move_herd(edit @water, @valley, @gates, @planks, @paddle, @tick)
   if not sky.is_sun_hidden(@tick) {

@@ -20,5 +20,14 @@ pub fn verdict_on(shares: [Size]) -> Verdict {
   if count_fair(shares) == farm_count { :feast } else { :far_end_reached }
 }
 
+pub const paddle_praise = "With the paddle alone!"
+
+pub fn is_won_by_paddle(shares: [Size], has_used_planks: Bool) -> Bool {
+  require shares.size == farm_count
+  claim result == (not has_used_planks and every share in shares { share >= 70 })
+
+  verdict_on(shares) == :feast and not has_used_planks
+}
+
 expect count_fair([69, 70, 71, 0, 400, 0, 0]) == 3
 expect verdict_on([70, 70, 69, 70, 70, 70, 200]) == :far_end_reached
