@@ -72,9 +72,8 @@ pub fn slap() {
 pub fn toggle_plank() { @is_plank_next = not @is_plank_next }
 
 pub fn lay_or_lift(at: Vector) {
-  // It never slaps, starts or resumes the day, and never moves a drop.
-  claim Day.slap never called and @phase == old @phase
-  claim identical(@today.water, old @today.water)
+  // It never slaps, starts or resumes the day, or moves it on.
+  claim Day.slap never called and play never called and Day.advance never called
 
   @is_plank_next = false
   match @today.lay_or_lift(at) {

@@ -14,6 +14,7 @@ const least_gap = 12  // In stations, which makes 60 units.
 // station, so that says which side of the plank it's on.
 pub data Plank { station: Int }
 
+// Whether the plank is downstream of a station.
 pub fn Plank.is_below(self, station: Int) -> Bool { station < @station }
 
 pub spec fn are_on_same_sides(one: Drop, other: Drop, planks: [Plank]) -> Bool {
