@@ -62,12 +62,17 @@ view MainButton() {
 view PlankButton() {
   live in_hand = plank_count - game.today.planks.size
 
+  // A finger makes no click while another holds the paddle, so its press counts as it's lifted.
+  var was_finger = false
+
   <button
     class="small plank"
     aria-label="Plank, {@in_hand} in hand"
     aria-pressed={game.is_plank_next and game.phase != :harvest}
     disabled={game.phase == :harvest}
-    on.click={game.toggle_plank()}
+    on.pointerdown={@was_finger = event.touch}
+    on.pointerup={if event.touch { game.toggle_plank() }}
+    on.click={if not @was_finger or event.click_count == 0 { game.toggle_plank() }}
   >
     "Plank "<b>"{@in_hand}"</b>
   </button>

@@ -193,6 +193,25 @@ test "a finger that lays a plank never has the paddle, however long it stays" {
   expect in_hand(tab) == 2 and tab.texts(css(".gate"))[5] == "shut"
 }
 
+test "one finger can press Plank and lay it while another keeps the paddle" {
+  set_time_limit(2m)
+  (tab, by_idris) = (open_tablet(address: "/?valley=2"), below_gate(place, 5, 80))
+  tab.finger_down(valley_canvas, by_idris.x, by_idris.y)
+  tab.finger_down(plank_button, 20.0, 20.0, finger: 2)
+  tab.finger_up(finger: 2)
+  tab.finger_down(valley_canvas, above_otto.x, above_otto.y, finger: 2)
+  wait(1s)
+  expect in_hand(tab) == 2 and tab.texts(css(".gate"))[5] == "shut"
+  tab.finger_up(finger: 2)
+  tab.finger_up()
+
+  // The keys and the mouse still work the button after a finger has.
+  tab.press_in(plank_button, "enter")
+  expect is_plank_next(tab)
+  tab.click(plank_button)
+  expect not is_plank_next(tab)
+}
+
 test "another valley begins with three in hand, and with the next press unclaimed" {
   set_time_limit(2m)
   tab = open_valley(address: "/?valley=2")
