@@ -1,3 +1,4 @@
+import ../rules/planks { below_gate }
 import ../rules/valley { Valley }
 
 // Valley 1 has these habits: dainty, copycat, envious of 1, proud against 2, sneaky, contrary.
@@ -29,4 +30,17 @@ test "the drop that Ines looks at is by her gate in the picture too, just while 
   }
 
   expect moves >= 4
+}
+
+test "Ines looks over a plank at one of the drops that it holds" {
+  set_time_limit(2m)
+  var today = Day(Valley(9))
+  spot = below_gate(today.valley, 6, -100)
+  expect today.lay_or_lift(spot) == :laid
+  while today.water.in_canal.count(drop => drop.position.distance_to(spot) < 40.0) < 10 {
+    expect not today.is_over()
+    _ = today.advance(none)
+  }
+
+  expect today.gates[6] and target_of(today, 6) is some(drop) and drop.distance_to(spot) < 35.0
 }
