@@ -53,7 +53,7 @@ It's a web page written in Stet, whose pages are experimental. It has been tried
 - Planks can be laid and lifted at dawn, in play and in a pause. That never slaps, starts or resumes the
   day, and never moves a drop. Start over and another valley begin with all three in hand.
 - At dawn and in a pause, the paddle doesn't move, so B goes by the mouse if that's over the picture. With
-  no mouse there and no paddle, the page says so.
+  no mouse there and no paddle, as at dawn with only the keys, the page says so.
 - The Plank button is good for one press, even if that's refused.
 - Laid in a crowd, a plank leaves each drop on the side where it was. Drops that it holds are still in the
   canal, so the sun takes them unless they're in a bend's shade.
@@ -88,6 +88,18 @@ controls, and don't say that the game never panics.
   an open gate does let drops in is only tested.
 - A field gains at most one drop in a tick. The tick reports that drop, with the field's next stroke,
   and just those gates that moved.
+- No drop crosses a standing plank, in either direction, whatever the paddle does. That's checked at every
+  step of every drop, and a step that would cross isn't taken. It goes by the drop's station, so that the
+  drop is also drawn on that side, and that no gate takes one from across a plank, is only tested.
+- At most three planks stand, between Rosa's gate and Ines's, and at least 60 units from any gate or other
+  plank, counting five units to a station. A day begins with none, and no tick or slap moves one.
+- A press lays one plank, lifts one or is refused, and changes nothing else in the day. Which of those it
+  does, and where, is only tested. The function that the controls call for it never slaps, starts or
+  resumes the day. That they do nothing besides is only tested.
+- A plank's count is the drops above it that have no other plank between. Lettering it is only tested.
+- A day is judged won with the paddle alone exactly when it's a feast, and no plank stood at any of its
+  ticks. That the harvest is lettered by that judgment is only tested.
+- The seconds to sunset are what's left of four minutes, rounded up. Showing them is only tested.
 - Each of a field's drops has a stroke of its own: a cell of the field, and a coat. The first 70 are
   the first coat, and any more go over it. Drawing them is only tested.
 - Each drop in the canal gets one stamp, at any moment of dawn, in play and in the harvest picture. The
@@ -113,6 +125,12 @@ controls, and don't say that the game never panics.
 
 - How drops move: they stay between the banks, walk up to an open gate and go in, run from the paddle
   and nap in the bends, and each leaves the canal at most once.
+- A day in which no plank stands goes exactly as it did before there were planks. Three whole days are
+  compared with a record of where every drop was at each second.
+- Drops bunch up at a plank, go on jostling or napping, and walk on when it's lifted. Valley 1 can be won
+  with one.
+- Wherever a plank stands, its tag is clear of the gates, the faces and the other tags. It does hide the
+  few drops under it.
 - A seed always gives the same valley, and other seeds give other habits and bends.
 - Each of the 99,999 valleys has the brief's three habits, and none locks a farmer out of a fair share.
   That's for an imagined herder who has water at every gate and perfect aim, and waits for the real
@@ -127,17 +145,19 @@ controls, and don't say that the game never panics.
   - The lettered figures and the sun's flecks, in both pictures.
   - A drop at the place of each of 191, in both pictures, and the gap that one leaves as it jumps at dawn.
   - Each count of leaves up to 21, and 28, which is also read in the harvest picture.
-  - The words of each of the harvest's three verdicts, and of a farmer's cry.
-  - Gates, the puddle and the cloud.
+  - The words of each of the harvest's three verdicts, of "With the paddle alone!", and of a farmer's cry.
+  - The sun's caption, which the cloud passes under.
+  - Planks and their tags, gates, the puddle and the cloud.
 - No two leaves of a stalk touch, and no leaf is over the canal, up to the 70 that a field could grow.
-- The controls, with up to three fingers, and the figures beside the picture.
+- The controls, with up to three fingers, and the figures, the time and the bars beside the picture.
 - Guesses come back after a reload, and in another tab.
-- Which notes a field and a gate play.
-- On five sizes of screen, no banner covers the sun or a farmer's eyes.
-- On twelve sizes of small screen, the whole valley, the buttons, the totals and the advice are in view
-  during play.
+- Which notes a field, a gate and a plank play.
+- On five sizes of screen, no banner covers the sun, its caption or a farmer's eyes.
+- On twelve sizes of small screen, the whole valley, the buttons, the totals, the time and the advice are
+  in view during play.
 
-The other lettered words were only checked by eye. Nobody has listened to the sounds.
+The other lettered words were only checked by eye. Nobody has listened to the sounds. A right click while
+the left button is held should lay a plank, but the tests can't make one.
 
 ## The code
 
