@@ -6,7 +6,11 @@ import ./speaker { Speaker }
 
 // Keeps the pitch that each note ends on. A browser that doesn't yet allow sound stops its clock,
 // so the notes that it's given meanwhile are held back, and all start together.
-pub shared type Ear { pub is_allowed: Bool = true, pub heard: List<F64> = [], pub held_back: Int = 0 }
+pub shared type Ear {
+  pub is_allowed: Bool = true,
+  pub heard: List<F64> = [],
+  pub held_back: Int = 0,
+}
 
 pub Ear is Speaker {
   fn wake(self) -> Bool { @is_allowed }

@@ -158,7 +158,13 @@ pub fn read_words(tab: BrowserTab, length: Size, center: Vector, size: F64, colo
 }
 
 // A letter is 6 units wide and 10 high. These points are measured from its middle.
-fn ink_around(tab: BrowserTab, middle: Vector, unit: F64, color: Str, is_fine: Bool = false) -> List<Vector> {
+fn ink_around(
+  tab: BrowserTab,
+  middle: Vector,
+  unit: F64,
+  color: Str,
+  is_fine: Bool = false,
+) -> List<Vector> {
   // The smallest letters' strokes are so thin that they could fall between whole units.
   fine = if is_fine or unit < 1.5 { 2 } else { 1 }
   (across, down) = (8 * fine + 1, 12 * fine + 1)

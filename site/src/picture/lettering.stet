@@ -49,7 +49,9 @@ table strokes_of(letter: u8) -> Str {
   else       => ""
 }
 
-pub fn line_width(length: Size, size: F64) -> F64 { F64(length) * letter_step * size / letter_height }
+pub fn line_width(length: Size, size: F64) -> F64 {
+  F64(length) * letter_step * size / letter_height
+}
 
 // Writes a line with its middle at `center`. A rim of bare paper keeps it legible on any color.
 pub fn write(crayon: Crayon, text: Str, center: Vector, size: F64, color: Str = ink) {
