@@ -7,10 +7,15 @@ pub fn below_gate(place: Valley, farm: Int, units: Int) -> Vector {
   Plank { station: place.plots[farm].station + units / 5 }.middle(place.canal)
 }
 
-// How far down the canal a point on it is, in units.
+// How far down the canal's middle line a point is, in units, at the line's nearest part to it.
 fn units_down(dug: Canal, point: Vector) -> F64 {
   nearest = dug.nearest_station(point)
-  5.0 * F64(nearest) + (point - dug.stations[nearest].center).dot(dug.stations[nearest].downstream)
+  from = dug.stations[nearest].center
+  [above, below] = [-1, 1].map(way => {
+    max((point - from).dot((dug.stations[nearest + way].center - from).with_length(1.0)), 0.0)
+  }) else panic("there are two ways")
+
+  5.0 * F64(nearest) + (if below > above { below } else { -above })
 }
 
 test "a press in the pond is refused, one on a gate lays a plank near it, and a fourth is refused" {
@@ -115,6 +120,7 @@ test "a plank goes straight across, from bank to bank, a pool included" (seed: S
   }
 
   for pool in dug.pools {
-    expect Plank { station: pool.station }.distance_to(dug, pool.center + pool.outward * 30.0) < 6.0
+    (left, right) = Plank { station: pool.station }.ends(dug)
+    expect [left, right].any(end => (end - pool.center).dot(pool.outward) > 30.0)
   }
 }
