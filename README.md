@@ -19,7 +19,7 @@ It's a web page written in Stet, whose pages are experimental. It has been tried
   shady bends, where the sun can't take them, though a crowded bend slowly spills.
 - You have three planks, each of which stops every drop from both sides. A right click lays one across the
   water, and so does B, at the paddle. Or press Plank, which shows how many are in hand, and then the
-  picture. Pressing Plank again cancels that. See [Planks](#planks).
+  picture. Pressing Plank again cancels that. Drag a plank's tag to slide it. See [Planks](#planks).
 - Follow each farmer's eyes, and guess their habit in the notebook. Check says whether you're right.
   Your browser keeps your guesses for each valley. After a harvest you can ask for the answers, which
   show until the page is reloaded or you erase them.
@@ -59,6 +59,26 @@ It's a web page written in Stet, whose pages are experimental. It has been tried
   canal, so the sun takes them unless they're in a bend's shade.
 - Its tag is the number of drops between it and the next plank upstream, or the spring.
 - No habit heeds a plank. It isn't the paddle, and Ines sees near water over it.
+
+### Sliding a plank
+
+- A press of the left button or a finger within 25 units of a tag's middle takes hold of that plank, at
+  dawn, in play or in a pause. The mouse pointer is a hand there. There's no key for sliding.
+- Taking hold, sliding and letting go never slap, start or resume the day, or change how many planks are in
+  hand. A day in which no tag is pressed goes as it did before planks could slide.
+- A held plank stays straight across, and in its own stretch: between the gates or planks on either side,
+  and at least 60 units from them. It goes as far as it can toward the place there that's nearest to the
+  pointer, measured as for laying. A press that doesn't move leaves it where it is.
+- **It stops at the first drop in its way,** since no drop may cross a plank. So sliding changes no tag. In
+  play, drops back away from it as from one that's laid on them, and it follows for as long as it's held.
+  To get a plank past drops, lift it and lay it again.
+- The mouse or finger that holds a plank isn't the paddle, though another finger can be, or can hold another
+  plank. If two hold the same plank, it follows the one that moved last.
+- Letting go, or leaving the picture, leaves the plank where it has got to. The hold also ends if the plank
+  is lifted, the page asks a question, or the day ends. A mouse is then the paddle again at once, and a
+  finger does nothing more until it's lifted.
+- A right click, B and the Plank button work on a tag as anywhere else. While a plank is held and nothing
+  else has the paddle, B goes by the mouse or finger that holds it.
 
 ## The rules that it keeps
 
