@@ -7,26 +7,26 @@ import ./valley { Seed, Valley }
 import ./vector { Vector, heading }
 import ./water { Drop }
 
-fn lay(edit day: Day, at: Vector) -> Plank {
+pub fn lay(edit day: Day, at: Vector) -> Plank {
   expect day.lay_or_lift(at) == :laid
   day.planks[day.planks.size - 1]
 }
 
-fn tag_of(day: Day, plank: Plank) -> Size { plank.tag(day.planks, day.water.in_canal) }
+pub fn tag_of(day: Day, plank: Plank) -> Size { plank.tag(day.planks, day.water.in_canal) }
 
-fn leave_alone(edit day: Day, until_second: Int) {
+pub fn leave_alone(edit day: Day, until_second: Int) {
   while day.tick < until_second * 30 and not day.is_over() { _ = day.advance(none) }
 }
 
 // How far a drop is past a plank's line, in units. Further off, the canal may have turned round.
-fn units_past(day: Day, plank: Plank, drop: Drop) -> F64 {
+pub fn units_past(day: Day, plank: Plank, drop: Drop) -> F64 {
   if (drop.station - plank.station).abs() > 10 { return 5.0 * F64(drop.station - plank.station) }
   (left, right) = plank.ends(day.valley.canal)
   along = (right - left).with_length(1.0)
   (drop.position - left).dot(Vector { x: along.y, y: -along.x })
 }
 
-fn drops_below(day: Day, plank: Plank) -> Set<Int> {
+pub fn drops_below(day: Day, plank: Plank) -> Set<Int> {
   Set.of(day.water.in_canal.filter(drop => units_past(day, plank, drop) > 0.0).map(drop => drop.id))
 }
 

@@ -105,6 +105,13 @@ pub fn Day.lay_or_lift(edit self, at: Vector) -> Outcome {
   planks.lay_or_lift(edit @planks, @valley, at)
 }
 
+// Gives the plank as it then stands.
+pub fn Day.slide(edit self, plank: Plank, toward: Vector) -> Plank {
+  index = @planks.find(plank) else panic("only a standing plank is slid")
+  planks.slide(edit @planks, index, @valley, @water.in_canal, toward)
+  @planks[index]
+}
+
 // Moves the day on by a tick, with the paddle wherever the player holds it.
 pub fn Day.advance(edit self, hand: Vector?) -> List<Event> {
   // No farmer takes up another habit, and no gate or bend is moved.

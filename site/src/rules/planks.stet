@@ -1,4 +1,4 @@
-// The player's three planks: where one may stand, and what a press does with them.
+// The player's three planks: where one may stand, what a press does with them, and how one slides.
 import ./canal { Canal, Station }
 import ./valley { Valley }
 import ./vector { Vector }
@@ -8,6 +8,7 @@ pub const plank_count = 3
 
 const lay_range = 120.0
 const lift_range = 40.0
+const hold_range = 25.0
 const least_gap = 12  // In stations, which makes 60 units.
 
 // A plank stands halfway between this station and the one before. A drop belongs to its nearest
@@ -100,6 +101,39 @@ pub fn lay_or_lift(edit planks: List<Plank>, place: Valley, at: Vector) -> Outco
   places = allowed_places(planks, place)
   planks.push(nearest_within(lay_range, places, place.canal, at) else return :too_far)
   :laid
+}
+
+// The plank whose tag a press takes hold of. Tags are too far apart for there to be two.
+pub fn with_tag_at(planks: [Plank], dug: Canal, point: Vector) -> Plank? {
+  planks.first_where(plank => plank.middle(dug).distance_to(point) <= hold_range)
+}
+
+// The allowed places that have no gate or other plank between them and this one.
+fn Plank.stretch(self, planks: [Plank], place: Valley) -> List<Plank> {
+  others = planks.filter(other => other != self)
+  allowed_places(others, place).filter(spot => {
+    place.plots.all(plot => spot.is_below(plot.station) == @is_below(plot.station))
+      and others.all(other => spot.is_below(other.station) == @is_below(other.station))
+  })
+}
+
+// How far it gets toward a goal. If it passed a drop, that drop would have crossed it.
+fn Plank.short_of_drops(self, goal: Plank, drops: [Drop]) -> Plank {
+  var station = goal.station
+  for drop in drops {
+    station =
+      if @is_below(drop.station) { max(station, drop.station + 1) } else { min(station, drop.station) }
+  }
+
+  Plank { station }
+}
+
+// Slides a plank as far as it can go toward the place in its stretch that's nearest to a point.
+pub fn slide(edit planks: List<Plank>, index: Size, place: Valley, drops: [Drop], toward: Vector) {
+  require index < planks.size
+
+  goal = planks[index].stretch(planks, place).min_by(spot => spot.distance_to(place.canal, toward))
+  planks[index] = planks[index].short_of_drops(goal else panic("it stands in its stretch"), drops)
 }
 
 // The number that a plank wears.

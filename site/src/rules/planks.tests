@@ -8,7 +8,7 @@ pub fn below_gate(place: Valley, farm: Int, units: Int) -> Vector {
 }
 
 // How far down the canal's middle line a point is, in units, at the line's nearest part to it.
-fn units_down(dug: Canal, point: Vector) -> F64 {
+pub fn units_down(dug: Canal, point: Vector) -> F64 {
   nearest = dug.nearest_station(point)
   from = dug.stations[nearest].center
   [above, below] = [-1, 1].map(way => {
@@ -69,7 +69,7 @@ test "a press between two planks lifts the nearer" {
 }
 
 // Every place that the rules allow, by distances that are measured on the ground.
-fn places_by_the_rules(day: Day, room_for_gates: F64) -> List<Plank> {
+pub fn places_by_the_rules(day: Day, room_for_gates: F64) -> List<Plank> {
   dug = day.valley.canal
   gates = day.valley.plots.map(plot => units_down(dug, plot.gate))
   List.filled_by(dug.stations.size, station => Plank { station }).filter(plank => {
