@@ -2,12 +2,14 @@
 import widgets/dialog
 
 import ./game
+import ./holds
 
 // The day waits for the answer, and is left paused.
 pub fn is_sure(question: Str, detail: Str) -> Bool {
   claim if result { dialog.confirm returned true }
 
   game.pause()
+  holds.end_all()
   await dialog.confirm(question, detail: detail, accept: "Yes", decline: "No", is_destructive: true)
 }
 

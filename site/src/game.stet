@@ -4,8 +4,10 @@ import widgets/toasts
 
 import ./chimes
 import ./hand
+import ./holds
 import ./picture/leaps { News, news_seconds }
 import ./rules/day { Day }
+import ./rules/planks { with_tag_at }
 import ./rules/sky { tick_seconds }
 import ./rules/valley { Seed, Valley }
 import ./rules/vector { Vector }
@@ -50,7 +52,12 @@ pub fn play_or_pause() {
   if @phase == :playing { pause() } else { play() }
 }
 
-pub fn harvest_now() { @phase = :harvest }
+pub fn harvest_now() { go_to_harvest() }
+
+fn go_to_harvest() {
+  @phase = :harvest
+  holds.end_all()
+}
 
 // A control has to ask before it calls this, as app.stet claims. A new address, as from Back,
 // doesn't.
@@ -62,6 +69,7 @@ fn go_to_dawn() {
   @is_plank_next = false
   @lag = 0.0
   @news = []
+  holds.end_all()
 }
 
 pub fn slap() {
@@ -78,18 +86,42 @@ pub fn lay_or_lift(at: Vector) {
   @is_plank_next = false
   match @today.lay_or_lift(at) {
     :laid => chimes.thud()
-    :lifted => chimes.pop()
+    :lifted => {
+      chimes.pop()
+      holds.end_where(hold => not @today.planks.has(hold.plank))
+    }
     :too_far => toasts.show("Too far. Planks go across the canal, between Rosa's gate and Ines's.")
     :none_in_hand => toasts.show("All three planks are standing. Lift one first.")
   }
 }
 
-// In a pause, the paddle stays in the picture after the hand has left.
+// A pointer that holds a plank stands in for the paddle that it gave up. In a pause, the paddle
+// stays in the picture after the hand has left.
 pub fn lay_or_lift_at_paddle() {
   if @phase == :harvest { return }
-  match hand.position else @today.paddle.position {
+  holder = holds.all.last().map(hold => hand.place_of(hold.latest))
+  match hand.position else holder else @today.paddle.position {
     some(at) => lay_or_lift(at)
     none => toasts.show("B lays a plank at the paddle, which isn't in the picture.")
+  }
+}
+
+// Returns false if the press isn't on a tag.
+pub fn take_hold(event: PointerEvent) -> Bool {
+  plank = with_tag_at(@today.planks, @today.valley.canal, hand.place_of(event)) else return false
+  holds.begin(event, plank)
+  true
+}
+
+pub fn drag(event: PointerEvent) {
+  holds.follow(event)
+  slide_held_planks()
+}
+
+// This is also called as time passes, since what was in a plank's way may have gone.
+fn slide_held_planks() {
+  for hold in holds.all.filter(it => it.is_pulling) {
+    holds.keep_up(hold.plank, @today.slide(hold.plank, hand.place_of(hold.latest)))
   }
 }
 
@@ -97,10 +129,11 @@ pub fn lay_or_lift_at_paddle() {
 pub fn pass_time(seconds: F64) {
   for edit item in @news { item.age += seconds }
   @news.retain(item => item.age < news_seconds)
-  if @phase != :playing { return }
+  if @phase != :playing { return slide_held_planks() }
   @lag -= min(seconds, longest_frame)
   while @lag < 0.0 and not @today.is_over() {
     hand.move_by_keys(tick_seconds)
+    slide_held_planks()
     for event in @today.advance(hand.position) {
       chimes.announce(event)
       @news.push(News { event })
@@ -109,5 +142,5 @@ pub fn pass_time(seconds: F64) {
     @lag += tick_seconds
   }
 
-  if @today.is_over() { @phase = :harvest }
+  if @today.is_over() { go_to_harvest() }
 }

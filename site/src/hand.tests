@@ -9,7 +9,7 @@ with test_tabs
 const valley_canvas = css("#valley")
 
 // The blade has a red stripe across its middle.
-fn has_paddle_at(tab: BrowserTab, point: Vector) -> Bool { shows(tab, point, "#c2281f") }
+pub fn has_paddle_at(tab: BrowserTab, point: Vector) -> Bool { shows(tab, point, "#c2281f") }
 
 // A drop's white rim is as pale as the water, so one pixel can't tell.
 fn is_open_water(tab: BrowserTab, point: Vector) -> Bool {

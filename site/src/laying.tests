@@ -21,13 +21,13 @@ const place = Valley(2)
 const pond = place.canal.stations[0].center
 const above_otto = below_gate(place, 0, 235)
 
-fn tags_at(tab: BrowserTab, middles: [Vector]) -> List<Int?> {
+pub fn tags_at(tab: BrowserTab, middles: [Vector]) -> List<Int?> {
   wait(250ms)
   middles.map(middle => tag_seen(tab, middle))
 }
 
-fn totals(tab: BrowserTab) -> List<Int> { figures(tab, ".accounts b")[..3] }
-fn in_hand(tab: BrowserTab) -> Int { figures(tab, ".plank b")[0] }
+pub fn totals(tab: BrowserTab) -> List<Int> { figures(tab, ".accounts b")[..3] }
+pub fn in_hand(tab: BrowserTab) -> Int { figures(tab, ".plank b")[0] }
 fn is_plank_next(tab: BrowserTab) -> Bool { tab.attribute(plank_button, "aria-pressed") == "true" }
 
 test "a plank that's laid at dawn keeps the herd from Otto until it's lifted" {
@@ -137,14 +137,14 @@ test "no plank is laid at the harvest" {
 }
 
 // The finger wobbles, as real ones do.
-fn tap_at(tab: BrowserTab, point: Vector) {
+pub fn tap_at(tab: BrowserTab, point: Vector) {
   at = point * (tab.bounding_box(valley_canvas).width / 1280.0)
   tab.finger_down(valley_canvas, at.x, at.y)
   tab.finger_move(valley_canvas, at.x + 1.0, at.y)
   tab.finger_up()
 }
 
-const splash = 90.0
+pub const splash = 90.0
 
 test "on a phone, Plank claims just the next tap, unless it's pressed again" with Speaker = Ear {} {
   set_time_limit(3m)

@@ -35,6 +35,21 @@ pub fn right_click_at(tab: BrowserTab, point: Vector) {
   tab.hover(css(".advice"))
 }
 
+pub fn point_to(tab: BrowserTab, point: Vector) { tab.point_at(css("#valley"), point.x, point.y) }
+
+pub fn press_at(tab: BrowserTab, point: Vector) {
+  point_to(tab, point)
+  tab.pointer_down()
+}
+
+// The mouse then leaves the picture, as it does after a right click.
+pub fn drag_between(tab: BrowserTab, from: Vector, to: Vector) {
+  press_at(tab, from)
+  point_to(tab, to)
+  tab.pointer_up()
+  tab.hover(css(".advice"))
+}
+
 pub fn color_at(tab: BrowserTab, point: Vector) -> TestColor {
   tab.color_at(css(".stage canvas"), point.x, point.y)
 }

@@ -69,10 +69,13 @@ fn is_leaf_green(color: TestColor) -> Bool {
   is_like(color, "#63bb4a") or is_like(color, leaf_green)
 }
 
-// The number on a plank's tag, or none if there's no tag there. Its edges say how long that is.
+// The number on a plank's tag, or none if there's no tag there. Its edges say how long that is. An
+// edge may fill just one pixel's width, which a fleck of grain can cover, so each is tried twice.
 pub fn tag_seen(tab: BrowserTab, middle: Vector) -> Int? {
   length = try [3, 2, 1].first_where(count => {
-    [-1.0, 1.0].all(side => shows(tab, middle + xy(side * (4.0 + 7.5 * F64(count)), 0.0), wood))
+    [-1.0, 1.0].all(side => {
+      [0.0, 6.0].any(y => shows(tab, middle + xy(side * (4.0 + 7.5 * F64(count)), y), wood))
+    })
   })
 
   marks = List.filled_by(length, index => {

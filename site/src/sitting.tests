@@ -2,8 +2,9 @@
 // frame should show.
 import test_tabs { BrowserTab, css, wait }
 
-import ./looking { figures, open_valley, right_click_at }
+import ./looking { drag_between, figures, open_valley, right_click_at }
 import ./rules/day { Day, Event }
+import ./rules/planks { Plank }
 import ./rules/valley { Seed, Valley }
 import ./rules/vector { Vector }
 import ./rules/water { Farm }
@@ -32,6 +33,13 @@ pub fn Sitting.right_click(edit self, at: Vector) {
   right_click_at(@tab, at)
   _ = @today.lay_or_lift(at)
   @hand = none
+}
+
+// Drags a plank by its tag, lets go, and takes the mouse out of the picture.
+pub fn Sitting.drag(edit self, plank: Plank, to: Vector) -> Plank {
+  drag_between(@tab, plank.middle(@today.valley.canal), to)
+  @hand = none
+  @today.slide(plank, to)
 }
 
 pub fn Sitting.hold_paddle(edit self, at: Vector) {

@@ -3,6 +3,7 @@ import browser
 
 import ./game
 import ./hand
+import ./holds
 import ./picture/easel { Easel, scale_for }
 import ./rules/sky { day_ticks }
 
@@ -16,10 +17,10 @@ pub view Stage() {
     on.pointerdown={press(event)}
     on.mousedown={press_right(event)}
     on.contextmenu.prevent={}
-    on.pointermove={hand.follow(event)}
-    on.pointerup={if hand.ends_tap(event) { game.slap() }}
-    on.pointerleave={hand.lift(event)}
-    on.pointercancel={hand.lift(event)}
+    on.pointermove={if holds.is_holding(event) { game.drag(event) } else { hand.follow(event) }}
+    on.pointerup={release(event)}
+    on.pointerleave={leave(event)}
+    on.pointercancel={leave(event)}
     on.mount={await animate(element)}
   ></canvas>
   if game.phase == :dawn {
@@ -45,9 +46,20 @@ pub view Stage() {
 fn press(event: PointerEvent) {
   if event.button != 0 { return }
   if game.is_plank_next { return game.lay_or_lift(hand.place_of(event)) }
+  if game.take_hold(event) { return }
   hand.grab(event, event.touch and game.phase == :playing)
   if not event.touch { game.slap() }
   game.play()
+}
+
+fn release(event: PointerEvent) {
+  if holds.is_holding(event) { return holds.end(event) }
+  if hand.ends_tap(event) { game.slap() }
+}
+
+fn leave(event: PointerEvent) {
+  holds.end(event)
+  hand.lift(event)
 }
 
 // A pointerdown would miss this while the left button is held, and a contextmenu would also come

@@ -1,0 +1,161 @@
+// Sliding planks on the page, with a mouse or fingers.
+import test_tabs { BrowserTab, css, wait }
+
+import ./chimes { Ear }
+import ./laying { in_hand, splash, tags_at, tap_at, totals }
+import ./looking {
+  drag_between, figures, open_tablet, open_valley, point_to, press_at, right_click_at, shows,
+  time_left,
+}
+import ./picture/dams { pine }
+import ./reading { tag_seen }
+import ./rules/planks { Plank, below_gate }
+import ./rules/valley { Valley }
+import ./rules/vector { Vector }
+import ./sitting { Sitting }
+import ./speaker { Speaker }
+
+with test_tabs
+
+const valley_canvas = css("#valley")
+const place = Valley(2)
+const above_otto = below_gate(place, 0, 235)
+
+fn is_dawn(tab: BrowserTab) -> Bool {
+  tab.is_visible("Let the water go") and time_left(tab) == "4:00"
+}
+
+// Valley 2 at dawn, with a plank at each of these places.
+fn open_with_planks(middles: [Vector]) -> BrowserTab {
+  tab = open_tablet(address: "/?valley=2")
+  for middle in middles { right_click_at(tab, middle) }
+  tab
+}
+
+// The sitting checks the page against its own day, whose plank is slid by the rules. Their tests
+// show that it then goes as if the plank had been laid there.
+test "at dawn, a tag is dragged round into a bend, and its plank stands across the pool" {
+  set_time_limit(5m)
+  var sitting = Sitting.at_dawn(2)
+  (tab, start) = (copy sitting.tab, below_gate(place, 1, 100))
+  sitting.right_click(start)
+  plank = Plank { station: place.canal.pools[0].station }
+  expect sitting.drag(sitting.today.planks[0], plank.middle(place.canal)) == plank
+  expect tags_at(tab, [start, plank.middle(place.canal)]) == [none, 700]
+  (left, right) = plank.ends(place.canal)
+  side = plank.downstream(place.canal) * 3.0
+  for part in [0.0, 0.2, 0.4, 1.0] {
+    expect [side, side * -1.0].any(off => shows(tab, left.toward(right, part) + off, pine))
+  }
+
+  expect is_dawn(tab) and in_hand(tab) == 2
+  tab.click("Let the water go")
+  sitting.play_seconds(45)
+}
+
+test "in a pause, a plank is dragged as far as Otto's gate allows, and the day stays paused" {
+  set_time_limit(6m)
+  var sitting = Sitting.at_dawn(2)
+  tab = copy sitting.tab
+  sitting.right_click(above_otto)
+  tab.click("Let the water go")
+  sitting.play_seconds(60)
+  tab.click("Pause")
+  expect tags_at(tab, [above_otto]) == [580]
+  _ = sitting.drag(sitting.today.planks[0], below_gate(place, 1, 100))
+  by_otto = below_gate(place, 1, -60)
+  expect tags_at(tab, [above_otto, by_otto]) == [none, 580] and time_left(tab) == "3:00"
+  tab.click("Go on")
+  sitting.play_seconds(30)
+  expect tag_seen(tab, by_otto) == 561 and totals(tab) == [561, 80, 59]
+  expect figures(tab, ".share b")[..2] == [80, 0]
+}
+
+test "a dragged plank stops short of the next, which stays put, and short of a gate" {
+  set_time_limit(3m)
+  (upper, lower) = (below_gate(place, 2, 100), below_gate(place, 2, 300))
+  tab = open_with_planks([upper, lower])
+  drag_between(tab, lower, place.plots[2].gate)
+  expect tags_at(tab, [upper, below_gate(place, 2, 160), lower]) == [700, 0, none]
+  drag_between(tab, upper, place.plots[2].gate)
+  expect tags_at(tab, [below_gate(place, 2, 65), below_gate(place, 2, 160)]) == [700, 0]
+  expect is_dawn(tab) and in_hand(tab) == 1
+}
+
+test "a click on a tag moves nothing, starts nothing and slaps nothing" with Speaker = Ear {} {
+  set_time_limit(3m)
+  tab = open_with_planks([above_otto])
+  press_at(tab, below_gate(place, 0, 235 + 20))
+  wait(1s)
+  tab.pointer_up()
+  expect tags_at(tab, [above_otto]) == [700] and is_dawn(tab)
+  press_at(tab, below_gate(place, 0, 235 + 35))
+  tab.pointer_up()
+  expect tab.is_visible("Pause")
+  press_at(tab, above_otto)
+  tab.pointer_up()
+  expect not Speaker.heard.has(splash)
+  right_click_at(tab, above_otto)
+  expect in_hand(tab) == 3
+
+  // With the tag gone, the same click does slap.
+  press_at(tab, above_otto)
+  expect Speaker.heard.has(splash)
+}
+
+// On a phone, a pixel is over two units, so these count in units.
+fn put_finger(tab: BrowserTab, point: Vector, finger: Int = 1) {
+  at = point * (tab.bounding_box(valley_canvas).width / 1280.0)
+  tab.finger_down(valley_canvas, at.x, at.y, finger: finger)
+}
+
+fn move_finger(tab: BrowserTab, point: Vector, finger: Int = 1) {
+  at = point * (tab.bounding_box(valley_canvas).width / 1280.0)
+  tab.finger_move(valley_canvas, at.x, at.y, finger: finger)
+}
+
+// A phone's tags are too small to read, so this looks for the wood on either side of one.
+fn has_plank_at(tab: BrowserTab, middle: Vector) -> Bool {
+  scale = tab.bounding_box(valley_canvas).width / 1280.0
+  [-24.0, 24.0].all(y => {
+    [-3.0, 0.0, 3.0].any(x => shows(tab, (middle + Vector { x, y }) * scale, pine))
+  })
+}
+
+test "a finger that slides a plank isn't the paddle, and another can be" with Speaker = Ear {} {
+  set_time_limit(3m)
+  tab = open_tablet(address: "/?valley=2")
+  tab.resize(844, 390)
+  spots = [80, 140, 110].map(units => below_gate(place, 5, units))
+  tab.tap(css("button.plank"))
+  tap_at(tab, spots[0])
+  tab.tap("Let the water go")
+  put_finger(tab, spots[0])
+  move_finger(tab, spots[1])
+  wait(2s)
+  expect spots.map(spot => has_plank_at(tab, spot)) == [false, true, false]
+  expect tab.texts(css(".gate"))[5] == "open"
+  put_finger(tab, place.plots[5].gate, finger: 2)
+  move_finger(tab, spots[2])
+  wait(2s)
+  expect spots.map(spot => has_plank_at(tab, spot)) == [false, false, true]
+  expect tab.texts(css(".gate"))[5] == "shut"
+  tab.finger_up()
+  tab.finger_up(finger: 2)
+
+  // A quick tap on a tag is no slap.
+  tap_at(tab, spots[2])
+  expect in_hand(tab) == 2 and not Speaker.heard.has(splash)
+}
+
+test "B lifts the plank that the mouse holds, and the rest of that drag does nothing" {
+  set_time_limit(2m)
+  (middle, further) = (below_gate(place, 4, 170), below_gate(place, 4, 240))
+  tab = open_with_planks([middle])
+  press_at(tab, middle)
+  tab.press("b")
+  expect in_hand(tab) == 3
+  point_to(tab, further)
+  tab.pointer_up()
+  expect tags_at(tab, [middle, further]) == [none, none] and in_hand(tab) == 3 and is_dawn(tab)
+}
