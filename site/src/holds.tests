@@ -2,6 +2,7 @@
 import test_tabs { BrowserTab, css, wait }
 
 import ./chimes { Ear }
+import ./hand { has_paddle_at }
 import ./laying { in_hand, splash, tags_at, tap_at, totals }
 import ./looking {
   drag_between, figures, open_tablet, open_valley, point_to, press_at, right_click_at, shows,
@@ -126,25 +127,25 @@ test "a finger that slides a plank isn't the paddle, and another can be" with Sp
   set_time_limit(3m)
   tab = open_tablet(address: "/?valley=2")
   tab.resize(844, 390)
-  spots = [80, 140, 110].map(units => below_gate(place, 5, units))
+  middles = [80, 140, 110].map(units => below_gate(place, 5, units))
   tab.tap(css("button.plank"))
-  tap_at(tab, spots[0])
+  tap_at(tab, middles[0])
   tab.tap("Let the water go")
-  put_finger(tab, spots[0])
-  move_finger(tab, spots[1])
+  put_finger(tab, middles[0])
+  move_finger(tab, middles[1])
   wait(2s)
-  expect spots.map(spot => has_plank_at(tab, spot)) == [false, true, false]
+  expect middles.map(spot => has_plank_at(tab, spot)) == [false, true, false]
   expect tab.texts(css(".gate"))[5] == "open"
   put_finger(tab, place.plots[5].gate, finger: 2)
-  move_finger(tab, spots[2])
+  move_finger(tab, middles[2])
   wait(2s)
-  expect spots.map(spot => has_plank_at(tab, spot)) == [false, false, true]
+  expect middles.map(spot => has_plank_at(tab, spot)) == [false, false, true]
   expect tab.texts(css(".gate"))[5] == "shut"
   tab.finger_up()
   tab.finger_up(finger: 2)
 
   // A quick tap on a tag is no slap.
-  tap_at(tab, spots[2])
+  tap_at(tab, middles[2])
   expect in_hand(tab) == 2 and not Speaker.heard.has(splash)
 }
 
@@ -158,4 +159,151 @@ test "B lifts the plank that the mouse holds, and the rest of that drag does not
   point_to(tab, further)
   tab.pointer_up()
   expect tags_at(tab, [middle, further]) == [none, none] and in_hand(tab) == 3 and is_dawn(tab)
+}
+
+// Three places in Yuki's stretch, far enough apart for their tags to be told from each other.
+const spots = [80, 160, 240].map(units => below_gate(place, 4, units))
+
+fn stands_at(tab: BrowserTab) -> List<Bool> {
+  wait(250ms)
+  spots.map(spot => has_plank_at(tab, spot))
+}
+
+// The mouse, or a finger.
+data Holder { tab: BrowserTab, is_finger: Bool }
+
+fn Holder.press(self, at: Vector) {
+  if @is_finger { put_finger(@tab, at) } else { press_at(@tab, at) }
+}
+
+fn Holder.move(self, to: Vector) {
+  if @is_finger { move_finger(@tab, to) } else { point_to(@tab, to) }
+}
+
+fn Holder.let_go(self) {
+  if @is_finger { @tab.finger_up() } else { @tab.pointer_up() }
+}
+
+test "a plank stays where it has got to when its holder leaves the picture, and comes back" {
+  set_time_limit(3m)
+  tab = open_with_planks([spots[0]])
+  holder = Holder { tab, is_finger: each(false, true) }
+  holder.press(spots[0])
+  holder.move(spots[1])
+  holder.move(Vector { x: spots[1].x, y: 864.0 })
+  holder.move(spots[2])
+  holder.let_go()
+  expect stands_at(tab) == [false, true, false] and is_dawn(tab) and in_hand(tab) == 2
+}
+
+test "a question ends a hold, and leaves the plank where it has got to" {
+  set_time_limit(4m)
+  tab = open_with_planks([spots[0]])
+  holder = Holder { tab, is_finger: each(false, true) }
+  tab.click("Let the water go")
+  holder.press(spots[0])
+  holder.move(spots[1])
+  tab.press_in("Start over", "enter")
+  tab.press_in("No", "enter")
+  holder.move(spots[2])
+  holder.let_go()
+  expect stands_at(tab) == [false, true, false] and tab.is_visible("Go on")
+}
+
+// At dawn, New valley asks nothing.
+test "a hold doesn't outlast its day" {
+  set_time_limit(3m)
+  tab = open_with_planks([spots[0]])
+  holder = Holder { tab, is_finger: each(false, true) }
+  holder.press(spots[0])
+  holder.move(spots[1])
+  tab.press_in("New valley", "enter")
+  wait(500ms)
+  tab.back()
+  holder.move(spots[2])
+  holder.let_go()
+  expect stands_at(tab) == [false, false, false] and is_dawn(tab) and in_hand(tab) == 3
+}
+
+test "the mouse isn't the paddle while it holds a plank, and is again as it lets go" {
+  set_time_limit(3m)
+  (middle, gate) = (below_gate(place, 5, 80), place.plots[5].gate)
+  tab = open_with_planks([middle])
+  tab.click("Let the water go")
+  point_to(tab, middle)
+  wait(1s)
+  expect tab.texts(css(".gate"))[5] == "shut"
+  tab.pointer_down()
+  point_to(tab, gate)
+  wait(1s)
+  expect tab.texts(css(".gate"))[5] == "open" and not has_paddle_at(tab, gate)
+  tab.pointer_up()
+  wait(1s)
+  expect tab.texts(css(".gate"))[5] == "shut" and has_paddle_at(tab, gate)
+}
+
+test "B lifts a held plank and lays it again, and the old hold doesn't slide the new plank" {
+  set_time_limit(3m)
+  tab = open_with_planks([spots[0]])
+  press_at(tab, spots[0])
+  point_to(tab, spots[1])
+  for _ in 0..2 { tab.press("b") }
+  point_to(tab, spots[2])
+  expect stands_at(tab) == [false, true, false] and in_hand(tab) == 2
+}
+
+test "two fingers slide two planks, and lifting one leaves the other held" {
+  set_time_limit(3m)
+  tab = open_with_planks([spots[0], spots[1]])
+  put_finger(tab, spots[0])
+  put_finger(tab, spots[1], finger: 2)
+
+  // The first is stopped by the second, and goes on by itself once that's out of its way.
+  move_finger(tab, spots[1])
+  expect stands_at(tab) == [false, true, false] and has_plank_at(tab, below_gate(place, 4, 100))
+  move_finger(tab, spots[2], finger: 2)
+  expect stands_at(tab) == [false, true, true]
+
+  tab.finger_down(css("button.plank"), 20.0, 20.0, finger: 3)
+  tab.finger_up(finger: 3)
+  put_finger(tab, spots[1], finger: 3)
+  move_finger(tab, below_gate(place, 4, 120))
+  move_finger(tab, spots[0], finger: 2)
+  expect stands_at(tab) == [true, false, false] and in_hand(tab) == 2 and is_dawn(tab)
+}
+
+test "a plank that two fingers hold follows the one that moved last, until the touch is cut off" {
+  set_time_limit(3m)
+  tab = open_with_planks([spots[0]])
+  for finger in [1, 2] { put_finger(tab, spots[0], finger: finger) }
+  move_finger(tab, spots[2], finger: 2)
+  expect stands_at(tab) == [false, false, true]
+  move_finger(tab, spots[1])
+  tab.finger_up()
+  expect stands_at(tab) == [false, true, false]
+  tab.cancel_touch()
+
+  // B would go by a finger that still held it.
+  tab.press("b")
+  expect tab.has_text(css(".toasts"), "B lays a plank at the paddle") and is_dawn(tab)
+}
+
+test "a plank that's dragged at the herd stops at it, and follows as the drops back away" {
+  set_time_limit(4m)
+  var sitting = Sitting.at_dawn(2)
+  (tab, start) = (copy sitting.tab, below_gate(place, 0, 380))
+  sitting.right_click(start)
+  tab.click("Let the water go")
+  sitting.play_seconds(10)
+  tab.click("Pause")
+  (figures_before, gate) = (totals(tab), place.plots[0].gate)
+  stopped = sitting.drag(sitting.today.planks[0], gate).middle(place.canal)
+  expect stopped.distance_to(start) > 60.0 and stopped.distance_to(gate) > 150.0
+  expect tags_at(tab, [stopped]) == [figures_before[0]] and totals(tab) == figures_before
+
+  tab.press("p")
+  press_at(tab, stopped)
+  point_to(tab, gate)
+  wait(15s)
+  expect tag_seen(tab, below_gate(place, 0, 65)) == totals(tab)[0]
 }
