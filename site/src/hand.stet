@@ -6,7 +6,7 @@ const key_speed = 330.0
 const longest_tap = 220.0  // In milliseconds.
 
 // A mouse that's over the picture, or a finger that's on it.
-data Pointer { id: Int, position: Vector, touched_at: F64? = none }
+data Pointer { id: Int, position: Vector, is_finger: Bool, touched_at: F64? = none }
 
 // This is none while the paddle is out of the picture.
 pub var position: Vector? = none
@@ -15,12 +15,14 @@ var held_keys = Set<Text>()
 // The last of these has the paddle, and hands it back to the one before as it leaves.
 var pointers: List<Pointer> = []
 
+pub live mouse: Vector? = @pointers.last_where(it => not it.is_finger)?.position
+
 pub fn place_of(event: PointerEvent) -> Vector { xy(event.x, event.y) * (width / event.width) }
 
 pub fn grab(event: PointerEvent, may_be_tap: Bool) {
   lift(event)
   touched_at: F64? = if may_be_tap { event.time_stamp } else { none }
-  @pointers.push(Pointer { id: event.id, position: place_of(event), touched_at })
+  @pointers.push(Pointer { id: event.id, position: place_of(event), is_finger: event.touch, touched_at })
   @position = place_of(event)
 }
 

@@ -307,3 +307,32 @@ test "a plank that's dragged at the herd stops at it, and follows as the drops b
   wait(15s)
   expect tag_seen(tab, below_gate(place, 0, 65)) == totals(tab)[0]
 }
+
+fn cursor(tab: BrowserTab) -> Text { tab.attribute(valley_canvas, "style") else "" }
+
+test "the mouse pointer is a hand just where a press would take hold, and closes as it does" {
+  set_time_limit(3m)
+  tab = open_valley(address: "/?valley=2")
+
+  // At dawn, in play and in a pause.
+  for _ in 0..3 {
+    point_to(tab, spots[0])
+    expect cursor(tab) == ""
+    tab.press("b")
+    expect cursor(tab) == "cursor: grab;"
+    tab.pointer_down()
+    expect cursor(tab) == "cursor: grabbing;"
+    tab.pointer_up()
+    point_to(tab, below_gate(place, 4, 80 + 20))
+    expect cursor(tab) == "cursor: grab;"
+    point_to(tab, below_gate(place, 4, 80 + 30))
+    expect cursor(tab) == ""
+    tab.click(css("button.plank"))
+    point_to(tab, spots[0])
+    expect cursor(tab) == ""
+    tab.pointer_down()
+    tab.pointer_up()
+    expect in_hand(tab) == 3
+    tab.press("p")
+  }
+}

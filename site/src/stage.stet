@@ -5,6 +5,7 @@ import ./game
 import ./hand
 import ./holds
 import ./picture/easel { Easel, scale_for }
+import ./rules/planks { with_tag_at }
 import ./rules/sky { day_ticks }
 
 pub view Stage() {
@@ -14,6 +15,7 @@ pub view Stage() {
     aria-label="A crayon valley, where a canal winds past seven farms"
     tabindex="0"
     class.playing={game.phase == :playing}
+    style.cursor={cursor_for_tags()}
     on.pointerdown={press(event)}
     on.mousedown={press_right(event)}
     on.contextmenu.prevent={}
@@ -39,6 +41,13 @@ pub view Stage() {
       if game.is_plank_next { "Press the canal or a plank." } else { "Press the picture to go on." }
     </p>
   }
+}
+
+// Away from the tags, the style sheet chooses. After Plank, a press on a tag would lift it.
+fn cursor_for_tags() -> Literal? {
+  if holds.all.any(hold => not hold.latest.touch) { return "grabbing" }
+  plank = with_tag_at(game.today.planks, game.today.valley.canal, try hand.mouse)
+  if plank is none or game.is_plank_next { none } else { "grab" }
 }
 
 // A mouse slaps the water when it's pressed. A finger has to be down to hold the paddle at all, so
