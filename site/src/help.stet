@@ -45,6 +45,10 @@ pub view Help() {
           "You have three, and each stops every drop. Right-click the canal between Rosa's gate and Ines's, or press B, or press Plank and then the canal. Do the same on a plank to lift it. Its tag counts the drops behind it, up to the next plank."
         </li>
         <li>
+          <b>"Slide a plank. "</b>
+          "Drag its tag along the canal. It stops short of a gate or another plank, and can't pass a drop."
+        </li>
+        <li>
           <b>"Hold back. "</b>"Drops that you push into a shady bend nap there, safe from the sun."
         </li>
         <li>

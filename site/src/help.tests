@@ -14,6 +14,7 @@ test "the day waits while the help is read, and the picture says how to go on" {
   wait(10s)
   expect tab.is_visible(role(:dialog, "How to play"))
   expect tab.has_text(css(".help"), "Lay a plank.") and tab.has_text(css(".help"), "lift a plank")
+  expect tab.has_text(css(".help"), "Slide a plank. Drag its tag")
   tab.click("Got it")
   expect figures(tab, ".accounts b") == [700, 0, 0, 700] and tab.has_text(css(".banner"), "Paused")
   tab.click(css("#valley"))
