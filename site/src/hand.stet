@@ -22,7 +22,13 @@ pub fn place_of(event: PointerEvent) -> Vector { xy(event.x, event.y) * (width /
 pub fn grab(event: PointerEvent, may_be_tap: Bool) {
   lift(event)
   touched_at: F64? = if may_be_tap { event.time_stamp } else { none }
-  @pointers.push(Pointer { id: event.id, position: place_of(event), is_finger: event.touch, touched_at })
+  @pointers.push(Pointer {
+    id: event.id,
+    position: place_of(event),
+    is_finger: event.touch,
+    touched_at,
+  })
+
   @position = place_of(event)
 }
 

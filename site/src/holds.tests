@@ -282,10 +282,7 @@ test "a plank that two fingers hold follows the one that moved last, until the t
   tab.finger_up()
   expect stands_at(tab) == [false, true, false]
   tab.cancel_touch()
-
-  // B would go by a finger that still held it.
-  tab.press("b")
-  expect tab.has_text(css(".toasts"), "B lays a plank at the paddle") and is_dawn(tab)
+  expect holds_nothing(tab) and is_dawn(tab)
 }
 
 test "a plank that's dragged at the herd stops at it, and follows as the drops back away" {
@@ -335,4 +332,25 @@ test "the mouse pointer is a hand just where a press would take hold, and closes
     expect in_hand(tab) == 3
     tab.press("p")
   }
+}
+
+test "a tag that's let go behind Help isn't still held afterward" {
+  set_time_limit(3m)
+  tab = open_with_planks([spots[0]])
+  holder = Holder { tab, is_finger: each(false, true) }
+  holder.press(spots[0])
+  holder.move(spots[1])
+  tab.press_in("Help", "enter")
+  wait(500ms)
+  holder.let_go()
+  tab.press_in("Got it", "enter")
+  point_to(tab, spots[2])
+  expect stands_at(tab) == [false, true, false] and holds_nothing(tab)
+}
+
+// With the mouse gone too, only a hold could give B somewhere to go by.
+fn holds_nothing(tab: BrowserTab) -> Bool {
+  tab.hover(css(".advice"))
+  tab.press("b")
+  tab.has_text(css(".toasts"), "B lays a plank at the paddle")
 }

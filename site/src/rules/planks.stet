@@ -121,8 +121,11 @@ fn Plank.stretch(self, planks: [Plank], place: Valley) -> List<Plank> {
 fn Plank.short_of_drops(self, goal: Plank, drops: [Drop]) -> Plank {
   var station = goal.station
   for drop in drops {
-    station =
-      if @is_below(drop.station) { max(station, drop.station + 1) } else { min(station, drop.station) }
+    station = if @is_below(drop.station) {
+      max(station, drop.station + 1)
+    } else {
+      min(station, drop.station)
+    }
   }
 
   Plank { station }
