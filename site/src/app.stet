@@ -12,6 +12,7 @@ import ./game
 import ./hand
 import ./harvest { HarvestPicture }
 import ./help
+import ./holds
 import ./notebook { Notebook }
 import ./rules/advice { advice_for }
 import ./rules/verdict
@@ -34,6 +35,9 @@ claim before game.harvest_now() {
 }
 
 claim before notebook.erase(_) { asking.is_sure returned true }
+
+// No plank is still held behind a question.
+claim before dialog.confirm(_) { holds.end_all called }
 
 var listener = shortcuts.Listener()
 

@@ -108,12 +108,20 @@ pub fn lay_or_lift_at_paddle() {
 
 // Returns false if the press isn't on a tag.
 pub fn take_hold(event: PointerEvent) -> Bool {
+  // It never slaps, starts or resumes the day, moves it on, or lays, lifts or slides a plank.
+  claim Day.slap never called and play never called and Day.advance never called
+  claim Day.lay_or_lift never called and Day.slide never called
+
   plank = with_tag_at(@today.planks, @today.valley.canal, hand.place_of(event)) else return false
   holds.begin(event, plank)
   true
 }
 
 pub fn drag(event: PointerEvent) {
+  // It never slaps, starts or resumes the day, moves it on, or lays or lifts a plank.
+  claim Day.slap never called and play never called and Day.advance never called
+  claim Day.lay_or_lift never called
+
   holds.follow(event)
   slide_held_planks()
 }

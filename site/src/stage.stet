@@ -53,6 +53,11 @@ fn cursor_for_tags() -> Literal? {
 // A mouse slaps the water when it's pressed. A finger has to be down to hold the paddle at all, so
 // it takes a quick tap.
 fn press(event: PointerEvent) {
+  // A press that takes hold of a plank does nothing else.
+  claim if game.take_hold returned true {
+    game.slap never called and game.play never called and game.lay_or_lift never called
+  }
+
   if event.button != 0 { return }
   if game.is_plank_next { return game.lay_or_lift(hand.place_of(event)) }
   if game.take_hold(event) { return }
@@ -62,6 +67,10 @@ fn press(event: PointerEvent) {
 }
 
 fn release(event: PointerEvent) {
+  // Nor does letting go of one.
+  claim if holds.is_holding returned true { game.slap never called }
+  claim game.play never called and game.lay_or_lift never called
+
   if holds.is_holding(event) { return holds.end(event) }
   if hand.ends_tap(event) { game.slap() }
 }

@@ -5,7 +5,7 @@ import ./crowd
 import ./habits { Scene, are_kept, gates_for }
 import ./herd { Surroundings }
 import ./paddle { Paddle }
-import ./planks { Outcome, Plank, are_on_same_sides, are_well_placed }
+import ./planks { Outcome, Plank, are_on_same_sides, are_well_placed, has_passed_nothing }
 import ./sky { day_ticks, ticks_a_second }
 import ./valley { Plot, Valley }
 import ./vector { Vector }
@@ -107,6 +107,13 @@ pub fn Day.lay_or_lift(edit self, at: Vector) -> Outcome {
 
 // Gives the plank as it then stands.
 pub fn Day.slide(edit self, plank: Plank, toward: Vector) -> Plank {
+  // No drop, gate, paddle, clock or other plank is moved, and no drop ends up across a plank.
+  claim identical(self, Day { ..old self, planks: @planks })
+  claim has_passed_nothing(old @planks, @planks, @valley, @water.in_canal)
+  claim every i, was in old @planks {
+    @planks[i] == (if was == plank { result } else { was })
+  }
+
   index = @planks.find(plank) else panic("only a standing plank is slid")
   planks.slide(edit @planks, index, @valley, @water.in_canal, toward)
   @planks[index]

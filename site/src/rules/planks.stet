@@ -105,6 +105,12 @@ pub fn lay_or_lift(edit planks: List<Plank>, place: Valley, at: Vector) -> Outco
 
 // The plank whose tag a press takes hold of. Tags are too far apart for there to be two.
 pub fn with_tag_at(planks: [Plank], dug: Canal, point: Vector) -> Plank? {
+  claim if result is some(plank) {
+    planks.has(plank) and plank.middle(dug).distance_to(point) <= 25.0
+  } else {
+    every plank in planks { not (plank.middle(dug).distance_to(point) <= 25.0) }
+  }
+
   planks.first_where(plank => plank.middle(dug).distance_to(point) <= hold_range)
 }
 
@@ -119,6 +125,18 @@ fn Plank.stretch(self, planks: [Plank], place: Valley) -> List<Plank> {
 
 // How far it gets toward a goal. If it passed a drop, that drop would have crossed it.
 fn Plank.short_of_drops(self, goal: Plank, drops: [Drop]) -> Plank {
+  claim min(@station, goal.station) <= result.station <= max(@station, goal.station)
+  claim every drop in drops { (drop.station < result.station) == (drop.station < @station) }
+
+  // It falls short only if one more station would take it past a drop.
+  claim if result.station < goal.station {
+    any drop in drops { drop.station == result.station }
+  }
+
+  claim if result.station > goal.station {
+    any drop in drops { drop.station == result.station - 1 }
+  }
+
   var station = goal.station
   for drop in drops {
     station = if @is_below(drop.station) {
@@ -131,12 +149,57 @@ fn Plank.short_of_drops(self, goal: Plank, drops: [Drop]) -> Plank {
   Plank { station }
 }
 
+// The same planks stand, and each has every drop, gate and plank on the side where it had them.
+pub spec fn has_passed_nothing(
+  before: [Plank],
+  after: [Plank],
+  place: Valley,
+  drops: [Drop],
+) -> Bool {
+  after.size == before.size and every i, now in after {
+    was = before[i]
+    (every drop in drops { (drop.station < now.station) == (drop.station < was.station) })
+      and (every plot in place.plots {
+        (plot.station < now.station) == (plot.station < was.station)
+      })
+      and every j, other in after {
+        (other.station < now.station) == (before[j].station < was.station)
+      }
+  }
+}
+
 // Slides a plank as far as it can go toward the place in its stretch that's nearest to a point.
 pub fn slide(edit planks: List<Plank>, index: Size, place: Valley, drops: [Drop], toward: Vector) {
   require index < planks.size
+  proved require are_well_placed(planks, place)
+  claim are_well_placed(planks, place)
+  claim has_passed_nothing(old planks, planks, place, drops)
+  claim every i, plank in planks { i == index or plank == (old planks)[i] }
 
-  goal = planks[index].stretch(planks, place).min_by(spot => spot.distance_to(place.canal, toward))
-  planks[index] = planks[index].short_of_drops(goal else panic("it stands in its stretch"), drops)
+  plank = copy planks[index]
+  goal = plank.stretch(planks, place).min_by(spot => spot.distance_to(place.canal, toward))
+    else panic("it stands in its stretch")
+  slid = plank.short_of_drops(goal, drops)
+
+  // It ends up between two allowed places that have no gate or plank between them.
+  prove every plot in place.plots {
+    if plot.station < plank.station {
+      slid.station - plot.station > 12
+    } else {
+      plot.station - slid.station >= 12
+    }
+  }
+
+  prove every i, other in planks {
+    i == index
+      or if other.station < plank.station {
+        slid.station - other.station >= 12
+      } else {
+        other.station - slid.station >= 12
+      }
+  }
+
+  planks[index] = slid
 }
 
 // The number that a plank wears.
