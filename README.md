@@ -70,8 +70,9 @@ It's a web page written in Stet, whose pages are experimental. It has been tried
   and at least 60 units from them. It goes as far as it can toward the place there that's nearest to the
   pointer, measured as for laying. A press that doesn't move leaves it where it is.
 - **It stops at the first drop in its way,** since no drop may cross a plank. So sliding changes no tag. In
-  play, drops back away from it as from one that's laid on them, and it follows for as long as it's held.
-  To get a plank past drops, lift it and lay it again.
+  play, drops back away from it as from one that's laid on them, and it follows for as long as it's held,
+  so it can slowly push a herd along. Drops that nap deep in a bend can stop it for good. To get a plank
+  past drops, lift it and lay it again.
 - The mouse or finger that holds a plank isn't the paddle, though another finger can be, or can hold another
   plank. If two hold the same plank, it follows the one that moved last.
 - Letting go, or leaving the picture, leaves the plank where it has got to. The hold also ends if the plank
@@ -116,6 +117,12 @@ controls, and don't say that the game never panics.
 - A press lays one plank, lifts one or is refused, and changes nothing else in the day. Which of those it
   does, and where, is only tested. The function that the controls call for it never slaps, starts or
   resumes the day. That they do nothing besides is only tested.
+- A slide moves one plank, and changes nothing else in the day. The plank passes no drop, gate or other
+  plank, going by their stations. It stops short of its goal only at a drop. That the goal is the place
+  nearest to the pointer is only tested.
+- A press finds a tag exactly when it's within 25 units of a plank's middle. One that takes hold never
+  slaps, starts or resumes the day, or lays or lifts a plank, and nor does dragging or letting go. Every
+  hold is ended before a question is asked. Keeping track of who holds which plank is only tested.
 - A plank's count is the drops above it that have no other plank between. Lettering it is only tested.
 - A day is judged won with the paddle alone exactly when it's a feast, and no plank stood at any of its
   ticks. That the harvest is lettered by that judgment is only tested.
@@ -149,6 +156,9 @@ controls, and don't say that the game never panics.
   compared with a record of where every drop was at each second.
 - Drops bunch up at a plank, go on jostling or napping, and walk on when it's lifted. Valley 1 can be won
   with one.
+- A herd that's pushed by a held plank stays on its own side, and between the banks.
+- A hold ends when its pointer leaves the picture, its plank is lifted or another valley begins. A mouse or
+  finger that holds a plank isn't the paddle, and the mouse pointer is a hand over a tag.
 - Wherever a plank stands, its tag is clear of the gates, the faces and the other tags. It does hide the
   few drops under it.
 - A seed always gives the same valley, and other seeds give other habits and bends.
@@ -182,7 +192,7 @@ the left button is held should lay a plank, but the tests can't make one.
 ## The code
 
 In site/src, rules/ has the game with no page in it, and day.stet there is the place to start. picture/
-draws it. The files beside them are the state (game.stet and hand.stet) and the views.
+draws it. The files beside them are the state (game.stet, hand.stet and holds.stet) and the views.
 
 ### Making the list of valleys again
 
@@ -203,5 +213,7 @@ The page uses Stet's look, icons, dialog, shortcuts and toasts. It leaves these 
 
 - extra/data_table, since the notebook is a list of seven small forms that must stay in canal order.
 - widgets/menus, since a guess is plain text, which the browser's own select handles.
+- extra/gestures and extra/sortable, for sliding a plank. The first merges all fingers into one motion,
+  and the second reorders a page's elements, while a plank is only drawn on the canvas.
 - extra/zoomable, since dragging the picture moves the paddle. So the picture is small on an upright
   phone, and the page suggests turning it.
