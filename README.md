@@ -118,8 +118,7 @@ controls, and don't say that the game never panics.
   does, and where, is only tested. The function that the controls call for it never slaps, starts or
   resumes the day. That they do nothing besides is only tested.
 - A slide moves one plank, and changes nothing else in the day. The plank passes no drop, gate or other
-  plank, going by their stations. It stops short of its goal only at a drop. That the goal is the place
-  nearest to the pointer is only tested.
+  plank, going by their stations. That it goes as far as it can toward the pointer is only tested.
 - A press finds a tag exactly when it's within 25 units of a plank's middle. One that takes hold never
   slaps, starts or resumes the day, or lays or lifts a plank, and nor does dragging or letting go. Every
   hold is ended before a question is asked. Keeping track of who holds which plank is only tested.
