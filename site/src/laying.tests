@@ -186,8 +186,9 @@ test "a finger that lays a plank never has the paddle, however long it stays" {
   expect in_hand(tab) == 2 and tab.texts(css(".gate"))[5] == "open"
   tab.finger_up()
 
-  // An ordinary finger does, and lays nothing if it brings up the browser's menu.
-  tab.finger_down(valley_canvas, at.x, at.y)
+  // An ordinary finger does, if it's off the tag, and lifts nothing if it brings up the browser's
+  // menu.
+  tab.finger_down(valley_canvas, at.x - 32.0, at.y)
   wait(2s)
   tab.fire_event(valley_canvas, "contextmenu")
   expect in_hand(tab) == 2 and tab.texts(css(".gate"))[5] == "shut"
