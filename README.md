@@ -85,67 +85,82 @@ It's a web page written in Stet, whose pages are experimental. It has been tried
 
 **Proved**
 
-The proofs cover the rules, and where each farmer looks. They mostly stop short of the drawing and the
-controls, and don't say that the game never panics.
+The proofs cover the rules of the game. They don't say that it never panics, and these are only tested:
+
+- What the picture and the figures beside it show, and what the controls pass on to the rules.
+- Where things are, and how far apart. The picture is 1,280 units wide. Along the canal, the proofs go by
+  stations, which are points five units apart, and take each drop's station on trust.
+- The clock. The proofs count ticks, 30 to a second, and don't say that the day ends at sunset.
+
+The water:
 
 - The drops in the canal, in the fields and lost to the sun always add up to 700, and no drop is in
-  the canal twice.
+  the canal twice. Neither a field nor the sun gives one back. Which drops the sun takes is only tested.
+- No drop gets through a shut gate. Each drop that a field gains was in the canal, within 15 units of
+  that field's gate, and is never in the canal again. That an open gate does let drops in is only tested.
+- A field gains at most one drop in a tick. The picture is told of each such drop, and of just those
+  gates that moved.
+- Each of a field's drops has a stroke of its own. The first 70 color the field once, and any more go
+  over it.
+- Each drop in the canal is drawn exactly once, at dawn, in play and in the harvest picture. The only
+  other drops drawn are those flying to a field or the sun. That each one shows, and that a drop flying
+  to the sun has left the canal, is only tested.
+
+The farmers:
+
 - No farmer's habit changes during a day.
 - At every tick, each gate is open exactly when its farmer's habit says so, and what the farmers go by
   is really so:
-  - The beans are the accounts.
+  - Beans have a leaf for every 10 drops in their field.
   - Feet are wet for five seconds after each twentieth drop in their own field, and at no other time.
   - The sun is hidden between 6.5 and 13.5 seconds into every 20.
-  - The paddle is near when it's less than 150 units from the gate. The picture is 1,280 units wide.
-  - Water is near when a drop is less than 40 of the canal's stations from the gate. So Ines shuts hers
-    again once it has gone. That a drop's station is where it's drawn is only tested, as is the
-    measuring of distances.
+  - The paddle is near when it's less than 150 units from the gate.
+  - Water is near when a drop is less than 200 units along the canal from the gate. So Ines shuts hers
+    again once it has gone.
 - A habit depends only on the one thing that its farmer looks at, and, for those who compare beans, on
   their own. Each look is aimed at the right farm's beans, gate or feet, or at the paddle or the sun.
-  Ines looks at a real drop, and her gate is open exactly when that drop is near. Where those things
-  are drawn, and that the drawn eyes follow, is only tested.
-- No drop gets through a shut gate. Each drop that a field gains was in the canal, within 15 units of
-  that field's gate, and is never in the canal again. Neither a field nor the sun gives one back. That
-  an open gate does let drops in is only tested.
-- A field gains at most one drop in a tick. The tick reports that drop, with the field's next stroke,
-  and just those gates that moved.
+  Ines looks at a real drop, and her gate is open exactly when that drop is near.
+- In every valley, Ines is the patient one, beans are watched only from next door, and Rosa never watches
+  a gate upstream. No two farmers wait for each other, and nor does a longer ring of them.
+
+The planks:
+
 - No drop crosses a standing plank, in either direction, whatever the paddle does. That's checked at every
-  step of every drop, and a step that would cross isn't taken. It goes by the drop's station, so that the
-  drop is also drawn on that side, and that no gate takes one from across a plank, is only tested.
+  step of every drop, and a step that would cross isn't taken. That no gate takes a drop from across a
+  plank is only tested.
 - At most three planks stand, between Rosa's gate and Ines's, and at least 60 units from any gate or other
-  plank, counting five units to a station. A day begins with none, and no tick or slap moves one.
-- A press lays one plank, lifts one or is refused, and changes nothing else in the day. Which of those it
-  does, and where, is only tested. The function that the controls call for it never slaps, starts or
-  resumes the day. That they do nothing besides is only tested.
-- A slide moves one plank, and changes nothing else in the day. The plank passes no drop, gate or other
-  plank, going by their stations. That it goes as far as it can toward the pointer is only tested.
-- A press finds a tag exactly when it's within 25 units of a plank's middle. One that takes hold never
-  slaps, starts or resumes the day, or lays or lifts a plank, and nor does dragging or letting go. Every
-  hold is ended before a question is asked. Keeping track of who holds which plank is only tested.
-- A plank's count is the drops above it that have no other plank between. Lettering it is only tested.
-- A day is judged won with the paddle alone exactly when it's a feast, and no plank stood at any of its
-  ticks. That the harvest is lettered by that judgment is only tested.
-- The seconds to sunset are what's left of four minutes, rounded up. Showing them is only tested.
-- Each of a field's drops has a stroke of its own: a cell of the field, and a coat. The first 70 are
-  the first coat, and any more go over it. Drawing them is only tested.
-- Each drop in the canal gets one stamp, at any moment of dawn, in play and in the harvest picture. The
-  valley has just as many more stamps as there are drops flying to a field or the sun. That a stamp
-  shows, and in the right place, and that a drop that flies to the sun has left the canal, is only tested.
-- In every valley, the patient habit is at the far end, beans are watched only from next door, and Rosa
-  never watches a gate upstream. No two farmers wait for each other, and nor does a longer ring of them.
-- The valley that's picked for New valley is on the list, and isn't the one on show. That the listed ones
-  can be won, and that the button goes to that pick, is only tested.
-- The day is judged a feast exactly when every field has at least 70.
+  plank. A day begins with none, and only laying, lifting and sliding change them.
+- A try at laying or lifting lays one plank, lifts one or is refused. Which of those it does, and where,
+  is only tested.
+- A slide moves at most one plank, which passes no drop, gate or other plank. That it goes as far as it
+  can toward the pointer is only tested.
+- Laying, lifting and sliding move no drop, gate or clock, and never slap. Taking hold of a tag never
+  slaps either, and neither that nor dragging it lays or lifts a plank. That none of these starts or
+  resumes the day is only partly proved, and is tested.
+- A point is on a tag exactly when it's within 25 units of a plank's middle. That a press there takes
+  hold, and when and how a hold ends, is only tested.
+- A tag's number is the drops above its plank that have no other plank between.
+
+The end of the day:
+
+- The seconds to sunset are what's left of four minutes, rounded up.
+- The day is judged a feast exactly when every field has at least 70. It's judged won with the paddle
+  alone exactly when it's a feast, and no plank stood while the day ran.
 - Start over, Go, New valley and Harvest now act only after a yes, except at dawn, at the harvest, or to
-  harvest after a verdict of a feast. That a yes does act, that the verdict is today's, that the question
-  pauses the day, and that a no leaves it unchanged, is only tested.
-- A guess gets no mark until it's checked, and is then right exactly when it's the notebook's answer for
-  that habit. That those answers are worded rightly is only tested.
-- The eraser acts only after a yes. Erasing a valley from the notebook leaves it no guesses, and every
-  other valley's as they were. That the button erases the valley on show, and that the browser keeps the
-  change, is only tested.
-- A note is played only after the speaker has said that it would be heard at once. That the speaker
-  reads the browser rightly was only tried by hand.
+  harvest a feast. That a yes does act, that the question pauses the day, and that a no leaves it
+  unchanged, is only tested.
+- The valley that's picked for New valley is on the list, and isn't the one on show. That the listed ones
+  can be won is only tested.
+
+The notebook and the sound:
+
+- A checked guess is marked right exactly when it's the game's answer for that habit, and an unchecked one
+  has no mark. That the answers describe the habits, and that choosing a guess doesn't check it, is only
+  tested.
+- Erase guesses acts only after a yes. Erasing a valley leaves it no guesses, and every other valley's as
+  they were. That the browser keeps the change is only tested.
+- A sound is played only after a check that the browser would play it at once, so sounds don't pile up.
+  The check itself was only tried by hand.
 
 **Only tested**
 
@@ -186,7 +201,7 @@ controls, and don't say that the game never panics.
   in view during play.
 
 The other lettered words were only checked by eye. Nobody has listened to the sounds. A right click while
-the left button is held should lay a plank, but the tests can't make one.
+the left button is held lays or lifts a plank. That was tried once in Chromium, and has no test.
 
 ## The code
 
