@@ -8,6 +8,7 @@ It's a web page written in Stet, whose pages are experimental. It has been tried
 
     stet run --watch    # serves the page and prints its address, with Node 22.15 or later
     stet test           # the page tests need Chromium
+    stet test --scripts # also restarts Chromium's graphics under the built page
     stet prove
     stet release        # writes the site to site/dist
 
@@ -32,6 +33,8 @@ It's a web page written in Stet, whose pages are experimental. It has been tried
 - The time to sunset is beside the totals, rounded up to a second. The sun says how many drops it took.
 - The day ends at sunset, when the canal is empty, or when you say, with a picture that you can save. A
   feast for which no plank stood while the day ran is also lettered "With the paddle alone!".
+- If the browser's graphics restart, the valley, the title and the harvest picture come back by themselves,
+  with the day intact. Until they do, Save the picture says that it couldn't, and saves nothing.
 - While a day is playing or paused, Start over, Go, New valley and Harvest now each pause it and ask
   first. No, or Escape, leaves it paused and unchanged. Harvest now doesn't ask once all seven have 70,
   and none of them asks at dawn or at the harvest. **Back and a reload never ask,** so they can lose a
@@ -192,6 +195,9 @@ The notebook and the sound:
   - The words of each of the harvest's three verdicts, of "With the paddle alone!", and of a farmer's cry.
   - The sun's caption, which the cloud passes under.
   - Planks and their tags, gates, the puddle and the cloud.
+- After a restart of the graphics at any time of day, every canvas is as it would have been with none, and
+  no blank picture is saved. The scripts in test/ crash Chromium's graphics process for that. They haven't
+  been tried on a real graphics card.
 - No two leaves of a stalk touch, and no leaf is over the canal, up to the 70 that a field could grow.
 - The controls, with up to three fingers, and the figures, the time and the bars beside the picture.
 - Guesses come back after a reload, and in another tab.

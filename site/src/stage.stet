@@ -93,7 +93,9 @@ fn animate(canvas: HTMLCanvasElement) {
   var sheets = Easel(canvas, game.today.valley, scale_for(canvas))
   var last_frame = await Window.next_frame()
   loop {
-    if sheets.seed != game.today.valley.seed or sheets.scale != scale_for(canvas) {
+    if sheets.seed != game.today.valley.seed
+        or sheets.scale != scale_for(canvas)
+        or sheets.is_wiped() {
       sheets = Easel(canvas, game.today.valley, scale_for(canvas))
     }
 

@@ -1,7 +1,7 @@
 // The page's heading, in the picture's own lettering.
 import browser
 
-import ./picture/crayon { drop_blue, grain, on_canvas }
+import ./picture/crayon { drop_blue, grain, keep_painted, on_canvas }
 import ./picture/lettering { write }
 import ./rules/vector { xy }
 
@@ -18,6 +18,10 @@ fn paint(canvas: HTMLCanvasElement) {
 
 pub view Title() {
   <h1>
-    <canvas role="img" aria-label="Seven Gates, Seven Neighbors" on.mount={paint(element)}></canvas>
+    <canvas
+      role="img"
+      aria-label="Seven Gates, Seven Neighbors"
+      on.mount={await keep_painted(element, paint)}
+    ></canvas>
   </h1>
 }

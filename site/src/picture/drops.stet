@@ -24,7 +24,7 @@ pub table Pose  | stride: F64 {
 
 const walk = [Pose.left_foot, Pose.passing, Pose.right_foot, Pose.passing]
 
-pub type Stamps { sheet: HTMLCanvasElement }
+pub type Stamps { pub readonly sheet: HTMLCanvasElement }
 
 pub fn Stamps.new() -> Stamps {
   crayon = new_sheet(stamp_size * F64(variants), stamp_size * F64(Pose.all.size), stamp_scale)

@@ -43,6 +43,11 @@ pub fn Easel.new(canvas: HTMLCanvasElement, place: Valley, scale: F64) -> Easel 
   }
 }
 
+// A restart of the browser's graphics may spare some sheets, and bring back others sooner or later.
+pub fn Easel.is_wiped(self) -> Bool {
+  [@crayon.pen.canvas, @backdrop, @grain, @stamps.sheet].any(crayon.is_wiped)
+}
+
 // The scale goes in steps, so that resizing a window doesn't redraw the sheets at every pixel.
 pub fn scale_for(canvas: HTMLCanvasElement) -> F64 {
   exact = F64(canvas.client_width) * window.device_pixel_ratio / width
