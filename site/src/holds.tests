@@ -105,12 +105,12 @@ test "a click on a tag moves nothing, starts nothing and slaps nothing" with Spe
 }
 
 // On a phone, a pixel is over two units, so these count in units.
-fn put_finger(tab: BrowserTab, point: Vector, finger: Int = 1) {
+pub fn put_finger(tab: BrowserTab, point: Vector, finger: Int = 1) {
   at = point * (tab.bounding_box(valley_canvas).width / 1280.0)
   tab.finger_down(valley_canvas, at.x, at.y, finger: finger)
 }
 
-fn move_finger(tab: BrowserTab, point: Vector, finger: Int = 1) {
+pub fn move_finger(tab: BrowserTab, point: Vector, finger: Int = 1) {
   at = point * (tab.bounding_box(valley_canvas).width / 1280.0)
   tab.finger_move(valley_canvas, at.x, at.y, finger: finger)
 }

@@ -1,8 +1,10 @@
 import random
 import test_tabs { BrowserTab, css, wait }
 
-import ./looking { click_and_agree, figures, open_valley }
+import ./holds { move_finger, put_finger }
+import ./looking { click_and_agree, figures, open_tablet, open_valley, time_left }
 import ./rules/neighbors { Neighbor }
+import ./rules/vector { xy }
 import ./sitting { Sitting }
 
 with test_tabs
@@ -32,6 +34,44 @@ test "the notebook has each share and gate, and writing in it stops the clock" {
   bars = (tab.bounding_boxes(css(".bar span"))[0], tab.bounding_boxes(css(".bar"))[0])
   expect (bars.0.width / bars.1.width).is_near(20.0 / 70.0, 0.01)
   expect tab.is_visible("Go on")
+}
+
+// Unlike a tap, this leaves the focus where it was.
+fn go_on_by_dragging(tab: BrowserTab) {
+  put_finger(tab, xy(500.0, 100.0))
+  move_finger(tab, xy(800.0, 100.0))
+  tab.finger_up()
+  expect tab.is_visible("Pause")
+}
+
+fn stays_paused(tab: BrowserTab, time: Duration) -> Bool {
+  before = (time_left(tab), figures(tab, ".accounts b"))
+  wait(time)
+  tab.is_visible("Go on") and (time_left(tab), figures(tab, ".accounts b")) == before
+}
+
+// The pause's banner moves the field down before the click, which `tap` would take for a miss.
+fn tap_field(tab: BrowserTab, field: Str) {
+  tab.finger_down(field, 20.0, 10.0)
+  tab.finger_up()
+  expect tab.is_focused(field)
+}
+
+test "on a phone, going back to a guess or to the Valley field stops the clock again" {
+  set_time_limit(3m)
+  tab = open_tablet(address: "/?valley=2")
+  tab.resize(390, 844)
+  tab.tap("Let the water go")
+  tab.type("Rosa's habit", "Copies the gate upstream")
+  go_on_by_dragging(tab)
+  tap_field(tab, "Rosa's habit")
+  expect stays_paused(tab, 10s)
+  tab.press("escape")
+  for _ in 0..2 {
+    go_on_by_dragging(tab)
+    tap_field(tab, "Valley")
+    expect stays_paused(tab, 2s)
+  }
 }
 
 // Rosa's habit is the third choice, so the way to the fourth goes through it.
