@@ -74,6 +74,47 @@ test "on a phone, going back to a guess or to the Valley field stops the clock a
   }
 }
 
+test "every guess and field pauses the day each time that it's opened or pressed, by any means" {
+  set_time_limit(6m)
+  tab = open_tablet(address: "/?valley=2")
+  fields = Neighbor.all.map(who => "{who.title}'s habit") + ["Valley"]
+  expect tab.count(css("select, input, textarea")) == fields.size
+  means = each("mouse", "finger", "second finger", "space", "f4")
+  for field in fields {
+    // Only a list is opened by a key.
+    if field == "Valley" and means is "space" | "f4" { continue }
+    for has_focus in [false, true] {
+      go_on_by_dragging(tab)
+      expect tab.is_focused(field) == has_focus
+      match means {
+        "mouse" => tab.click(field)
+        "finger" => tab.tap(field)
+        "second finger" => {
+          put_finger(tab, xy(500.0, 100.0))
+          tab.finger_down(field, 20.0, 10.0, finger: 2)
+          for finger in [2, 1] { tab.finger_up(finger: finger) }
+        }
+        else => tab.press_in(field, means)
+      }
+
+      expect tab.is_visible("Go on")
+      tab.press_in(field, "escape")
+    }
+  }
+}
+
+test "a finger that scrolls the page from a guess doesn't pause the day" {
+  set_time_limit(2m)
+  tab = open_tablet(address: "/?valley=2")
+  tab.resize(390, 844)
+  tab.tap("Let the water go")
+  before = tab.bounding_box("Rosa's habit").y
+  tab.finger_down("Rosa's habit", 50.0, 20.0)
+  tab.finger_move("Rosa's habit", 50.0, -100.0)
+  tab.finger_up()
+  expect tab.bounding_box("Rosa's habit").y < before and tab.is_visible("Pause")
+}
+
 // Rosa's habit is the third choice, so the way to the fourth goes through it.
 test "the arrow keys can reach a guess that's below the right one" {
   tab = open_valley()
