@@ -24,6 +24,8 @@ It's a web page written in Stet, whose pages are experimental. It has been tried
 - Follow each farmer's eyes, and guess their habit in the notebook. Check says whether you're right.
   Your browser keeps your guesses for each valley. After a harvest you can ask for the answers, which
   show until the page is reloaded or you erase them.
+- Opening a guess or pressing the Valley field pauses the day, every time, and so does any key in either.
+  A guess keeps the keyboard once it's chosen.
 - Erase guesses pauses the day and asks first. It then clears the guesses and marks of the valley on
   show, for good, and hides its answers. Other valleys' guesses and the day are unchanged.
 - Beans grow a leaf for every 10 drops. One farmer in each valley opens only while a neighbor is two

@@ -4,6 +4,7 @@ import storage
 
 import ./asking { is_sure }
 import ./game
+import ./pausing { Pausing }
 import ./picture/fields { flood_blue }
 import ./rules/guesses { Guess, Note, right_guess }
 import ./rules/neighbors { neighbor_at }
@@ -99,14 +100,15 @@ view Habit(farm: Farm) {
     if @mark == :right {
       <p class="known">"✓ {@guess.wording}"</p>
     } else {
-      <select
-        aria-label="{@name}'s habit"
-        value={@guess}
-        on.focus={game.pause()}
-        on.change={write_down(farm, Note { guess: value })}
-      >
-        for choice in Guess.all { <option value={choice.name}>{choice.wording}</option> }
-      </select>
+      <Pausing>
+        <select
+          aria-label="{@name}'s habit"
+          value={@guess}
+          on.change={write_down(farm, Note { guess: value })}
+        >
+          for choice in Guess.all { <option value={choice.name}>{choice.wording}</option> }
+        </select>
+      </Pausing>
       <button
         class="small"
         aria-label="Check {@name}'s habit"

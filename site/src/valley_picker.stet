@@ -4,6 +4,7 @@ import router
 
 import ./asking { may_end_day }
 import ./game
+import ./pausing { Pausing }
 import ./rules/valley { Seed, last_seed }
 import ./rules/winnable { deal_valley, winnable }
 
@@ -34,7 +35,7 @@ pub view ValleyPicker() {
   }
 
   <form class="valley-picker" on.submit={go_to_typed()}>
-    <label>"Valley" <input inputmode="numeric" value={edit @typed} on.focus={game.pause()}/></label>
+    <label>"Valley" <Pausing><input inputmode="numeric" value={edit @typed}/></Pausing></label>
     <button class="small" disabled={@typed is none or @typed == game.seed}>"Go"</button>
     <button class="small" type="button" on.click={shuffle()}>
       <Icon name={icons.dices}/>"New valley"
