@@ -122,14 +122,12 @@ export async function gameIn({ browser, send, run, site }) {
       return run(() => colorsOf(saved.pop()))
     },
 
-    // `meanwhile` is called once the graphics are lost. When they're back, the page has a second,
-    // and two frames, to recover in.
+    // `meanwhile` is called once the graphics are lost. The page then has two frames to recover in.
     async restartGraphics(meanwhile = game.redraw) {
       await browser("Browser.crashGpuProcess")
       await until("the graphics are lost", () => run(() => sheets.lost > 0))
       await meanwhile()
       await until("the graphics are back", () => run(() => sheets.restored >= sheets.lost))
-      await run(() => new Promise(resolve => setTimeout(resolve, 1000)))
       await run(() => { sheets.lost = sheets.restored = 0 })
       await game.redraw()
     },

@@ -21,26 +21,22 @@ pub fn new_sheet(width: F64, height: F64, scale: F64) -> Crayon {
 pub fn on_canvas(canvas: HTMLCanvasElement, width: F64, height: F64, scale: F64) -> Crayon {
   canvas.width = (width * scale).round()
   canvas.height = (height * scale).round()
-  pen = pen_of(canvas)
+  pen = canvas.get_context("2d") else panic("a canvas has a 2D context")
   pen.scale(scale, scale)
   pen.line_cap = :round
   pen.line_join = :round
   Crayon { pen }
 }
 
-fn pen_of(canvas: HTMLCanvasElement) -> CanvasRenderingContext2D {
-  canvas.get_context("2d") else panic("a canvas has a 2D context")
-}
-
 // When the browser's graphics restart, a canvas comes back blank, with its pen as it was before
-// `on_canvas` set it. Stet's pages can't hear the event that says so.
-pub fn is_wiped(canvas: HTMLCanvasElement) -> Bool { pen_of(canvas).line_cap != :round }
+// `on_canvas` set it.
+pub fn is_wiped(canvas: HTMLCanvasElement) -> Bool { canvas.get_context("2d")?.line_cap != :round }
 
-// Paints a picture that doesn't move, and paints it again whenever it has been wiped.
+// Paints a picture that doesn't move, and paints it again after each such restart.
 pub fn keep_painted(canvas: HTMLCanvasElement, paint: fn(HTMLCanvasElement)) {
   loop {
     paint(canvas)
-    while not is_wiped(canvas) { await sleep(500ms) }
+    _ = await canvas.next_contextrestored()
   }
 }
 
