@@ -8,7 +8,7 @@ with test_tabs
 const enders: List<Text> = ["Start over", "Go", "New valley", "Harvest now"]
 const at_dawn = [700, 0, 0, 700]
 
-fn is_asking(tab: BrowserTab) -> Bool { tab.count(css("dialog[open]")) == 1 }
+pub fn is_asking(tab: BrowserTab) -> Bool { tab.count(css("dialog[open]")) == 1 }
 fn totals(tab: BrowserTab) -> List<Int> { figures(tab, ".accounts b") }
 
 fn press(tab: BrowserTab, button: Str) {

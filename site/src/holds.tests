@@ -116,7 +116,7 @@ pub fn move_finger(tab: BrowserTab, point: Vector, finger: Int = 1) {
 }
 
 // A phone's tags are too small to read, so this looks for the wood on either side of one.
-fn has_plank_at(tab: BrowserTab, middle: Vector) -> Bool {
+pub fn has_plank_at(tab: BrowserTab, middle: Vector) -> Bool {
   scale = tab.bounding_box(valley_canvas).width / 1280.0
   [-24.0, 24.0].all(y => {
     [-3.0, 0.0, 3.0].any(x => shows(tab, (middle + Vector { x, y }) * scale, pine))
