@@ -80,3 +80,102 @@ test "a second finger works the buttons while the first holds a tag" {
   tab.tap("No")
   expect tab.is_visible("Go on") and in_hand(tab) == 2
 }
+
+const buttons: List<Text> = [
+  "Go on", "Plank, 3 in hand", "Harvest now", "Start over", "Help", "Sound", "Check Rosa's habit",
+  "Erase guesses", "Go", "New valley",
+]
+
+// A pause in which all of those work, with a finger on the picture.
+fn pause_under_a_finger(tab: BrowserTab) {
+  tab.reload()
+  for guess in ["What's the habit?", "Copies the gate upstream"] { tab.type("Rosa's habit", guess) }
+  tab.type("Valley", "4")
+  put_finger(tab, sky)
+  tab.press_in("Pause", "enter")
+
+  // The other six farmers each have a Check.
+  expect tab.count(css("button")) == buttons.size + 6
+}
+
+test "a tap on any button does just what one click does, however many fingers are down" {
+  set_time_limit(3m)
+  (tab, button) = (open_tablet(address: "/?valley=2"), each(buttons))
+  pause_under_a_finger(tab)
+  tab.finger_up()
+  before = tab.screen()
+  tab.click(button)
+  clicked = tab.screen()
+  expect clicked != before
+  for fingers in 1..=3 {
+    pause_under_a_finger(tab)
+    if fingers == 1 { tab.finger_up() }
+    put_on_button(tab, button, 2)
+    if fingers == 3 { tab.finger_down(css(".advice"), 20.0, 20.0, finger: 3) }
+    tab.finger_up(finger: 2)
+    if fingers == 3 { tab.finger_up(finger: 3) }
+    if fingers > 1 { tab.finger_up() }
+    expect tab.screen() == clicked
+  }
+}
+
+test "a finger or a mouse that slides off any button does nothing, and nor does a cut-off touch" {
+  set_time_limit(3m)
+  tab = open_tablet(address: "/?valley=2")
+  pause_under_a_finger(tab)
+  before = tab.screen()
+  for button in buttons {
+    for comes_back in [false, true] {
+      put_on_button(tab, button, 2)
+      tab.finger_move(button, -15.0, 10.0, finger: 2)
+      if comes_back { tab.finger_move(button, 10.0, 10.0, finger: 2) }
+      tab.finger_up(finger: 2)
+      expect tab.screen() == before
+    }
+
+    tab.hover(button)
+    tab.pointer_down()
+    tab.point_at(button, -15.0, 10.0)
+    tab.pointer_up()
+    expect tab.screen() == before
+  }
+
+  put_on_button(tab, "Go on", 2)
+  tab.cancel_touch()
+  expect tab.screen() == before
+}
+
+test "a button does nothing if it's disabled, or behind a question, as a finger lands or lifts" {
+  set_time_limit(2m)
+  tab = open_tablet(address: "/?valley=2")
+  put_on_button(tab, "Start over", 2)
+  put_finger(tab, sky)
+  tab.finger_up(finger: 2)
+  expect tab.is_visible("Pause")
+
+  put_on_button(tab, "Pause", 2)
+  tap_with(tab, "Harvest now", 3)
+  tab.finger_up(finger: 2)
+  tab.press_in("No", "enter")
+  expect tab.is_visible("Go on")
+
+  put_on_button(tab, "Harvest now", 2)
+  tab.press_in("Start over", "enter")
+  tab.press_in("Yes", "enter")
+  tab.finger_up(finger: 2)
+  expect tab.is_visible("Let the water go")
+}
+
+// On an upright phone, a question's own buttons and the pause's banner come up under the finger.
+test "a tap does nothing more to whatever it brings up" {
+  set_time_limit(3m)
+  tab = open_tablet(address: "/?valley=2")
+  tab.resize(390, 844)
+  for button in ["Help", "Start over", "Harvest now", "Erase guesses", "New valley"] {
+    tab.press("p")
+    tab.tap(button)
+    expect is_asking(tab)
+    tab.press("escape")
+    expect tab.is_visible("Go on")
+  }
+}
