@@ -16,6 +16,8 @@ It's a web page written in Stet, whose pages are experimental. It has been tried
 
 - Move the paddle with the mouse, a finger or the arrow keys. Click, tap or press S to slap the water.
   P pauses. If several fingers are down, the latest has the paddle.
+- A tap on a button acts once, whatever other fingers are down, unless the button is disabled or the finger
+  slides off it. The buttons inside a question or Help wait until the other fingers are lifted.
 - Hold the paddle in a gate to send the drops past it, or midstream to dam them. Drops nap in the
   shady bends, where the sun can't take them, though a crowded bend slowly spills.
 - You have three planks, each of which stops every drop from both sides. A right click lays one across the

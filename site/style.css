@@ -98,7 +98,7 @@ button { border-radius: var(--hand-drawn) }
 .valley-picker label { display: flex; gap: 0.4rem; align-items: center }
 .valley-picker input { width: 4.8rem; min-height: 0; padding-block: 0.15rem; background: transparent }
 .valley-picker > button { align-self: center; margin: 0 }
-.valley-picker > [type="button"] { flex: auto }
+.valley-picker > button:last-of-type { flex: auto }
 .valley-picker > small { width: 100% }
 
 /* A refused plank's notice mustn't pile up over the valley, or take a press that's meant for it. */

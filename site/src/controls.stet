@@ -2,6 +2,7 @@
 import icons { Icon }
 
 import ./asking { may_end_day }
+import ./button { Button }
 import ./chimes
 import ./game
 import ./harvest
@@ -26,28 +27,28 @@ pub view Controls() {
   <div class="controls">
     <MainButton/>
     <PlankButton/>
-    <button class="small" disabled={game.phase is :dawn | :harvest} on.click={harvest_now()}>
+    <Button class="small" disabled={game.phase is :dawn | :harvest} on.press={harvest_now()}>
       "Harvest now"
-    </button>
-    <button class="small" disabled={game.phase == :dawn} on.click={start_over()}>
+    </Button>
+    <Button class="small" disabled={game.phase == :dawn} on.press={start_over()}>
       "Start over"
-    </button>
+    </Button>
     <Help/>
-    <button
+    <Button
       class="small ghost"
       aria-label="Sound"
       aria-pressed={chimes.is_on}
-      on.click={chimes.toggle()}
+      on.press={chimes.toggle()}
     >
       <Icon name={if chimes.is_on { icons.volume_2 } else { icons.volume_x }}/>
-    </button>
+    </Button>
   </div>
 }
 
 view MainButton() {
-  <button
+  <Button
     class="primary"
-    on.click={if game.phase == :harvest { harvest.save_picture() } else { game.play_or_pause() }}
+    on.press={if game.phase == :harvest { harvest.save_picture() } else { game.play_or_pause() }}
   >
     match game.phase {
       :dawn => { <Icon name={icons.play}/> "Let the water go" }
@@ -55,25 +56,20 @@ view MainButton() {
       :paused => { <Icon name={icons.play}/> "Go on" }
       :harvest => { <Icon name={icons.download}/> "Save the picture" }
     }
-  </button>
+  </Button>
 }
 
 // It works with none in hand too, to lift one.
 view PlankButton() {
   live in_hand = plank_count - game.today.planks.size
 
-  // A finger makes no click while another holds the paddle, so its press counts as it's lifted.
-  var was_finger = false
-
-  <button
+  <Button
     class="small plank"
     aria-label="Plank, {@in_hand} in hand"
     aria-pressed={game.is_plank_next and game.phase != :harvest}
     disabled={game.phase == :harvest}
-    on.pointerdown={@was_finger = event.touch}
-    on.pointerup={if event.touch { game.toggle_plank() }}
-    on.click={if not @was_finger or event.click_count == 0 { game.toggle_plank() }}
+    on.press={game.toggle_plank()}
   >
     "Plank "<b>"{@in_hand}"</b>
-  </button>
+  </Button>
 }

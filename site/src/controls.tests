@@ -173,9 +173,31 @@ test "a tap does nothing more to whatever it brings up" {
   tab.resize(390, 844)
   for button in ["Help", "Start over", "Harvest now", "Erase guesses", "New valley"] {
     tab.press("p")
-    tab.tap(button)
-    expect is_asking(tab)
+    tab.focus(button)
+    tap_with(tab, button, 1)
+    expect is_asking(tab) and tab.count(css("dialog :focus")) == 1
     tab.press("escape")
     expect tab.is_visible("Go on")
   }
+}
+
+test "one press acts once, even on an icon that it replaces, or with two fingers on the button" {
+  set_time_limit(2m)
+  tab = open_phone()
+  tap_with(tab, css(".primary svg"), 1)
+  expect tab.is_visible("Pause")
+  for finger in [1, 2] { put_on_button(tab, "Pause", finger) }
+  for finger in [1, 2] { tab.finger_up(finger: finger) }
+  expect tab.is_visible("Go on")
+}
+
+test "a tap on a button takes the keyboard from a field, where Enter does what Go does" {
+  set_time_limit(2m)
+  tab = open_tablet()
+  tab.type("Valley", "4")
+  tab.press("enter")
+  expect tab.address() == "/?valley=4"
+  tab.tap("Let the water go")
+  tab.press("p")
+  expect tab.is_visible("Go on")
 }

@@ -2,6 +2,7 @@
 import widgets/dialog
 import widgets/shortcuts { Command }
 
+import ./button { Button }
 import ./game
 
 pub type Shortcut = slap | plank | pause
@@ -20,7 +21,7 @@ pub view Help() {
     @is_open = true
   }
 
-  <button class="small" on.click={open()}>"Help"</button>
+  <Button class="small" on.press={open()}>"Help"</Button>
   if @is_open {
     <dialog.Dialog class="help stack" aria-label="How to play" on.close={@is_open = false}>
       <h2>"How to play"</h2>

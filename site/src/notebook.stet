@@ -3,6 +3,7 @@ import json { Json }
 import storage
 
 import ./asking { is_sure }
+import ./button { Button }
 import ./game
 import ./pausing { Pausing }
 import ./picture/fields { flood_blue }
@@ -63,9 +64,9 @@ pub view Notebook() {
     for farm in 0..farm_count { <Entry farm={farm}/> }
   </ol>
   if game.phase == :harvest {
-    <button class="small" on.click={@revealed.add(game.today.valley.seed)}>"Show habits"</button>
+    <Button class="small" on.press={@revealed.add(game.today.valley.seed)}>"Show habits"</Button>
   }
-  <button class="small" on.click={ask_to_erase()}>"Erase guesses"</button>
+  <Button class="small" on.press={ask_to_erase()}>"Erase guesses"</Button>
 }
 
 view Entry(farm: Farm) {
@@ -109,14 +110,14 @@ view Habit(farm: Farm) {
           for choice in Guess.all { <option value={choice.name}>{choice.wording}</option> }
         </select>
       </Pausing>
-      <button
+      <Button
         class="small"
         aria-label="Check {@name}'s habit"
         disabled={@guess == :unsure}
-        on.click={write_down(farm, Note { guess: @guess, is_checked: true })}
+        on.press={write_down(farm, Note { guess: @guess, is_checked: true })}
       >
         "Check"
-      </button>
+      </Button>
       if @mark == :wrong { <small>"Not quite. Keep watching."</small> }
     }
   </div>

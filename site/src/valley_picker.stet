@@ -3,6 +3,7 @@ import icons { Icon }
 import router
 
 import ./asking { may_end_day }
+import ./button { Button }
 import ./game
 import ./pausing { Pausing }
 import ./rules/valley { Seed, last_seed }
@@ -36,10 +37,12 @@ pub view ValleyPicker() {
 
   <form class="valley-picker" on.submit={go_to_typed()}>
     <label>"Valley" <Pausing><input inputmode="numeric" value={edit @typed}/></Pausing></label>
-    <button class="small" disabled={@typed is none or @typed == game.seed}>"Go"</button>
-    <button class="small" type="button" on.click={shuffle()}>
+    <Button class="small" disabled={@typed is none or @typed == game.seed} on.press={go_to_typed()}>
+      "Go"
+    </Button>
+    <Button class="small" on.press={shuffle()}>
       <Icon name={icons.dices}/>"New valley"
-    </button>
+    </Button>
     if not winnable.has(game.seed) { <small>"No win is known for this valley."</small> }
     if @typed is none {
       <small class="danger" role="alert">"Choose a valley from 1 to {last_seed}."</small>
