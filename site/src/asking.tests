@@ -1,6 +1,6 @@
 import test_tabs { BrowserTab, css, wait }
 
-import ./looking { click_and_agree, figures, open_valley }
+import ./looking { click_and_agree, figures, open_valley, time_left }
 import ./sitting { Sitting }
 
 with test_tabs
@@ -119,4 +119,33 @@ test "a double click or a held Enter doesn't say yes" {
   for _ in 0..4 { tab.key_repeat("enter") }
   tab.key_up("enter")
   expect totals(tab) != at_dawn
+}
+
+// The second click is where the button was, which is over the picture.
+fn click_twice(tab: BrowserTab, button: Str) {
+  tab.hover(button)
+  for gap in [200ms, 0s] {
+    tab.pointer_down()
+    tab.pointer_up()
+    wait(gap)
+  }
+}
+
+test "a double click on No leaves the day paused, and one on Yes leaves the new day at dawn" {
+  set_time_limit(2m)
+  tab = open_valley(address: "/?valley=2")
+  tab.resize(1440, 900)
+  tab.click("Let the water go")
+  wait(1s)
+  tab.click("Start over")
+  at_press = totals(tab)
+  click_twice(tab, "No")
+  wait(5s)
+  expect tab.is_visible("Go on") and totals(tab) == at_press
+  tab.click("Start over")
+  click_twice(tab, "Yes")
+  wait(1s)
+  expect tab.is_visible("Let the water go") and time_left(tab) == "4:00" and totals(tab) == at_dawn
+  tab.click(css("#valley"))
+  expect tab.is_visible("Pause")
 }

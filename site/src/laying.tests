@@ -3,7 +3,7 @@ import test_tabs { BrowserTab, css, wait }
 
 import ./chimes { Ear }
 import ./looking {
-  click_and_agree, figures, open_tablet, open_valley, right_click_at, shows, time_left,
+  click_and_agree, figures, open_tablet, open_valley, press_at, right_click_at, shows, time_left,
 }
 import ./picture/dams { pine }
 import ./reading { tag_seen }
@@ -211,6 +211,23 @@ test "one finger can press Plank and lay it while another keeps the paddle" {
   expect is_plank_next(tab)
   tab.click(plank_button)
   expect not is_plank_next(tab)
+}
+
+test "just after Help, a click on the canal lays nothing and leaves Plank pressed, but P works" {
+  set_time_limit(2m)
+  tab = open_valley(address: "/?valley=2")
+  for button in [plank_button, "Help", "Got it"] { tab.click(button) }
+  for (delay, left) in [(300ms, 3), (1s, 2)] {
+    wait(delay)
+    press_at(tab, above_otto)
+    tab.pointer_up()
+    expect in_hand(tab) == left and is_plank_next(tab) == (left == 3)
+    expect tab.is_visible("Let the water go")
+  }
+
+  for button in ["Help", "Got it"] { tab.click(button) }
+  tab.press("p")
+  expect tab.is_visible("Pause")
 }
 
 test "another valley begins with three in hand, and with the next press unclaimed" {
