@@ -170,17 +170,17 @@ fn stands_at(tab: BrowserTab) -> List<Bool> {
 }
 
 // The mouse, or a finger.
-data Holder { tab: BrowserTab, is_finger: Bool }
+pub data Holder { tab: BrowserTab, is_finger: Bool }
 
-fn Holder.press(self, at: Vector) {
+pub fn Holder.press(self, at: Vector) {
   if @is_finger { put_finger(@tab, at) } else { press_at(@tab, at) }
 }
 
-fn Holder.move(self, to: Vector) {
+pub fn Holder.move(self, to: Vector) {
   if @is_finger { move_finger(@tab, to) } else { point_to(@tab, to) }
 }
 
-fn Holder.let_go(self) {
+pub fn Holder.let_go(self) {
   if @is_finger { @tab.finger_up() } else { @tab.pointer_up() }
 }
 

@@ -1,8 +1,14 @@
 import test_tabs { BoundingBox, BrowserTab, css, wait }
 
-import ./looking { open_valley }
+import ./chimes { Ear }
+import ./holds { Holder, has_plank_at }
+import ./laying { in_hand, splash }
+import ./looking { open_tablet, open_valley, right_click_at }
 import ./picture/weather { caption_center, sun_position }
-import ./rules/valley { width }
+import ./rules/planks { below_gate }
+import ./rules/valley { Valley, width }
+import ./rules/vector { xy }
+import ./speaker { Speaker }
 
 with test_tabs
 
@@ -62,4 +68,67 @@ test "no banner covers the sun or a farmer's eyes, at any time of day, on any si
       expect not tab.overflows_horizontally(css("html"))
     }
   }
+}
+
+// What opens a dialog, and what closes it.
+const dialogs: List<(Text, Text)> = [
+  ("Help", "Got it"), ("Help", "escape"), ("Help", "outside"), ("Start over", "Yes"),
+  ("Start over", "escape"), ("Harvest now", "No"), ("New valley", "No"), ("Erase guesses", "Yes"),
+]
+
+test "for half a second after any dialog, no left press or finger on the picture does anything"
+    with Speaker = Ear {} {
+  set_time_limit(3m)
+  (tab, (opener, closer)) = (open_tablet(address: "/?valley=2"), each(dialogs))
+  (sky, tag) = (xy(640.0, 100.0), below_gate(Valley(2), 4, 80))
+  further = below_gate(Valley(2), 4, 240)
+  holders = [false, true].map(is_finger => Holder { tab, is_finger })
+  for button in ["Let the water go", opener] { tab.click(button) }
+  match closer {
+    "escape" => tab.press("escape")
+    "outside" => {
+      tab.point_at(css("dialog"), -40.0, 40.0)
+      tab.pointer_down()
+      tab.pointer_up()
+    }
+    else => tab.click(closer)
+  }
+
+  // A right click, a button and a key each work at once.
+  right_click_at(tab, tag)
+  expect in_hand(tab) == 2
+  wait(490ms)
+  for change in ["Plank", "Plank", "p"] {
+    earlier = tab.screen()
+    if change == "p" { tab.press("p") } else { tab.click(css("button.plank")) }
+    before = tab.screen()
+    expect before != earlier
+    for holder in holders {
+      for at in [sky, tag, further] {
+        holder.press(at)
+        holder.let_go()
+        expect tab.screen() == before
+      }
+    }
+  }
+
+  // A press that's held past the half second still does nothing, though a new one then works.
+  tab.press("p")
+  for holder in holders { holder.press(tag) }
+  wait(20ms)
+  for holder in holders {
+    holder.move(further)
+    holder.let_go()
+  }
+
+  for holder in holders {
+    expect tab.is_visible("Go on")
+    holder.press(sky)
+    holder.let_go()
+    expect tab.is_visible("Pause")
+    tab.press("p")
+  }
+
+  wait(250ms)
+  expect has_plank_at(tab, tag) and not Speaker.heard.has(splash)
 }
