@@ -1,6 +1,7 @@
 // The question that comes before anything that can't be undone.
 import widgets/dialog
 
+import ./closing
 import ./game
 import ./holds
 
@@ -10,7 +11,12 @@ pub fn is_sure(question: Str, detail: Str) -> Bool {
 
   game.pause()
   holds.end_all()
-  await dialog.confirm(question, detail: detail, accept: "Yes", decline: "No", is_destructive: true)
+  is_yes = await dialog.confirm(
+    question, detail: detail, accept: "Yes", decline: "No", is_destructive: true,
+  )
+
+  closing.note_now()
+  is_yes
 }
 
 // At dawn and at the harvest, there's no day under way to lose.

@@ -3,6 +3,7 @@ import widgets/dialog
 import widgets/shortcuts { Command }
 
 import ./button { Button }
+import ./closing
 import ./game
 
 pub type Shortcut = slap | plank | pause
@@ -21,9 +22,14 @@ pub view Help() {
     @is_open = true
   }
 
+  fn close() {
+    @is_open = false
+    closing.note_now()
+  }
+
   <Button class="small" on.press={open()}>"Help"</Button>
   if @is_open {
-    <dialog.Dialog class="help stack" aria-label="How to play" on.close={@is_open = false}>
+    <dialog.Dialog class="help stack" aria-label="How to play" on.close={close()}>
       <h2>"How to play"</h2>
       <p>
         "Get 70 drops into each of the seven fields before sunset, which is four minutes away. Each drop colors in one stroke. Blue strokes are drops too many."
@@ -58,7 +64,7 @@ pub view Help() {
         </li>
       </ul>
       <shortcuts.Sheet commands={commands}/>
-      <button class="primary" on.click={@is_open = false}>"Got it"</button>
+      <button class="primary" on.click={close()}>"Got it"</button>
     </dialog.Dialog>
   }
 }

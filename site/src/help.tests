@@ -17,6 +17,7 @@ test "the day waits while the help is read, and the picture says how to go on" {
   expect tab.has_text(css(".help"), "Slide a plank. Drag its tag")
   tab.click("Got it")
   expect figures(tab, ".accounts b") == [700, 0, 0, 700] and tab.has_text(css(".banner"), "Paused")
+  wait(500ms)
   tab.click(css("#valley"))
   expect tab.is_visible("Pause")
 }

@@ -1,6 +1,7 @@
 // The canvas that the day is played on.
 import browser
 
+import ./closing
 import ./game
 import ./hand
 import ./holds
@@ -58,7 +59,16 @@ fn press(event: PointerEvent) {
     game.slap never called and game.play never called and game.lay_or_lift never called
   }
 
-  if event.button != 0 { return }
+  // One that comes too soon after a question or Help does nothing at all.
+  claim if closing.was_just_before returned true {
+    game.slap never called
+      and game.play never called
+      and game.lay_or_lift never called
+      and game.take_hold never called
+      and hand.grab never called
+  }
+
+  if event.button != 0 or closing.was_just_before(event.time_stamp) { return }
   if game.is_plank_next { return game.lay_or_lift(hand.place_of(event)) }
   if game.take_hold(event) { return }
   hand.grab(event, event.touch and game.phase == :playing)
