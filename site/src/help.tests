@@ -1,6 +1,6 @@
-import test_tabs { css, role, wait }
+import test_tabs { BrowserTab, css, role, wait }
 
-import ./looking { figures, open_valley }
+import ./looking { figures, open_tablet, open_valley }
 
 with test_tabs
 
@@ -46,4 +46,35 @@ test "a shortcut that's held leaves the day running or stopped as its first pres
       tab.key_up(command.keys)
     }
   }
+}
+
+// Whether the open dialog shows its heading, and the first line under it.
+fn shows_its_top(tab: BrowserTab) -> Bool {
+  window = tab.bounding_box(css("dialog"))
+  (heading, words) = (tab.bounding_box(css("dialog h2")), tab.bounding_boxes(css("dialog p"))[0])
+  max(window.y, 0.0) <= heading.y and words.y + 25.0 <= window.y + window.height
+}
+
+test "Help opens at How to play, even after it was read to the end" {
+  set_time_limit(2m)
+  (wide, high, is_touch) = each((844, 390, true), (390, 844, true), (1280, 600, false))
+  tab = if is_touch {
+    open_tablet(address: "/?valley=2")
+  } else {
+    open_valley(address: "/?valley=2")
+  }
+
+  tab.resize(wide, high)
+  for is_again in [false, true] {
+    if is_touch { tab.tap("Help") } else { tab.click("Help") }
+    wait(500ms)
+    expect shows_its_top(tab) and tab.texts(css("dialog h2")) == ["How to play"]
+    if is_again { break }
+    tab.scroll_by(css("dialog"), 0.0, 2000.0)
+    expect not shows_its_top(tab)
+    tab.click("Got it")
+  }
+
+  tab.press("escape")
+  expect tab.count(css("dialog[open]")) == 0
 }
