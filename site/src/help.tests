@@ -78,3 +78,18 @@ test "Help opens at How to play, even after it was read to the end" {
   tab.press("escape")
   expect tab.count(css("dialog[open]")) == 0
 }
+
+test "on any screen, every dialog opens at its top, and Enter closes it" {
+  set_time_limit(4m)
+  tab = if each(false, true) { open_tablet() } else { open_valley() }
+  tab.click("Let the water go")
+  for (wide, high) in [(320, 256), (320, 568), (568, 320), (768, 1024), (1280, 600), (1700, 884)] {
+    tab.resize(wide, high)
+    for button in ["Help", "Start over", "Harvest now", "New valley", "Erase guesses"] {
+      tab.click(button)
+      expect shows_its_top(tab)
+      tab.press("enter")
+      expect tab.count(css("dialog[open]")) == 0
+    }
+  }
+}
