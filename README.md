@@ -37,6 +37,7 @@ It's a web page written in Stet, whose pages are experimental. It has been tried
 - The time to sunset is beside the totals, rounded up to a second. The sun says how many drops it took.
 - The day ends at sunset, when the canal is empty, or when you say, with a picture that you can save. A
   feast for which no plank stood while the day ran is also lettered "With the paddle alone!".
+- Help always opens at "How to play". Got it, Enter, Escape or a press outside closes it.
 - For half a second after a question or Help closes, a press of the left button or a finger on the picture
   does nothing, even if it's then held. Keys, buttons and right clicks work at once.
 - If the browser's graphics restart, the valley, the title and the harvest picture come back by themselves,

@@ -108,6 +108,7 @@ button { border-radius: var(--hand-drawn) }
 
 dialog { background: var(--paper) }
 .help { width: min(46rem, 94vw); max-width: none }
+.help h2 { outline: none }
 .help li { margin-block: 0.4rem }
 
 .turn-phone { display: none; margin: 0; color: var(--faint-ink); font-size: 0.8rem; text-align: center }

@@ -30,7 +30,8 @@ pub view Help() {
   <Button class="small" on.press={open()}>"Help"</Button>
   if @is_open {
     <dialog.Dialog class="help stack" aria-label="How to play" on.close={close()}>
-      <h2>"How to play"</h2>
+      // A dialog opens scrolled to its focus, so the heading has that in place of Got it.
+      <h2 tabindex="-1" autofocus on.keydown.enter.prevent={close()}>"How to play"</h2>
       <p>
         "Get 70 drops into each of the seven fields before sunset, which is four minutes away. Each drop colors in one stroke. Blue strokes are drops too many."
       </p>
