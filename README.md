@@ -62,8 +62,9 @@ It's a web page written in Stet, whose pages are experimental. It has been tried
   instead. These distances are to the nearest part of the plank, and not to its middle.
 - Planks can be laid and lifted at dawn, in play and in a pause. That never slaps, starts or resumes the
   day, and never moves a drop. Start over and another valley begin with all three in hand.
-- At dawn and in a pause, the paddle doesn't move, so B goes by the mouse if that's over the picture. With
-  no mouse there and no paddle, as at dawn with only the keys, the page says so.
+- At dawn and in a pause, the paddle doesn't move, so B goes by the mouse if that's over the picture. But in
+  a pause, B goes by the paddle if the arrow keys moved it last. With no mouse there and no paddle, as at
+  dawn with only the keys, the page says so.
 - The Plank button is good for one press, even if that's refused.
 - Laid in a crowd, a plank leaves each drop on the side where it was. Drops that it holds are still in the
   canal, so the sun takes them unless they're in a bend's shade.

@@ -3,7 +3,8 @@ import test_tabs { BrowserTab, css, wait }
 
 import ./chimes { Ear }
 import ./looking {
-  click_and_agree, figures, open_tablet, open_valley, press_at, right_click_at, shows, time_left,
+  click_and_agree, figures, open_tablet, open_valley, point_to, press_at, right_click_at, shows,
+  time_left,
 }
 import ./picture/dams { pine }
 import ./reading { tag_seen }
@@ -125,6 +126,21 @@ test "B lays and lifts at the paddle, once however long it's held, and never sla
   tab.click("Pause")
   tab.press("b")
   expect tags_at(tab, [above_otto])[0] is not none and tab.is_visible("Go on")
+}
+
+test "in a pause, B goes by the paddle if the arrow keys moved it last, until the mouse moves" {
+  set_time_limit(2m)
+  tab = open_valley(address: "/?valley=2")
+  press_at(tab, above_otto)
+  tab.pointer_up()
+  tab.key_down("down")
+  wait(750ms)
+  tab.key_up("down")
+  for key in ["p", "b"] { tab.press(key) }
+  expect tags_at(tab, [above_otto]) == [none] and in_hand(tab) == 2
+  point_to(tab, above_otto + xy(0.0, 1.0))
+  tab.press("b")
+  expect tags_at(tab, [above_otto]) == [700] and in_hand(tab) == 1
 }
 
 test "no plank is laid at the harvest" {
