@@ -43,8 +43,9 @@ pub fn follow(event: PointerEvent) {
   @position = @pointers.last()?.position
 }
 
+// One that never had the paddle leaves it alone, since the keys may have it.
 pub fn lift(event: PointerEvent) {
-  @pointers.retain(it => it.id != event.id)
+  _ = @pointers.remove(@pointers.find_where(it => it.id == event.id) else return)
   @position = @pointers.last()?.position
 }
 

@@ -154,3 +154,16 @@ test "a paddle that's let go is gone, whatever came between the player and the p
     tab.press("p")
   }
 }
+
+test "a finger that's ignored leaves the paddle where the arrow keys put it" {
+  set_time_limit(2m)
+  tab = open_tablet()
+  tab.press("p")
+  tab.key_down("left")
+  wait(3s)
+  tab.key_up("left")
+  for button in ["Help", "Got it", "Go on"] { tab.tap(button) }
+  tab.tap(valley_canvas)
+  wait(250ms)
+  expect has_paddle_at(tab, xy(2.0, 430.0))
+}
