@@ -201,3 +201,13 @@ test "a tap on a button takes the keyboard from a field, where Enter does what G
   tab.press("p")
   expect tab.is_visible("Go on")
 }
+
+test "a second finger works the harvest's buttons" {
+  set_time_limit(2m)
+  tab = open_tablet()
+  for button in ["Let the water go", "Harvest now", "Yes"] { tab.tap(button) }
+  tab.finger_down(css("#harvest"), sky.x, sky.y)
+  for button in ["Show habits", "Save the picture"] { tap_with(tab, button, 2) }
+  while tab.downloads().is_empty() { wait(10ms) }
+  expect tab.count(css(".known")) == 7 and tab.downloads().size == 1
+}
