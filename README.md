@@ -17,7 +17,7 @@ It's a web page written in Stet, whose pages are experimental. It has been tried
 - Move the paddle with the mouse, a finger or the arrow keys. Click, tap or press S to slap the water.
   P pauses. If several fingers are down, the latest has the paddle.
 - A tap on a button acts once, whatever other fingers are down, unless the button is disabled or the finger
-  slides off it. The buttons inside a question or Help wait until the other fingers are lifted.
+  slides off it. Those inside a question, Help or a notice wait until the other fingers are lifted.
 - Hold the paddle in a gate to send the drops past it, or midstream to dam them. Drops nap in the
   shady bends, where the sun can't take them, though a crowded bend slowly spills.
 - You have three planks, each of which stops every drop from both sides. A right click lays one across the
@@ -163,6 +163,12 @@ The end of the day:
 - The valley that's picked for New valley is on the list, and isn't the one on show. That the listed ones
   can be won is only tested.
 
+The controls:
+
+- A press on the picture that's judged too soon after a question or Help doesn't, as it goes down, slap,
+  start or resume the day, or lay, lift or take hold of a plank. Which presses are too soon, and that
+  holding or lifting one does nothing either, is only tested.
+
 The notebook and the sound:
 
 - A checked guess is marked right exactly when it's the game's answer for that habit, and an unchecked one
@@ -208,6 +214,8 @@ The notebook and the sound:
   been tried on a real graphics card.
 - No two leaves of a stalk touch, and no leaf is over the canal, up to the 70 that a field could grow.
 - The controls, with up to three fingers, and the figures, the time and the bars beside the picture.
+- A tap on a button does just what one click does, with up to three fingers down. Each guess, and the Valley
+  field, pauses the day each time. Help and each question open at their top, on six sizes of screen.
 - Guesses come back after a reload, and in another tab.
 - Which notes a field, a gate and a plank play.
 - On five sizes of screen, no banner covers the sun, its caption or a farmer's eyes.
@@ -215,12 +223,14 @@ The notebook and the sound:
   in view during play.
 
 The other lettered words were only checked by eye. Nobody has listened to the sounds. A right click while
-the left button is held lays or lifts a plank. That was tried once in Chromium, and has no test.
+the left button is held lays or lifts a plank. That was tried once in Chromium, and has no test. So was a tap
+that lands just beside a button. Fingers have only been emulated.
 
 ## The code
 
 In site/src, rules/ has the game with no page in it, and day.stet there is the place to start. picture/
-draws it. The files beside them are the state (game.stet, hand.stet and holds.stet) and the views.
+draws it. The files beside them are the state (game.stet, hand.stet, holds.stet and closing.stet) and the
+views. Outside a dialog, write `Button` for a button, and put a field in `Pausing`.
 
 ### Making the list of valleys again
 
