@@ -12,7 +12,11 @@ pub fn is_sure(question: Str, detail: Str) -> Bool {
   game.pause()
   holds.end_all()
   is_yes = await dialog.confirm(
-    question, detail: detail, accept: "Yes", decline: "No", is_destructive: true,
+    question,
+    detail: detail,
+    accept: "Yes",
+    decline: "No",
+    is_destructive: true,
   )
 
   closing.note_now()
