@@ -234,8 +234,8 @@ views. Outside a dialog, write `Button` for a button, and put a field in `Pausin
 
 ### Making the list of valleys again
 
-The list is in site/src/rules/winnable.stet, and the orders that win each valley are in search.tests beside
-it. Any change to the drops' motion may spoil them, and the tests then fail.
+The list is in site/src/rules/winnable.stet, and the orders that win each valley are in
+site/src/helpers/orders.tests. Any change to the drops' motion may spoil them, and the tests then fail.
 
 1. In search.tests, set `last_searched` to 50 and `search_tries` to 200.
 2. Run `stet test -v --optimized site/src/rules/search.tests --only "searching again"`. A try takes about a

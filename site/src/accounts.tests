@@ -1,15 +1,16 @@
 // The picture doubles as the accounts.
 import test_tabs { BrowserTab, wait }
 
-import ./looking { click_and_agree, color_at, shows }
+import ./helpers/colors { color_at, shows }
+import ./helpers/reading { coats_seen, flecks_seen, read_line }
+import ./helpers/sitting { Sitting }
+import ./helpers/tabs { click_and_agree }
 import ./picture/crayon { drop_blue, ink }
 import ./picture/fields { Patch }
 import ./picture/harvest_picture { patch_of }
 import ./picture/weather { caption_center, sun_position }
-import ./reading { coats_seen, flecks_seen, read_line }
 import ./rules/neighbors { neighbor_at }
 import ./rules/vector { Vector, xy }
-import ./sitting { Sitting }
 
 with test_tabs
 

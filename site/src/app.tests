@@ -1,6 +1,7 @@
 import test_tabs { BoundingBox, BrowserTab, css, wait }
 
-import ./looking { color_at, figures, open_tablet, open_valley, shows, strokes_seen, time_left }
+import ./helpers/colors { color_at, shows, strokes_seen }
+import ./helpers/tabs { figures, open_tablet, open_valley, time_left }
 import ./picture/fields { Patch, flood_blue }
 import ./picture/weather { sun_position, sun_yellow }
 import ./rules/day { Day }

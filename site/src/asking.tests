@@ -1,14 +1,13 @@
 import test_tabs { BrowserTab, css, wait }
 
-import ./looking { click_and_agree, figures, open_valley, time_left }
-import ./sitting { Sitting }
+import ./helpers/sitting { Sitting }
+import ./helpers/tabs { click_and_agree, figures, is_asking, open_valley, time_left }
 
 with test_tabs
 
 const enders: List<Text> = ["Start over", "Go", "New valley", "Harvest now"]
 const at_dawn = [700, 0, 0, 700]
 
-pub fn is_asking(tab: BrowserTab) -> Bool { tab.count(css("dialog[open]")) == 1 }
 fn totals(tab: BrowserTab) -> List<Int> { figures(tab, ".accounts b") }
 
 fn press(tab: BrowserTab, button: Str) {

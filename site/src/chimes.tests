@@ -1,24 +1,10 @@
 import test_tabs { css, wait }
 
-import ./looking { figures, open_tablet, open_valley, right_click_at }
+import ./helpers/ear { Ear }
+import ./helpers/pointing { right_click_at }
+import ./helpers/tabs { figures, open_tablet, open_valley }
 import ./rules/vector { xy }
 import ./speaker { Speaker }
-
-// Keeps the pitch that each note ends on. A browser that doesn't yet allow sound stops its clock,
-// so the notes that it's given meanwhile are held back, and all start together.
-pub shared type Ear {
-  pub is_allowed: Bool = true,
-  pub heard: List<F64> = [],
-  pub held_back: Int = 0,
-}
-
-pub Ear is Speaker {
-  fn wake(self) -> Bool { @is_allowed }
-
-  fn play(edit self, _from: F64, to: F64, _seconds: F64, _loudness: F64) {
-    if @is_allowed { @heard.push(to) } else { @held_back += 1 }
-  }
-}
 
 test "the sound can be turned off, and the day goes on" with test_tabs, Speaker = Ear {} {
   tab = open_valley()

@@ -1,11 +1,10 @@
 // The buttons, while other fingers are on the picture.
 import test_tabs { BrowserTab, css, wait }
 
-import ./asking { is_asking }
-import ./holds { has_plank_at, move_finger, put_finger }
-import ./laying { in_hand, tap_at }
-import ./looking { open_tablet }
-import ./rules/planks { below_gate }
+import ./helpers/measuring { below_gate }
+import ./helpers/pointing { move_finger, put_finger, tap_at }
+import ./helpers/reading { has_plank_at }
+import ./helpers/tabs { in_hand, is_asking, open_tablet }
 import ./rules/valley { Valley }
 import ./rules/vector { xy }
 

@@ -1,15 +1,12 @@
 import random
 import test_tabs { BrowserTab, css, wait }
 
-import ./looking { color_at, figures, open_tablet, open_valley, shows }
+import ./helpers/colors { color_at }
+import ./helpers/reading { has_paddle_at }
+import ./helpers/tabs { figures, open_tablet, open_valley, valley_canvas }
 import ./rules/valley { Valley }
 
 with test_tabs
-
-const valley_canvas = css("#valley")
-
-// The blade has a red stripe across its middle.
-pub fn has_paddle_at(tab: BrowserTab, point: Vector) -> Bool { shows(tab, point, "#c2281f") }
 
 // A drop's white rim is as pale as the water, so one pixel can't tell.
 fn is_open_water(tab: BrowserTab, point: Vector) -> Bool {

@@ -1,17 +1,18 @@
 import test_tabs { BrowserTab, css, role, wait }
 
-import ./looking { click_and_agree, figures, open_valley, strokes_seen, time_left }
+import ./helpers/colors { strokes_seen }
+import ./helpers/herder { aim_of }
+import ./helpers/measuring { below_gate }
+import ./helpers/reading { read_words, tag_seen }
+import ./helpers/sitting { Sitting }
+import ./helpers/tabs { click_and_agree, figures, open_valley, time_left }
 import ./picture/crayon { drop_blue }
 import ./picture/fields { flood_blue }
 import ./picture/harvest_picture { patch_of }
-import ./reading { read_words, tag_seen }
 import ./rules/day { Day }
-import ./rules/herder { aim_of }
 import ./rules/neighbors { neighbor_at }
-import ./rules/planks { below_gate }
 import ./rules/valley { Valley }
 import ./rules/vector { xy }
-import ./sitting { Sitting }
 
 with test_tabs
 

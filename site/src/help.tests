@@ -1,6 +1,6 @@
 import test_tabs { BrowserTab, css, role, wait }
 
-import ./looking { figures, open_tablet, open_valley }
+import ./helpers/tabs { figures, open_tablet, open_valley }
 
 with test_tabs
 

@@ -1,24 +1,25 @@
 // Sliding planks on the page, with a mouse or fingers.
 import test_tabs { BrowserTab, css, wait }
 
-import ./chimes { Ear }
-import ./hand { has_paddle_at }
-import ./laying { in_hand, splash, tags_at, tap_at, totals }
-import ./looking {
-  drag_between, figures, open_tablet, open_valley, point_to, press_at, right_click_at, shows,
-  time_left,
+import ./helpers/colors { shows }
+import ./helpers/ear { Ear, splash }
+import ./helpers/measuring { below_gate }
+import ./helpers/pointing {
+  Holder, drag_between, move_finger, point_to, press_at, put_finger, right_click_at, tap_at,
+}
+import ./helpers/reading { has_paddle_at, has_plank_at, tag_seen, tags_at }
+import ./helpers/sitting { Sitting }
+import ./helpers/tabs {
+  figures, in_hand, open_tablet, open_valley, time_left, totals, valley_canvas,
 }
 import ./picture/dams { pine }
-import ./reading { tag_seen }
-import ./rules/planks { Plank, below_gate }
+import ./rules/planks { Plank }
 import ./rules/valley { Valley }
 import ./rules/vector { Vector }
-import ./sitting { Sitting }
 import ./speaker { Speaker }
 
 with test_tabs
 
-const valley_canvas = css("#valley")
 const place = Valley(2)
 const above_otto = below_gate(place, 0, 235)
 
@@ -104,25 +105,6 @@ test "a click on a tag moves nothing, starts nothing and slaps nothing" with Spe
   expect Speaker.heard.has(splash)
 }
 
-// On a phone, a pixel is over two units, so these count in units.
-pub fn put_finger(tab: BrowserTab, point: Vector, finger: Int = 1) {
-  at = point * (tab.bounding_box(valley_canvas).width / 1280.0)
-  tab.finger_down(valley_canvas, at.x, at.y, finger: finger)
-}
-
-pub fn move_finger(tab: BrowserTab, point: Vector, finger: Int = 1) {
-  at = point * (tab.bounding_box(valley_canvas).width / 1280.0)
-  tab.finger_move(valley_canvas, at.x, at.y, finger: finger)
-}
-
-// A phone's tags are too small to read, so this looks for the wood on either side of one.
-pub fn has_plank_at(tab: BrowserTab, middle: Vector) -> Bool {
-  scale = tab.bounding_box(valley_canvas).width / 1280.0
-  [-24.0, 24.0].all(y => {
-    [-3.0, 0.0, 3.0].any(x => shows(tab, (middle + Vector { x, y }) * scale, pine))
-  })
-}
-
 test "a finger that slides a plank isn't the paddle, and another can be" with Speaker = Ear {} {
   set_time_limit(3m)
   tab = open_tablet(address: "/?valley=2")
@@ -167,21 +149,6 @@ const spots = [80, 160, 240].map(units => below_gate(place, 4, units))
 fn stands_at(tab: BrowserTab) -> List<Bool> {
   wait(250ms)
   spots.map(spot => has_plank_at(tab, spot))
-}
-
-// The mouse, or a finger.
-pub data Holder { tab: BrowserTab, is_finger: Bool }
-
-pub fn Holder.press(self, at: Vector) {
-  if @is_finger { put_finger(@tab, at) } else { press_at(@tab, at) }
-}
-
-pub fn Holder.move(self, to: Vector) {
-  if @is_finger { move_finger(@tab, to) } else { point_to(@tab, to) }
-}
-
-pub fn Holder.let_go(self) {
-  if @is_finger { @tab.finger_up() } else { @tab.pointer_up() }
 }
 
 test "a plank stays where it has got to when its holder leaves the picture, and comes back" {

@@ -1,34 +1,28 @@
 // Laying and lifting planks on the page, with a mouse, the keys or a finger.
 import test_tabs { BrowserTab, css, wait }
 
-import ./chimes { Ear }
-import ./looking {
-  click_and_agree, figures, open_tablet, open_valley, point_to, press_at, right_click_at, shows,
-  time_left,
+import ./helpers/colors { shows }
+import ./helpers/ear { Ear, splash }
+import ./helpers/measuring { below_gate }
+import ./helpers/pointing { point_to, press_at, right_click_at, tap_at }
+import ./helpers/reading { tag_seen, tags_at }
+import ./helpers/sitting { Sitting }
+import ./helpers/tabs {
+  click_and_agree, figures, in_hand, open_tablet, open_valley, plank_button, time_left, totals,
+  valley_canvas,
 }
 import ./picture/dams { pine }
-import ./reading { tag_seen }
-import ./rules/planks { Plank, below_gate }
+import ./rules/planks { Plank }
 import ./rules/valley { Valley }
-import ./rules/vector { Vector, xy }
-import ./sitting { Sitting }
+import ./rules/vector { xy }
 import ./speaker { Speaker }
 
 with test_tabs
 
-const valley_canvas = css("#valley")
-const plank_button = css("button.plank")
 const place = Valley(2)
 const pond = place.canal.stations[0].center
 const above_otto = below_gate(place, 0, 235)
 
-pub fn tags_at(tab: BrowserTab, middles: [Vector]) -> List<Int?> {
-  wait(250ms)
-  middles.map(middle => tag_seen(tab, middle))
-}
-
-pub fn totals(tab: BrowserTab) -> List<Int> { figures(tab, ".accounts b")[..3] }
-pub fn in_hand(tab: BrowserTab) -> Int { figures(tab, ".plank b")[0] }
 fn is_plank_next(tab: BrowserTab) -> Bool { tab.attribute(plank_button, "aria-pressed") == "true" }
 
 test "a plank that's laid at dawn keeps the herd from Otto until it's lifted" {
@@ -151,16 +145,6 @@ test "no plank is laid at the harvest" {
   tab.press("b")
   expect tab.count(css(".toast")) == 0 and in_hand(tab) == 3 and tab.is_disabled(plank_button)
 }
-
-// The finger wobbles, as real ones do.
-pub fn tap_at(tab: BrowserTab, point: Vector) {
-  at = point * (tab.bounding_box(valley_canvas).width / 1280.0)
-  tab.finger_down(valley_canvas, at.x, at.y)
-  tab.finger_move(valley_canvas, at.x + 1.0, at.y)
-  tab.finger_up()
-}
-
-pub const splash = 90.0
 
 test "on a phone, Plank claims just the next tap, unless it's pressed again" with Speaker = Ear {} {
   set_time_limit(3m)

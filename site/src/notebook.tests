@@ -1,11 +1,11 @@
 import random
 import test_tabs { BrowserTab, css, wait }
 
-import ./holds { move_finger, put_finger }
-import ./looking { click_and_agree, figures, open_tablet, open_valley, time_left }
+import ./helpers/pointing { move_finger, put_finger }
+import ./helpers/sitting { Sitting }
+import ./helpers/tabs { click_and_agree, figures, open_tablet, open_valley, time_left }
 import ./rules/neighbors { Neighbor }
 import ./rules/vector { xy }
-import ./sitting { Sitting }
 
 with test_tabs
 

@@ -1,11 +1,11 @@
 import test_tabs { BoundingBox, BrowserTab, css, wait }
 
-import ./chimes { Ear }
-import ./holds { Holder, has_plank_at }
-import ./laying { in_hand, splash }
-import ./looking { open_tablet, open_valley, right_click_at }
+import ./helpers/ear { Ear, splash }
+import ./helpers/measuring { below_gate }
+import ./helpers/pointing { Holder, right_click_at }
+import ./helpers/reading { has_plank_at }
+import ./helpers/tabs { in_hand, open_tablet, open_valley }
 import ./picture/weather { caption_center, sun_position }
-import ./rules/planks { below_gate }
 import ./rules/valley { Valley, width }
 import ./rules/vector { xy }
 import ./speaker { Speaker }

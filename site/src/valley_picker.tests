@@ -1,6 +1,7 @@
 import test_tabs { css, wait }
 
-import ./looking { click_and_agree, figures, open_valley, shows }
+import ./helpers/colors { shows }
+import ./helpers/tabs { click_and_agree, figures, open_valley }
 import ./picture/farms { plank_brown }
 import ./rules/valley { Valley }
 import ./rules/vector { xy }

@@ -1,7 +1,8 @@
 // Farmers visibly look at whatever they're reacting to. These tests read that off the canvas.
-import test_tabs { BrowserTab, wait }
+import test_tabs { BrowserTab }
 
-import ./looking { color_at, is_like, shows }
+import ./helpers/colors { color_at, is_like, shows }
+import ./helpers/sitting { Sitting }
 import ./picture/crayon { ink, leaf_green, wood }
 import ./picture/gaze { eyes_of, target_of }
 import ./picture/weather { sun_yellow }
@@ -10,7 +11,6 @@ import ./rules/neighbors { neighbor_at }
 import ./rules/valley { Seed }
 import ./rules/vector { Vector, heading, xy }
 import ./rules/water { Farm }
-import ./sitting { Sitting }
 
 with test_tabs
 

@@ -1,9 +1,9 @@
 import test_tabs { wait }
 
-import ../looking { click_and_agree, open_valley }
-import ../reading { drops_seen_at, is_drop_blue }
+import ../helpers/reading { drops_seen_at, is_drop_blue }
+import ../helpers/sitting { Sitting }
+import ../helpers/tabs { click_and_agree, open_valley }
 import ../rules/valley { Valley }
-import ../sitting { Sitting }
 import ./harvest_picture { bed_of }
 
 with test_tabs

@@ -1,8 +1,9 @@
 import test_tabs { BrowserTab, wait }
 
-import ../looking { open_valley, shows }
-import ../reading { read_words }
-import ../sitting { Sitting }
+import ../helpers/colors { shows }
+import ../helpers/reading { read_words }
+import ../helpers/sitting { Sitting }
+import ../helpers/tabs { open_valley }
 
 with test_tabs
 

@@ -1,9 +1,9 @@
 import test_tabs { wait }
 
-import ../looking { click_and_agree }
-import ../reading { stalk_seen }
+import ../helpers/reading { stalk_seen }
+import ../helpers/sitting { Sitting }
+import ../helpers/tabs { click_and_agree }
 import ../rules/valley { Seed }
-import ../sitting { Sitting }
 
 test "a stalk of 28 leaves can be read, like the rest, in both pictures" with test_tabs {
   set_time_limit(5m)

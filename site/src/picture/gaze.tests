@@ -1,4 +1,4 @@
-import ../rules/planks { below_gate }
+import ../helpers/measuring { below_gate }
 import ../rules/valley { Valley }
 
 // Valley 1 has these habits: dainty, copycat, envious of 1, proud against 2, sneaky, contrary.

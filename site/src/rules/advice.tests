@@ -1,4 +1,4 @@
-import ./herder { herd_all_day }
+import ../helpers/herder { herd_all_day }
 import ./valley { Valley }
 
 test "the advice follows the day, and gives up only when the water can't go round" {

@@ -1,34 +1,13 @@
 // What planks do to the herd. The claims go by a drop's station, so these go by where it stands.
 import random
 
+import ../helpers/days { lay, leave_alone, tag_of }
+import ../helpers/measuring { below_gate, drops_below, units_past }
 import ./day { Day }
-import ./planks { Plank, below_gate }
+import ./planks { Plank }
 import ./valley { Seed, Valley }
-import ./vector { Vector, heading }
+import ./vector { heading }
 import ./water { Drop }
-
-pub fn lay(edit day: Day, at: Vector) -> Plank {
-  expect day.lay_or_lift(at) == :laid
-  day.planks[day.planks.size - 1]
-}
-
-pub fn tag_of(day: Day, plank: Plank) -> Size { plank.tag(day.planks, day.water.in_canal) }
-
-pub fn leave_alone(edit day: Day, until_second: Int) {
-  while day.tick < until_second * 30 and not day.is_over() { _ = day.advance(none) }
-}
-
-// How far a drop is past a plank's line, in units. Further off, the canal may have turned round.
-pub fn units_past(day: Day, plank: Plank, drop: Drop) -> F64 {
-  if (drop.station - plank.station).abs() > 10 { return 5.0 * F64(drop.station - plank.station) }
-  (left, right) = plank.ends(day.valley.canal)
-  along = (right - left).with_length(1.0)
-  (drop.position - left).dot(Vector { x: along.y, y: -along.x })
-}
-
-pub fn drops_below(day: Day, plank: Plank) -> Set<Int> {
-  Set.of(day.water.in_canal.filter(drop => units_past(day, plank, drop) > 0.0).map(drop => drop.id))
-}
 
 // Sweeps up to a plank from `side`, which is -1 for above it, each time by another lane, and slaps.
 fn drive_at(edit day: Day, plank: Plank, side: Int) {

@@ -1,5 +1,5 @@
+import ../helpers/herder { drops_needed }
 import ./habits { Scene, gates_for }
-import ./herder { drops_needed }
 import ./sky
 import ./valley { Seed, Valley, last_seed }
 

@@ -1,22 +1,7 @@
+import ../helpers/measuring { below_gate, places_by_the_rules, units_down }
 import ./day { Day }
 import ./valley { Seed }
 import ./vector { xy }
-
-// The middle of a plank that's so many units below a farm's gate, to within a station.
-pub fn below_gate(place: Valley, farm: Int, units: Int) -> Vector {
-  Plank { station: place.plots[farm].station + units / 5 }.middle(place.canal)
-}
-
-// How far down the canal's middle line a point is, in units, at the line's nearest part to it.
-pub fn units_down(dug: Canal, point: Vector) -> F64 {
-  nearest = dug.nearest_station(point)
-  from = dug.stations[nearest].center
-  [above, below] = [-1, 1].map(way => {
-    max((point - from).dot((dug.stations[nearest + way].center - from).with_length(1.0)), 0.0)
-  }) else panic("there are two ways")
-
-  5.0 * F64(nearest) + (if below > above { below } else { -above })
-}
 
 test "a press in the pond is refused, one on a gate lays a plank near it, and a fourth is refused" {
   var day = Day(Valley(2))
@@ -66,18 +51,6 @@ test "a press between two planks lifts the nearer" {
   (part, left) = each((0.45, 1), (0.55, 0))
   expect day.lay_or_lift(both[0].middle(dug).toward(both[1].middle(dug), part)) == :lifted
   expect day.planks == [both[left]]
-}
-
-// Every place that the rules allow, by distances that are measured on the ground.
-pub fn places_by_the_rules(day: Day, room_for_gates: F64) -> List<Plank> {
-  dug = day.valley.canal
-  gates = day.valley.plots.map(plot => units_down(dug, plot.gate))
-  List.filled_by(dug.stations.size, station => Plank { station }).filter(plank => {
-    down = 5.0 * F64(plank.station) - 2.5
-    gates[0] < down < gates[6]
-      and gates.all(gate => (gate - down).abs() >= room_for_gates)
-      and day.planks.all(other => (other.station - plank.station).abs() * 5 >= 60)
-  })
 }
 
 // Planks go by stations, so a place that's less than one inside the limit may be passed over.

@@ -1,9 +1,10 @@
 // Where a plank that's slid ends up, and what that does to the herd.
 import random
 
-import ./damming { drops_below, lay, leave_alone, tag_of, units_past }
+import ../helpers/days { lay, leave_alone, tag_of }
+import ../helpers/measuring { below_gate, drops_below, places_by_the_rules, units_down, units_past }
 import ./day { Day }
-import ./planks { Plank, below_gate, places_by_the_rules, units_down, with_tag_at }
+import ./planks { Plank, with_tag_at }
 import ./valley { Seed, Valley }
 import ./vector { heading, xy }
 

@@ -1,6 +1,6 @@
+import ../helpers/herder { herd_all_day }
+import ../helpers/orders { winning_orders }
 import ./day { Day }
-import ./herder { herd_all_day }
-import ./search { winning_orders }
 import ./valley { Valley }
 
 expect winnable.size >= 30 and Set.of(winnable).size == winnable.size and winnable.has(1)

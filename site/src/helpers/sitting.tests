@@ -2,12 +2,13 @@
 // frame should show.
 import test_tabs { BrowserTab, css, wait }
 
-import ./looking { drag_between, figures, open_valley, right_click_at }
-import ./rules/day { Day, Event }
-import ./rules/planks { Plank }
-import ./rules/valley { Seed, Valley }
-import ./rules/vector { Vector }
-import ./rules/water { Farm }
+import ../rules/day { Day, Event }
+import ../rules/planks { Plank }
+import ../rules/valley { Seed, Valley }
+import ../rules/vector { Vector }
+import ../rules/water { Farm }
+import ./pointing { drag_between, right_click_at }
+import ./tabs { figures, open_valley }
 
 pub type Sitting {
   pub readonly tab: BrowserTab,

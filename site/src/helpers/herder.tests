@@ -1,8 +1,8 @@
 // A player for the tests, who knows the habits and has one paddle, which it moves at a human pace.
-import ./day { Day }
-import ./habits { Habit }
-import ./vector { Vector }
-import ./water { Farm }
+import ../rules/day { Day }
+import ../rules/habits { Habit }
+import ../rules/vector { Vector }
+import ../rules/water { Farm }
 
 // The proud farmer's neighbor needs an extra leaf, and so does whoever that one waits for.
 pub fn drops_needed(village: [Habit], farm: Farm) -> Int {

@@ -1,11 +1,13 @@
-// Reads the accounts off a picture, from its pixels alone.
-import test_tabs { BrowserTab, TestColor }
+// Reads the accounts, the planks and the paddle off a picture, from its pixels alone.
+import test_tabs { BrowserTab, TestColor, wait }
 
-import ./looking { color_at, colors_around, is_like, shows }
-import ./picture/crayon { drop_blue, ink, leaf_green, wood }
-import ./picture/fields { Patch, flood_blues }
-import ./rules/strokes { Slot }
-import ./rules/vector { Vector, heading, xy }
+import ../picture/crayon { drop_blue, ink, leaf_green, wood }
+import ../picture/dams { pine }
+import ../picture/fields { Patch, flood_blues }
+import ../rules/strokes { Slot }
+import ../rules/vector { Vector, heading, xy }
+import ./colors { color_at, colors_around, is_like, shows }
+import ./tabs { valley_canvas }
 
 // How many strokes each of a field's seventy cells has.
 pub fn coats_seen(tab: BrowserTab, patch: Patch, crop: Str) -> List<Int> {
@@ -85,6 +87,22 @@ pub fn tag_seen(tab: BrowserTab, middle: Vector) -> Int? {
 
   marks.join("").to_int() else panic("a tag can't be read")
 }
+
+pub fn tags_at(tab: BrowserTab, middles: [Vector]) -> List<Int?> {
+  wait(250ms)
+  middles.map(middle => tag_seen(tab, middle))
+}
+
+// A phone's tags are too small to read, so this looks for the wood on either side of one.
+pub fn has_plank_at(tab: BrowserTab, middle: Vector) -> Bool {
+  scale = tab.bounding_box(valley_canvas).width / 1280.0
+  [-24.0, 24.0].all(y => {
+    [-3.0, 0.0, 3.0].any(x => shows(tab, (middle + Vector { x, y }) * scale, pine))
+  })
+}
+
+// The blade has a red stripe across its middle.
+pub fn has_paddle_at(tab: BrowserTab, point: Vector) -> Bool { shows(tab, point, "#c2281f") }
 
 // Water is pale, so this much blue is a drop's body.
 pub fn is_drop_blue(tab: BrowserTab, point: Vector) -> Bool {
