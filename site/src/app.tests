@@ -1,7 +1,7 @@
 import test_tabs { BoundingBox, BrowserTab, css, wait }
 
 import ./helpers/colors { color_at, shows, strokes_seen }
-import ./helpers/tabs { figures, open_tablet, open_valley, time_left }
+import ./helpers/tabs { open_tablet, open_valley, plank_button, time_left, totals, valley_canvas }
 import ./picture/fields { Patch, flood_blue }
 import ./picture/weather { sun_position, sun_yellow }
 import ./rules/day { Day }
@@ -22,7 +22,7 @@ test "the drops wait in the pond until they're let go" {
   tab = open_valley()
   wait(6s)
   expect tab.bounding_box(css(".stage canvas")).width == 1280.0
-  expect figures(tab, ".accounts b") == [700, 0, 0, 700]
+  expect totals(tab) == [700, 0, 0, 700]
   expect drops_seen(tab, 0, 18) > 3 and drops_seen(tab, 35, 55) == 0
   tab.click("Let the water go")
   wait(6s)
@@ -36,7 +36,7 @@ test "the strokes in the fields and the figures both match the day" {
   wait(44s)
   tab.click("Pause")
   wait(2s)
-  shown = figures(tab, ".accounts b")
+  shown = totals(tab)
 
   var same = Day(Valley(1))
   while same.water.in_canal.size > shown[0] { _ = same.advance(none) }
@@ -89,10 +89,10 @@ test "the page fits a phone, upright or sideways, with the whole valley in view 
   (wide, high) = each((360, 740), (320, 568), (844, 390), (667, 375), (568, 320), (980, 420))
   tab.resize(wide, high)
   expect not tab.overflows_horizontally(css("html"))
-  expect is_on_screen(tab.bounding_box(css("#valley")), wide, high)
+  expect is_on_screen(tab.bounding_box(valley_canvas), wide, high)
 
   tab.click("Let the water go")
-  (picture, pause) = (tab.bounding_box(css("#valley")), tab.bounding_box("Pause"))
+  (picture, pause) = (tab.bounding_box(valley_canvas), tab.bounding_box("Pause"))
   expect not tab.overflows_horizontally(css("html"))
   expect is_on_screen(picture, wide, high)
   expect is_on_screen(pause, wide, high) and not pause.overlaps(picture)
@@ -107,13 +107,18 @@ test "on a sideways phone, the totals and the advice are in view during play" {
   tab.click("Let the water go")
   wait(8s)
   for target in [
-    css("#valley"), "Pause", css(".plank"), css(".accounts"), css(".time"), css(".advice"),
+    valley_canvas,
+    "Pause",
+    plank_button,
+    css(".accounts"),
+    css(".time"),
+    css(".advice"),
   ] {
     expect is_on_screen(tab.bounding_box(target), 844, 390)
   }
 
-  expect figures(tab, ".accounts b") == [673, 20, 7, 700]
-  expect tab.bounding_box(css("#valley")).height > 381.0
+  expect totals(tab) == [673, 20, 7, 700]
+  expect tab.bounding_box(valley_canvas).height > 381.0
 }
 
 // Each screen's width and height, and how wide the valley has room to be there.
@@ -135,7 +140,7 @@ test "on any phone, all that's needed in play is in view at once, and the valley
       boxes = tab.bounding_boxes(css("#valley, .controls button, .accounts span, .time, .advice"))
       expect boxes.size == 13 and boxes.all(box => is_on_screen(box, wide, high))
       expect boxes.all(box => boxes.count(other => other.overlaps(box)) == 1)
-      expect tab.bounding_box(css("#valley")).width >= F64(valley_width)
+      expect tab.bounding_box(valley_canvas).width >= F64(valley_width)
     }
   }
 }

@@ -1,14 +1,14 @@
-import test_tabs { BrowserTab, css, wait }
+import test_tabs { BrowserTab, wait }
 
 import ./helpers/sitting { Sitting }
-import ./helpers/tabs { click_and_agree, figures, is_asking, open_valley, time_left }
+import ./helpers/tabs {
+  click_and_agree, figures, is_asking, open_valley, time_left, totals, valley_canvas,
+}
 
 with test_tabs
 
 const enders: List<Text> = ["Start over", "Go", "New valley", "Harvest now"]
 const at_dawn = [700, 0, 0, 700]
-
-fn totals(tab: BrowserTab) -> List<Int> { figures(tab, ".accounts b") }
 
 fn press(tab: BrowserTab, button: Str) {
   if button == "Go" { tab.type("Valley", "4") }
@@ -145,6 +145,6 @@ test "a double click on No leaves the day paused, and one on Yes leaves the new 
   click_twice(tab, "Yes")
   wait(1s)
   expect tab.is_visible("Let the water go") and time_left(tab) == "4:00" and totals(tab) == at_dawn
-  tab.click(css("#valley"))
+  tab.click(valley_canvas)
   expect tab.is_visible("Pause")
 }

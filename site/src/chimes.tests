@@ -1,7 +1,7 @@
-import test_tabs { css, wait }
+import test_tabs { wait }
 
 import ./helpers/ear { Ear }
-import ./helpers/pointing { right_click_at }
+import ./helpers/pointing { put_finger, right_click_at }
 import ./helpers/tabs { figures, open_tablet, open_valley }
 import ./rules/vector { xy }
 import ./speaker { Speaker }
@@ -27,7 +27,7 @@ test "each drop plays its field's note, and each gate knocks" with test_tabs, Sp
 test "notes don't pile up while the first finger is down"
     with test_tabs, Speaker = Ear { is_allowed: false } {
   tab = open_tablet()
-  tab.finger_down(css("#valley"), 640.0, 700.0)
+  put_finger(tab, xy(640.0, 700.0))
   wait(8s)
   expect figures(tab, ".share b")[0] == 20 and Speaker.held_back == 0
 }

@@ -4,7 +4,7 @@ import test_tabs { BrowserTab, css, wait }
 import ./helpers/measuring { below_gate }
 import ./helpers/pointing { move_finger, put_finger, tap_at }
 import ./helpers/reading { has_plank_at }
-import ./helpers/tabs { in_hand, is_asking, open_tablet }
+import ./helpers/tabs { in_hand, is_asking, is_paddle_by_idris, open_tablet, plank_button }
 import ./rules/valley { Valley }
 import ./rules/vector { xy }
 
@@ -31,21 +31,18 @@ fn tap_with(tab: BrowserTab, button: Str, finger: Int) {
   tab.finger_up(finger: finger)
 }
 
-// Idris shuts his gate while the paddle is near.
-fn is_paddle_by_idris(tab: BrowserTab) -> Bool {
-  wait(500ms)
-  tab.texts(css(".gate"))[5] == "shut"
-}
-
 test "a second finger works Pause and Go on, unless it slides off" {
   set_time_limit(2m)
   tab = open_phone()
   put_finger(tab, sky)
+  wait(500ms)
   expect not is_paddle_by_idris(tab)
   tap_with(tab, "Pause", 2)
   move_finger(tab, place.plots[5].gate)
+  wait(500ms)
   expect not is_paddle_by_idris(tab) and tab.is_visible("Go on")
   tap_with(tab, "Go on", 2)
+  wait(500ms)
   expect is_paddle_by_idris(tab)
 
   put_on_button(tab, "Pause", 2)
@@ -60,7 +57,7 @@ test "a second finger works Pause and Go on, unless it slides off" {
 test "a second finger works the buttons while the first holds a tag" {
   set_time_limit(2m)
   (tab, midway, further) = (open_phone(), below_gate(place, 4, 170), below_gate(place, 4, 240))
-  tab.tap(css("button.plank"))
+  tab.tap(plank_button)
   tap_at(tab, midway)
   put_finger(tab, midway)
   tap_with(tab, "Start over", 2)

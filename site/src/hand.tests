@@ -2,8 +2,9 @@ import random
 import test_tabs { BrowserTab, css, wait }
 
 import ./helpers/colors { color_at }
+import ./helpers/pointing { move_finger, point_to, press_at, put_finger }
 import ./helpers/reading { has_paddle_at }
-import ./helpers/tabs { figures, open_tablet, open_valley, valley_canvas }
+import ./helpers/tabs { open_tablet, open_valley, totals, valley_canvas }
 import ./rules/valley { Valley }
 
 with test_tabs
@@ -18,13 +19,12 @@ test "a click on the picture starts the day, and a paddle in the gate keeps the 
   (guarded, unguarded) = (open_valley(), open_valley())
   gate = Valley(1).plots[0].gate
   unguarded.click("Let the water go")
-  guarded.point_at(valley_canvas, gate.x, gate.y - 10.0)
-  guarded.pointer_down()
+  press_at(guarded, gate - xy(0.0, 10.0))
   guarded.pointer_up()
   wait(12s)
   expect has_paddle_at(guarded, gate - xy(0.0, 10.0))
-  expect figures(guarded, ".accounts b")[1] == 0
-  expect figures(unguarded, ".accounts b")[1] >= 20
+  expect totals(guarded)[1] == 0
+  expect totals(unguarded)[1] >= 20
 }
 
 test "the arrow keys move the paddle as far as the edge, until they're let go" {
@@ -47,14 +47,14 @@ test "a slap, by mouse, key or finger, clears a hole in the herd" {
   pond = Valley(1).canal.stations[0].center
   ring = List.filled_by(24, step => pond + vector.heading(F64(step)) * 62.0)
   tab.click("Let the water go")
-  tab.point_at(valley_canvas, pond.x, pond.y)
+  point_to(tab, pond)
   wait(500ms)
   expect ring.count(at => is_open_water(tab, at)) < 14
   match each("mouse", "key", "finger") {
     "mouse" => tab.pointer_down()
     "key" => tab.press("s")
     else => {
-      tab.finger_down(valley_canvas, pond.x, pond.y)
+      put_finger(tab, pond)
       tab.finger_up()
     }
   }
@@ -65,8 +65,8 @@ test "a slap, by mouse, key or finger, clears a hole in the herd" {
 
 test "a finger holds the paddle until it's lifted or interrupted" {
   tab = open_tablet()
-  tab.finger_down(valley_canvas, 640.0, 430.0)
-  tab.finger_move(valley_canvas, 660.0, 620.0)
+  put_finger(tab, xy(640.0, 430.0))
+  move_finger(tab, xy(660.0, 620.0))
   wait(500ms)
   expect has_paddle_at(tab, xy(660.0, 620.0))
   if each(true, false) { tab.finger_up() } else { tab.cancel_touch() }
@@ -76,8 +76,8 @@ test "a finger holds the paddle until it's lifted or interrupted" {
 
 test "a second finger's tap leaves the paddle with the first" {
   tab = open_tablet()
-  tab.finger_down(valley_canvas, 660.0, 620.0)
-  tab.finger_down(valley_canvas, 100.0, 700.0, finger: 2)
+  put_finger(tab, xy(660.0, 620.0))
+  put_finger(tab, xy(100.0, 700.0), finger: 2)
   tab.finger_up(finger: 2)
   wait(500ms)
   expect has_paddle_at(tab, xy(660.0, 620.0))
@@ -92,11 +92,11 @@ test "however fingers come and go, the paddle is under the last one down, and no
     (finger, at) = (rng.between(1, 3), spots[rng.below(spots.size)])
     match down.find_where(it => it.0 == finger) {
       none => {
-        tab.finger_down(valley_canvas, at.x, at.y, finger: finger)
+        put_finger(tab, at, finger: finger)
         down.push((finger, at))
       }
       some(index) if rng.chance(0.5) => {
-        tab.finger_move(valley_canvas, at.x, at.y, finger: finger)
+        move_finger(tab, at, finger: finger)
         down[index].1 = at
       }
       some(index) => {
@@ -115,7 +115,7 @@ test "a paddle that was in the water at the harvest isn't there the next day" {
   set_time_limit(2m)
   tab = open_valley()
   tab.click("Let the water go")
-  tab.point_at(valley_canvas, 660.0, 620.0)
+  point_to(tab, xy(660.0, 620.0))
   tab.press_in("Harvest now", "enter")
   tab.press_in("Yes", "enter")
   tab.click("Start over")
@@ -130,11 +130,7 @@ test "a paddle that's let go is gone, whatever came between the player and the p
   (at, is_finger) = (xy(640.0, 140.0), each(false, true))
   for interruption in ["Pause", "Help", "Start over", "New valley", "Harvest now"] {
     tab.press("p")
-    if is_finger {
-      tab.finger_down(valley_canvas, at.x, at.y)
-    } else {
-      tab.point_at(valley_canvas, at.x, at.y)
-    }
+    if is_finger { put_finger(tab, at) } else { point_to(tab, at) }
 
     wait(500ms)
     expect has_paddle_at(tab, at)

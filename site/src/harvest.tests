@@ -5,7 +5,7 @@ import ./helpers/herder { aim_of }
 import ./helpers/measuring { below_gate }
 import ./helpers/reading { read_words, tag_seen }
 import ./helpers/sitting { Sitting }
-import ./helpers/tabs { click_and_agree, figures, open_valley, time_left }
+import ./helpers/tabs { click_and_agree, figures, in_hand, open_valley, time_left, totals }
 import ./picture/crayon { drop_blue }
 import ./picture/fields { flood_blue }
 import ./picture/harvest_picture { patch_of }
@@ -43,7 +43,7 @@ test "an early harvest can be saved, and a second try keeps the notebook" {
   click_and_agree(tab, "Harvest now")
   tab.press("p")
   wait(10s)
-  expect figures(tab, ".accounts b") == [673, 20, 7, 700]
+  expect totals(tab) == [673, 20, 7, 700]
   expect tab.is_visible(role(:img, "The harvest: Ines is still waiting (0 of 7 had a fair share)"))
 
   // The browser encodes the picture in real time, which the test's clock doesn't measure.
@@ -54,7 +54,7 @@ test "an early harvest can be saved, and a second try keeps the notebook" {
 
   tab.click("Show habits")
   tab.click("Start over")
-  expect figures(tab, ".accounts b") == [700, 0, 0, 700] and tab.is_visible("Let the water go")
+  expect totals(tab) == [700, 0, 0, 700] and tab.is_visible("Let the water go")
   expect tab.texts(css(".known")) == [
     "✓ Shuts while their feet are wet",
     "✓ Copies the gate upstream",
@@ -119,10 +119,10 @@ test "once all seven have 70, Harvest now doesn't ask, and the picture says so" 
   if each(false, true) {
     for _ in 0..10 { herd_for_a_second(edit sitting) }
     tab.click("Pause")
-    for in_hand in [2, 3] {
+    for left in [2, 3] {
       sitting.right_click(below_gate(sitting.today.valley, 0, 100))
       wait(1s)
-      expect figures(tab, ".plank b") == [in_hand]
+      expect in_hand(tab) == left
     }
 
     tab.click("Go on")

@@ -1,6 +1,6 @@
 import test_tabs { BrowserTab, css, role, wait }
 
-import ./helpers/tabs { figures, open_tablet, open_valley }
+import ./helpers/tabs { open_tablet, open_valley, totals, valley_canvas }
 
 with test_tabs
 
@@ -16,9 +16,9 @@ test "the day waits while the help is read, and the picture says how to go on" {
   expect tab.has_text(css(".help"), "Lay a plank.") and tab.has_text(css(".help"), "lift a plank")
   expect tab.has_text(css(".help"), "Slide a plank. Drag its tag")
   tab.click("Got it")
-  expect figures(tab, ".accounts b") == [700, 0, 0, 700] and tab.has_text(css(".banner"), "Paused")
+  expect totals(tab) == [700, 0, 0, 700] and tab.has_text(css(".banner"), "Paused")
   wait(500ms)
-  tab.click(css("#valley"))
+  tab.click(valley_canvas)
   expect tab.is_visible("Pause")
 }
 

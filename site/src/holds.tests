@@ -10,7 +10,8 @@ import ./helpers/pointing {
 import ./helpers/reading { has_paddle_at, has_plank_at, tag_seen, tags_at }
 import ./helpers/sitting { Sitting }
 import ./helpers/tabs {
-  figures, in_hand, open_tablet, open_valley, time_left, totals, valley_canvas,
+  figures, in_hand, is_paddle_by_idris, open_tablet, open_valley, plank_button, time_left, totals,
+  valley_canvas,
 }
 import ./picture/dams { pine }
 import ./rules/planks { Plank }
@@ -69,7 +70,7 @@ test "in a pause, a plank is dragged as far as Otto's gate allows, and the day s
   expect tags_at(tab, [above_otto, by_otto]) == [none, 580] and time_left(tab) == "3:00"
   tab.click("Go on")
   sitting.play_seconds(30)
-  expect tag_seen(tab, by_otto) == 561 and totals(tab) == [561, 80, 59]
+  expect tag_seen(tab, by_otto) == 561 and totals(tab) == [561, 80, 59, 700]
   expect figures(tab, ".share b")[..2] == [80, 0]
 }
 
@@ -110,19 +111,19 @@ test "a finger that slides a plank isn't the paddle, and another can be" with Sp
   tab = open_tablet(address: "/?valley=2")
   tab.resize(844, 390)
   middles = [80, 140, 110].map(units => below_gate(place, 5, units))
-  tab.tap(css("button.plank"))
+  tab.tap(plank_button)
   tap_at(tab, middles[0])
   tab.tap("Let the water go")
   put_finger(tab, middles[0])
   move_finger(tab, middles[1])
   wait(2s)
   expect middles.map(spot => has_plank_at(tab, spot)) == [false, true, false]
-  expect tab.texts(css(".gate"))[5] == "open"
+  expect not is_paddle_by_idris(tab)
   put_finger(tab, place.plots[5].gate, finger: 2)
   move_finger(tab, middles[2])
   wait(2s)
   expect middles.map(spot => has_plank_at(tab, spot)) == [false, false, true]
-  expect tab.texts(css(".gate"))[5] == "shut"
+  expect is_paddle_by_idris(tab)
   tab.finger_up()
   tab.finger_up(finger: 2)
 
@@ -199,14 +200,14 @@ test "the mouse isn't the paddle while it holds a plank, and is again as it lets
   tab.click("Let the water go")
   point_to(tab, middle)
   wait(1s)
-  expect tab.texts(css(".gate"))[5] == "shut"
+  expect is_paddle_by_idris(tab)
   tab.pointer_down()
   point_to(tab, gate)
   wait(1s)
-  expect tab.texts(css(".gate"))[5] == "open" and not has_paddle_at(tab, gate)
+  expect not is_paddle_by_idris(tab) and not has_paddle_at(tab, gate)
   tab.pointer_up()
   wait(1s)
-  expect tab.texts(css(".gate"))[5] == "shut" and has_paddle_at(tab, gate)
+  expect is_paddle_by_idris(tab) and has_paddle_at(tab, gate)
 }
 
 test "B lifts a held plank and lays it again, and the old hold doesn't slide the new plank" {
@@ -231,7 +232,7 @@ test "two fingers slide two planks, and lifting one leaves the other held" {
   move_finger(tab, spots[2], finger: 2)
   expect stands_at(tab) == [false, true, true]
 
-  tab.finger_down(css("button.plank"), 20.0, 20.0, finger: 3)
+  tab.finger_down(plank_button, 20.0, 20.0, finger: 3)
   tab.finger_up(finger: 3)
   put_finger(tab, spots[1], finger: 3)
   move_finger(tab, below_gate(place, 4, 120))
@@ -291,7 +292,7 @@ test "the mouse pointer is a hand just where a press would take hold, and closes
     expect cursor(tab) == "cursor: grab;"
     point_to(tab, below_gate(place, 4, 80 + 30))
     expect cursor(tab) == ""
-    tab.click(css("button.plank"))
+    tab.click(plank_button)
     point_to(tab, spots[0])
     expect cursor(tab) == ""
     tab.pointer_down()

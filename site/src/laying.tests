@@ -4,12 +4,12 @@ import test_tabs { BrowserTab, css, wait }
 import ./helpers/colors { shows }
 import ./helpers/ear { Ear, splash }
 import ./helpers/measuring { below_gate }
-import ./helpers/pointing { point_to, press_at, right_click_at, tap_at }
+import ./helpers/pointing { move_finger, point_to, press_at, put_finger, right_click_at, tap_at }
 import ./helpers/reading { tag_seen, tags_at }
 import ./helpers/sitting { Sitting }
 import ./helpers/tabs {
-  click_and_agree, figures, in_hand, open_tablet, open_valley, plank_button, time_left, totals,
-  valley_canvas,
+  click_and_agree, figures, in_hand, is_paddle_by_idris, open_tablet, open_valley, plank_button,
+  time_left, totals, valley_canvas,
 }
 import ./picture/dams { pine }
 import ./rules/planks { Plank }
@@ -48,7 +48,7 @@ test "a plank that's laid in a crowd in a pause, and lifted, leaves the day as i
   (tab, spot) = (copy sitting.tab, below_gate(place, 1, 100))
   sitting.play_seconds(30)
   tab.click("Pause")
-  expect totals(tab) == [521, 159, 20]
+  expect totals(tab) == [521, 159, 20, 700]
   sitting.right_click(spot)
   wait(1s)
   below = sitting.today.water.in_canal.count(drop => drop.station >= place.plots[1].station + 20)
@@ -174,35 +174,34 @@ test "on a phone, Plank claims just the next tap, unless it's pressed again" wit
   expect in_hand(tab) == 3 and tab.is_visible("Go on")
 }
 
-// Idris shuts his gate while the paddle is near.
 test "a finger that lays a plank never has the paddle, however long it stays" {
   set_time_limit(2m)
   (tab, at) = (open_tablet(address: "/?valley=2"), below_gate(place, 5, 80))
   tab.tap("Let the water go")
   tab.tap(plank_button)
-  tab.finger_down(valley_canvas, at.x, at.y)
-  tab.finger_move(valley_canvas, at.x - 20.0, at.y)
+  put_finger(tab, at)
+  move_finger(tab, at - xy(20.0, 0.0))
   wait(2s)
-  expect in_hand(tab) == 2 and tab.texts(css(".gate"))[5] == "open"
+  expect in_hand(tab) == 2 and not is_paddle_by_idris(tab)
   tab.finger_up()
 
   // An ordinary finger does, if it's off the tag, and lifts nothing if it brings up the browser's
   // menu.
-  tab.finger_down(valley_canvas, at.x - 32.0, at.y)
+  put_finger(tab, at - xy(32.0, 0.0))
   wait(2s)
   tab.fire_event(valley_canvas, "contextmenu")
-  expect in_hand(tab) == 2 and tab.texts(css(".gate"))[5] == "shut"
+  expect in_hand(tab) == 2 and is_paddle_by_idris(tab)
 }
 
 test "one finger can press Plank and lay it while another keeps the paddle" {
   set_time_limit(2m)
   (tab, by_idris) = (open_tablet(address: "/?valley=2"), below_gate(place, 5, 80))
-  tab.finger_down(valley_canvas, by_idris.x, by_idris.y)
+  put_finger(tab, by_idris)
   tab.finger_down(plank_button, 20.0, 20.0, finger: 2)
   tab.finger_up(finger: 2)
-  tab.finger_down(valley_canvas, above_otto.x, above_otto.y, finger: 2)
+  put_finger(tab, above_otto, finger: 2)
   wait(1s)
-  expect in_hand(tab) == 2 and tab.texts(css(".gate"))[5] == "shut"
+  expect in_hand(tab) == 2 and is_paddle_by_idris(tab)
   tab.finger_up(finger: 2)
   tab.finger_up()
 

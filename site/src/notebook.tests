@@ -3,7 +3,7 @@ import test_tabs { BrowserTab, css, wait }
 
 import ./helpers/pointing { move_finger, put_finger }
 import ./helpers/sitting { Sitting }
-import ./helpers/tabs { click_and_agree, figures, open_tablet, open_valley, time_left }
+import ./helpers/tabs { click_and_agree, figures, open_tablet, open_valley, time_left, totals }
 import ./rules/neighbors { Neighbor }
 import ./rules/vector { xy }
 
@@ -45,9 +45,9 @@ fn go_on_by_dragging(tab: BrowserTab) {
 }
 
 fn stays_paused(tab: BrowserTab, time: Duration) -> Bool {
-  before = (time_left(tab), figures(tab, ".accounts b"))
+  before = (time_left(tab), totals(tab))
   wait(time)
-  tab.is_visible("Go on") and (time_left(tab), figures(tab, ".accounts b")) == before
+  tab.is_visible("Go on") and (time_left(tab), totals(tab)) == before
 }
 
 // The pause's banner moves the field down before the click, which `tap` would take for a miss.

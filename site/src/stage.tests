@@ -4,7 +4,7 @@ import ./helpers/ear { Ear, splash }
 import ./helpers/measuring { below_gate }
 import ./helpers/pointing { Holder, right_click_at }
 import ./helpers/reading { has_plank_at }
-import ./helpers/tabs { in_hand, open_tablet, open_valley }
+import ./helpers/tabs { in_hand, open_tablet, open_valley, plank_button, valley_canvas }
 import ./picture/weather { caption_center, sun_position }
 import ./rules/valley { Valley, width }
 import ./rules/vector { xy }
@@ -14,7 +14,7 @@ with test_tabs
 
 // Whether the banner is over the sun, its rays, or its caption at its longest.
 fn is_sun_covered(tab: BrowserTab, second: Int) -> Bool {
-  (picture, sun) = (tab.bounding_box(css("#valley")), sun_position(second * 30))
+  (picture, sun) = (tab.bounding_box(valley_canvas), sun_position(second * 30))
   unit = picture.width / width
 
   // There's no caption until the sun has taken a drop, which is after the dawn's wide banner.
@@ -35,7 +35,7 @@ fn is_sun_covered(tab: BrowserTab, second: Int) -> Bool {
 
 // In any valley, the highest eyes are more than 150 units down the picture.
 fn are_eyes_covered(tab: BrowserTab) -> Bool {
-  picture = tab.bounding_box(css("#valley"))
+  picture = tab.bounding_box(valley_canvas)
   sky = 150.0 * picture.width / width
   land = BoundingBox { ..picture, y: picture.y + sky, height: picture.height - sky }
   tab.bounding_box(css(".banner")).overlaps(land)
@@ -100,7 +100,7 @@ test "for half a second after any dialog, no left press or finger on the picture
   wait(490ms)
   for change in ["Plank", "Plank", "p"] {
     earlier = tab.screen()
-    if change == "p" { tab.press("p") } else { tab.click(css("button.plank")) }
+    if change == "p" { tab.press("p") } else { tab.click(plank_button) }
     before = tab.screen()
     expect before != earlier
     for holder in holders {

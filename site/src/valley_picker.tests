@@ -1,7 +1,7 @@
 import test_tabs { css, wait }
 
 import ./helpers/colors { shows }
-import ./helpers/tabs { click_and_agree, figures, open_valley }
+import ./helpers/tabs { click_and_agree, open_valley, totals }
 import ./picture/farms { plank_brown }
 import ./rules/valley { Valley }
 import ./rules/vector { xy }
@@ -17,7 +17,7 @@ test "another valley starts a fresh day, with its own picture and notebook, and 
   tab.type("Valley", "4")
   click_and_agree(tab, "Go")
   wait(1s)
-  expect tab.address() == "/?valley=4" and figures(tab, ".accounts b") == [700, 0, 0, 700]
+  expect tab.address() == "/?valley=4" and totals(tab) == [700, 0, 0, 700]
   expect shows(tab, Valley(4).plots[0].gate - xy(0.0, 10.0), plank_brown)
   expect tab.count(css(".known")) == 0
   tab.back()
@@ -61,7 +61,7 @@ test "a valley that isn't on the list says so by its number, and can be played" 
   expect tab.texts(css(".valley-picker small")) == [warning]
   tab.click("Let the water go")
   wait(20s)
-  expect figures(tab, ".accounts b")[1] > 0
+  expect totals(tab)[1] > 0
   tab.visit("/?valley=1")
   expect not tab.is_visible(warning)
   tab.type("Valley", "99999")

@@ -1,10 +1,13 @@
-// Works the mouse and the fingers on the picture.
+// Works the mouse and the fingers on the picture. Points are in the picture's units.
 import test_tabs { BrowserTab, css }
 
-import ../rules/vector { Vector }
-import ./tabs { valley_canvas }
+import ../rules/vector { Vector, xy }
+import ./tabs { pixels_per_unit, valley_canvas }
 
-pub fn point_to(tab: BrowserTab, point: Vector) { tab.point_at(css("#valley"), point.x, point.y) }
+pub fn point_to(tab: BrowserTab, point: Vector) {
+  at = point * pixels_per_unit(tab)
+  tab.point_at(valley_canvas, at.x, at.y)
+}
 
 pub fn press_at(tab: BrowserTab, point: Vector) {
   point_to(tab, point)
@@ -13,8 +16,8 @@ pub fn press_at(tab: BrowserTab, point: Vector) {
 
 // The mouse then leaves the picture, so that the paddle is out of it.
 pub fn right_click_at(tab: BrowserTab, point: Vector) {
-  tab.point_at(css("#valley"), point.x, point.y)
-  tab.right_click(css("#valley"))
+  point_to(tab, point)
+  tab.right_click(valley_canvas)
   tab.hover(css(".advice"))
 }
 
@@ -26,22 +29,20 @@ pub fn drag_between(tab: BrowserTab, from: Vector, to: Vector) {
   tab.hover(css(".advice"))
 }
 
-// On a phone, a pixel is over two units, so these count in units.
 pub fn put_finger(tab: BrowserTab, point: Vector, finger: Int = 1) {
-  at = point * (tab.bounding_box(valley_canvas).width / 1280.0)
+  at = point * pixels_per_unit(tab)
   tab.finger_down(valley_canvas, at.x, at.y, finger: finger)
 }
 
 pub fn move_finger(tab: BrowserTab, point: Vector, finger: Int = 1) {
-  at = point * (tab.bounding_box(valley_canvas).width / 1280.0)
+  at = point * pixels_per_unit(tab)
   tab.finger_move(valley_canvas, at.x, at.y, finger: finger)
 }
 
-// The finger wobbles, as real ones do.
+// The finger slips by a pixel, as real ones do.
 pub fn tap_at(tab: BrowserTab, point: Vector) {
-  at = point * (tab.bounding_box(valley_canvas).width / 1280.0)
-  tab.finger_down(valley_canvas, at.x, at.y)
-  tab.finger_move(valley_canvas, at.x + 1.0, at.y)
+  put_finger(tab, point)
+  move_finger(tab, point + xy(1.0 / pixels_per_unit(tab), 0.0))
   tab.finger_up()
 }
 

@@ -7,7 +7,7 @@ import ../picture/fields { Patch, flood_blues }
 import ../rules/strokes { Slot }
 import ../rules/vector { Vector, heading, xy }
 import ./colors { color_at, colors_around, is_like, shows }
-import ./tabs { valley_canvas }
+import ./tabs { pixels_per_unit }
 
 // How many strokes each of a field's seventy cells has.
 pub fn coats_seen(tab: BrowserTab, patch: Patch, crop: Str) -> List<Int> {
@@ -95,7 +95,7 @@ pub fn tags_at(tab: BrowserTab, middles: [Vector]) -> List<Int?> {
 
 // A phone's tags are too small to read, so this looks for the wood on either side of one.
 pub fn has_plank_at(tab: BrowserTab, middle: Vector) -> Bool {
-  scale = tab.bounding_box(valley_canvas).width / 1280.0
+  scale = pixels_per_unit(tab)
   [-24.0, 24.0].all(y => {
     [-3.0, 0.0, 3.0].any(x => shows(tab, (middle + Vector { x, y }) * scale, pine))
   })

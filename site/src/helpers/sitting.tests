@@ -7,8 +7,8 @@ import ../rules/planks { Plank }
 import ../rules/valley { Seed, Valley }
 import ../rules/vector { Vector }
 import ../rules/water { Farm }
-import ./pointing { drag_between, right_click_at }
-import ./tabs { figures, open_valley }
+import ./pointing { drag_between, point_to, right_click_at }
+import ./tabs { figures, open_valley, totals }
 
 pub type Sitting {
   pub readonly tab: BrowserTab,
@@ -44,7 +44,7 @@ pub fn Sitting.drag(edit self, plank: Plank, to: Vector) -> Plank {
 }
 
 pub fn Sitting.hold_paddle(edit self, at: Vector) {
-  @tab.point_at(css("#valley"), at.x, at.y)
+  point_to(@tab, at)
   @hand = at
 }
 
@@ -89,7 +89,6 @@ fn Sitting.let_page_catch_up(self, frames: Int) {
   wait(250ms * frames)
   water = @today.water
   expect figures(@tab, ".share b") == water.in_fields.map(share => Int(share))
-  expect figures(@tab, ".accounts b")
-    == [water.in_canal.size, water.in_fields.sum(), water.lost_to_sun, 700]
+  expect totals(@tab) == [water.in_canal.size, water.in_fields.sum(), water.lost_to_sun, 700]
   expect @tab.texts(css(".gate")).map(word => word == "open") == @today.gates
 }

@@ -31,8 +31,19 @@ pub fn figures(tab: BrowserTab, selector: Str) -> List<Int> {
   tab.texts(css(selector)).map(text => text.to_int() else panic("it's a figure"))
 }
 
-pub fn time_left(tab: BrowserTab) -> Text { tab.texts(css(".time b"))[0] }
+// The drops in the canal, in the fields and lost to the sun, and their sum.
+pub fn totals(tab: BrowserTab) -> List<Int> { figures(tab, ".accounts b") }
 
+pub fn time_left(tab: BrowserTab) -> Text { tab.texts(css(".time b"))[0] }
 pub fn in_hand(tab: BrowserTab) -> Int { figures(tab, ".plank b")[0] }
-pub fn totals(tab: BrowserTab) -> List<Int> { figures(tab, ".accounts b")[..3] }
 pub fn is_asking(tab: BrowserTab) -> Bool { tab.count(css("dialog[open]")) == 1 }
+
+// In valley 2, Idris shuts his gate while the paddle is near.
+pub fn is_paddle_by_idris(tab: BrowserTab) -> Bool {
+  gate = tab.texts(css(".gate"))[5]
+  expect gate is "open" | "shut"
+  gate == "shut"
+}
+
+// How many of the page's pixels make one of the picture's units. On a phone it's under a half.
+pub fn pixels_per_unit(tab: BrowserTab) -> F64 { tab.bounding_box(valley_canvas).width / 1280.0 }
