@@ -1,6 +1,7 @@
 import test_tabs { BoundingBox, BrowserTab, css, wait }
 
 import ./helpers/colors { color_at, shows, strokes_seen }
+import ./helpers/days { leave_alone_until }
 import ./helpers/tabs { open_tablet, open_valley, plank_button, time_left, totals, valley_canvas }
 import ./picture/fields { Patch, flood_blue }
 import ./picture/weather { sun_position, sun_yellow }
@@ -39,7 +40,7 @@ test "the strokes in the fields and the figures both match the day" {
   shown = totals(tab)
 
   var same = Day(Valley(1))
-  while same.water.in_canal.size > shown[0] { _ = same.advance(none) }
+  leave_alone_until(edit same, it => it.water.in_canal.size <= shown[0])
   expect shown[1..] == [same.water.in_fields.sum(), same.water.lost_to_sun, 700]
   expect 70 < same.water.in_fields[1] < 140
 

@@ -1,6 +1,7 @@
 import test_tabs { BrowserTab, css, role, wait }
 
 import ./helpers/colors { strokes_seen }
+import ./helpers/days { is_won, left_alone }
 import ./helpers/herder { aim_of }
 import ./helpers/measuring { below_gate }
 import ./helpers/reading { read_words, tag_seen }
@@ -9,7 +10,6 @@ import ./helpers/tabs { click_and_agree, figures, in_hand, open_valley, time_lef
 import ./picture/crayon { drop_blue }
 import ./picture/fields { flood_blue }
 import ./picture/harvest_picture { patch_of }
-import ./rules/day { Day }
 import ./rules/neighbors { neighbor_at }
 import ./rules/valley { Valley }
 import ./rules/vector { xy }
@@ -26,9 +26,7 @@ test "sunset brings the harvest, whose picture has the day's strokes" {
   expect time_left(tab) == "0:00"
   expect tab.texts(css(".advice")) == ["Ines is still waiting (4 of 7 had a fair share)"]
 
-  var same = Day(Valley(1))
-  while not same.is_over() { _ = same.advance(none) }
-  shares = same.water.in_fields.map(share => Int(share))
+  shares = left_alone(1).water.in_fields.map(share => Int(share))
   expect figures(tab, ".share b") == shares
   expect strokes_seen(tab, patch_of(0), flood_blue) == shares[0] - 70
   expect strokes_seen(tab, patch_of(6), neighbor_at(6).color) == shares[6]
@@ -107,7 +105,7 @@ fn herd_for_a_second(edit sitting: Sitting) {
 }
 
 fn herd_to_a_feast(edit sitting: Sitting) {
-  while sitting.today.water.in_fields.any(share => share < 70) { herd_for_a_second(edit sitting) }
+  while not is_won(sitting.today) { herd_for_a_second(edit sitting) }
 }
 
 test "once all seven have 70, Harvest now doesn't ask, and the picture says so" {

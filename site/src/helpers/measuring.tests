@@ -45,3 +45,8 @@ pub fn units_past(day: Day, plank: Plank, drop: Drop) -> F64 {
 pub fn drops_below(day: Day, plank: Plank) -> Set<Int> {
   Set.of(day.water.in_canal.filter(drop => units_past(day, plank, drop) > 0.0).map(drop => drop.id))
 }
+
+pub fn is_between_banks(day: Day, drop: Drop) -> Bool {
+  station = day.valley.canal.stations[drop.station]
+  drop.position.distance_to(station.center) < max(station.left, station.right) + 1.0
+}

@@ -1,3 +1,4 @@
+import ../helpers/days { leave_alone_until }
 import ../helpers/measuring { below_gate }
 import ../rules/valley { Valley }
 
@@ -37,10 +38,9 @@ test "Ines looks over a plank at one of the drops that it holds" {
   var today = Day(Valley(9))
   spot = below_gate(today.valley, 6, -100)
   expect today.lay_or_lift(spot) == :laid
-  while today.water.in_canal.count(drop => drop.position.distance_to(spot) < 40.0) < 10 {
-    expect not today.is_over()
-    _ = today.advance(none)
-  }
+  leave_alone_until(edit today, it => {
+    it.water.in_canal.count(drop => drop.position.distance_to(spot) < 40.0) >= 10
+  })
 
   expect today.gates[6] and target_of(today, 6) is some(drop) and drop.distance_to(spot) < 35.0
 }

@@ -2,7 +2,7 @@
 import random
 
 import ../helpers/days { lay, leave_alone, tag_of }
-import ../helpers/measuring { below_gate, drops_below, units_past }
+import ../helpers/measuring { below_gate, drops_below, is_between_banks, units_past }
 import ./day { Day }
 import ./planks { Plank }
 import ./valley { Seed, Valley }
@@ -139,8 +139,7 @@ test "wherever planks come and go, no drop crosses one or sticks, and each tag i
 
 fn expect_sides_kept(day: Day, at_press: Map<Int, Drop>) {
   for drop in day.water.in_canal {
-    station = day.valley.canal.stations[drop.station]
-    expect drop.position.distance_to(station.center) < max(station.left, station.right) + 1.0
+    expect is_between_banks(day, drop)
 
     // One that naps in a pool may lie still, in the corner between a plank and the bank.
     expect drop.velocity.length() > 0.0 or day.valley.canal.is_in_pool(drop.station, drop.position)

@@ -1,21 +1,23 @@
+import ../helpers/days { leave_alone_until, left_alone }
+import ../helpers/measuring { is_between_banks }
 import ./guesses { Guess, right_guess }
 import ./valley { Seed }
 
-fn after_seconds(seed: Seed, seconds: Int, hand: Vector? = none) -> Day {
+fn with_paddle_held(seed: Seed, at: Vector, seconds: Int) -> Day {
   var day = Day(Valley(seed))
-  while day.tick < seconds * 30 and not day.is_over() { _ = day.advance(hand) }
+  while day.tick < seconds * 30 and not day.is_over() { _ = day.advance(at) }
   day
 }
 
 test "left alone, a valley doesn't share its water fairly" {
   set_time_limit(3m)
-  shares = after_seconds(each(1..=8), 240).water.in_fields
+  shares = left_alone(each(1..=8)).water.in_fields
   expect shares[6] < 70 and shares.any(share => share > 140)
 }
 
 test "left alone, valley 9 floods the far end, and leaves Bram with nothing" {
   set_time_limit(2m)
-  shares = after_seconds(9, 240).water.in_fields
+  shares = left_alone(9).water.in_fields
   expect shares[6] > 140 and shares[3] == 0
 }
 
@@ -34,10 +36,7 @@ test "however the paddle thrashes, each drop is between the banks or has left ju
       _ = day.slap(day.valley.canal.stations[aim / 4].center)
     }
 
-    for drop in day.water.in_canal {
-      station = day.valley.canal.stations[drop.station]
-      expect drop.position.distance_to(station.center) < max(station.left, station.right) + 1.0
-    }
+    for drop in day.water.in_canal { expect is_between_banks(day, drop) }
   }
 
   expect (gone + day.water.in_canal.map(drop => drop.id)).sorted()
@@ -63,23 +62,24 @@ test "each drop that enters a field has walked up to its gate" {
 // In valley 1, the first farmer is the dainty one.
 test "the twentieth drop wets the dainty farmer's feet, and the gate is shut for five seconds" {
   var day = Day(Valley(1))
-  while day.gates[0] { _ = day.advance(none) }
+  leave_alone_until(edit day, it => not it.gates[0])
   expect day.water.in_fields[0] == 20
   shut_at = day.tick
-  while not day.gates[0] { _ = day.advance(none) }
+  leave_alone_until(edit day, it => it.gates[0])
   expect day.tick - shut_at == 150 and day.water.in_fields[0] == 20
 }
 
 // In valley 3, the first farmer is the sneaky one.
 test "the sneaky farmer shuts the gate only while the paddle is near" {
   gate = Valley(3).plots[0].gate
-  expect not after_seconds(3, 1, hand: gate + Vector { y: -140.0 }).gates[0]
-  expect after_seconds(3, 1, hand: gate + Vector { y: -160.0 }).gates[0]
+  expect not with_paddle_held(3, gate + Vector { y: -140.0 }, 1).gates[0]
+  expect with_paddle_held(3, gate + Vector { y: -160.0 }, 1).gates[0]
 }
 
 // In valley 4, the first farmer is the shady one.
 test "a cloud stops the sun from taking drops, and opens the shady farmer's gate" {
-  (sunny, clouding, clearing) = (after_seconds(4, 6), after_seconds(4, 7), after_seconds(4, 13))
+  sunny = left_alone(4, until_second: 6)
+  (clouding, clearing) = (left_alone(4, until_second: 7), left_alone(4, until_second: 13))
   expect not sunny.gates[0] and clouding.gates[0] and clearing.gates[0]
   expect clouding.water.lost_to_sun == 7 and clearing.water.lost_to_sun == 7
 }
@@ -100,15 +100,15 @@ test "the sun never takes a drop from a pool, and the day ends at four minutes" 
 test "the patient woman opens her gate when the water comes" {
   var day = Day(Valley(9))
   expect not day.gates[6]
-  while not day.gates[6] { _ = day.advance(none) }
+  leave_alone_until(edit day, it => it.gates[6])
   expect day.water.in_canal.any(drop => drop.position.distance_to(day.valley.plots[6].gate) < 220.0)
 }
 
 // In valley 4, one stray drop reaches the far end.
 test "the patient woman shuts her gate again once the water has gone" {
   var day = Day(Valley(4))
-  while not day.gates[6] and not day.is_over() { _ = day.advance(none) }
-  while day.gates[6] and not day.is_over() { _ = day.advance(none) }
+  leave_alone_until(edit day, it => it.gates[6])
+  leave_alone_until(edit day, it => not it.gates[6])
   expect not day.is_over() and day.water.in_fields[6] == 1
   expect day.water.in_canal.all(drop => drop.position.distance_to(day.valley.plots[6].gate) > 180.0)
 }
@@ -165,7 +165,8 @@ test "all day long, each gate opens and shuts just when a bystander expects" {
 test "a paddle midstream below a bend holds the herd back, and fills the pool" {
   dug = Valley(1).canal
   dam = dug.pools[0].station + 32
-  (held, free) = (after_seconds(1, 60, hand: dug.stations[dam].center), after_seconds(1, 60))
+  held = with_paddle_held(1, dug.stations[dam].center, 60)
+  free = left_alone(1, until_second: 60)
   expect napping(held) > 150 and napping(held) > napping(free) + 50
   expect held.water.in_fields[2] < 20 and free.water.in_fields[2] > 100
 }

@@ -2,6 +2,7 @@
 // keeps the change unless the day goes much worse.
 import random { Rng }
 
+import ../helpers/days { is_won, left_alone }
 import ../helpers/herder { Order, herd_all_day }
 import ../helpers/orders { winning_orders }
 import ./day { Day }
@@ -24,7 +25,7 @@ test "searching again changes neither the list nor its orders" {
 // What to write in helpers/orders.tests and in winnable.stet, if the search doesn't end where it
 // did before.
 fn change_for(seed: Seed) -> Text? {
-  found = if is_won_alone(seed) {
+  found = if is_won(left_alone(seed)) {
     none
   } else {
     find_orders(seed, winning_orders(seed), search_tries)
@@ -38,12 +39,6 @@ fn change_for(seed: Seed) -> Text? {
   })
 
   "List {seed}, with {seed} => [{written.join(", ")}]"
-}
-
-fn is_won_alone(seed: Seed) -> Bool {
-  var today = Day(Valley(seed))
-  while not today.is_over() { _ = today.advance(none) }
-  today.water.in_fields.all(share => share >= 70)
 }
 
 test "from nothing, the search wins a valley that the herder loses without orders" {

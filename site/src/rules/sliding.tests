@@ -2,7 +2,9 @@
 import random
 
 import ../helpers/days { lay, leave_alone, tag_of }
-import ../helpers/measuring { below_gate, drops_below, places_by_the_rules, units_down, units_past }
+import ../helpers/measuring {
+  below_gate, drops_below, is_between_banks, places_by_the_rules, units_down, units_past,
+}
 import ./day { Day }
 import ./planks { Plank, with_tag_at }
 import ./valley { Seed, Valley }
@@ -137,8 +139,7 @@ test "however long a plank is pulled at the herd, no drop crosses it or is squee
       _ = day.slap(hand)
       _ = day.advance(hand)
       for drop in day.water.in_canal {
-        station = place.canal.stations[drop.station]
-        expect drop.position.distance_to(station.center) < max(station.left, station.right) + 1.0
+        expect is_between_banks(day, drop)
         for i, standing in day.planks {
           past = units_past(day, standing, drop)
           expect past.abs() < 0.5 or (past > 0.0) == sides[i].has(drop.id)

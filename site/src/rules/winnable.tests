@@ -1,3 +1,4 @@
+import ../helpers/days { is_won, left_alone }
 import ../helpers/herder { herd_all_day }
 import ../helpers/orders { winning_orders }
 import ./day { Day }
@@ -10,14 +11,12 @@ test "a herder with one paddle can give all seven a fair share, in each valley o
   seed = each(winnable)
   var day = Day(Valley(seed))
   herd_all_day(edit day, winning_orders(seed))
-  expect day.water.in_fields.all(share => share >= 70)
+  expect is_won(day)
 }
 
 test "no valley on the list is won by leaving it alone" {
   set_time_limit(10m)
-  var day = Day(Valley(each(winnable)))
-  while not day.is_over() { _ = day.advance(none) }
-  expect day.water.in_fields.any(share => share < 70)
+  expect not is_won(left_alone(each(winnable)))
 }
 
 test "every other valley on the list gets dealt" {
