@@ -121,3 +121,12 @@ test "the sun's count says what it is, and is clear of the cloud on either side 
     sitting.play_seconds(1)
   }
 }
+
+test "the sun's first drop is lettered in the singular" {
+  set_time_limit(2m)
+  var sitting = Sitting(2)
+  sitting.tab.resize(1700, 884, pixel_ratio: 2.0)
+  sitting.play_seconds(1)
+  expect read_line(sitting.tab, "*** **** # ****", caption_center(30, 15), 14.0, drop_blue)
+    == "SUN TOOK 1 DROP"
+}

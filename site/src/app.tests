@@ -2,12 +2,14 @@ import test_tabs { BoundingBox, BrowserTab, css, wait }
 
 import ./helpers/colors { color_at, shows, strokes_seen }
 import ./helpers/days { leave_alone_until }
+import ./helpers/pointing { right_click_at }
 import ./helpers/tabs { open_tablet, open_valley, plank_button, time_left, totals, valley_canvas }
 import ./picture/fields { Patch, flood_blue }
 import ./picture/weather { sun_position, sun_yellow }
 import ./rules/day { Day }
 import ./rules/neighbors { neighbor_at }
 import ./rules/valley { Valley }
+import ./rules/vector { xy }
 
 with test_tabs
 
@@ -65,6 +67,49 @@ test "the time to sunset is rounded up, and waits with the day" {
   tab.click("Pause")
   wait(2s)
   expect time_left(tab) == "3:59"
+}
+
+fn expect_eight_seconds_gone(tab: BrowserTab) {
+  expect time_left(tab) == "3:52" and totals(tab) == [673, 20, 7, 700]
+}
+
+test "a day goes the same at any frame rate, but a frame counts for a quarter of a second at most" {
+  set_time_limit(3m)
+  (rate, time) = each((60, 8s), (4, 8s), (1, 32s))
+  tab = open_valley(address: "/?valley=2")
+  tab.set_frame_rate(rate)
+  wait(1s)
+  tab.click("Let the water go")
+  wait(time)
+  expect_eight_seconds_gone(tab)
+}
+
+test "a minute in a hidden tab counts as one frame" {
+  set_time_limit(2m)
+  tab = open_valley(address: "/?valley=2")
+  wait(1s)
+  tab.click("Let the water go")
+  wait(4s)
+  tab.hide()
+  wait(1m)
+  tab.show()
+  wait(4s)
+  expect_eight_seconds_gone(tab)
+}
+
+test "the advice turns to the bends once most of the herd naps in one" {
+  set_time_limit(3m)
+  tab = open_valley(address: "/?valley=2")
+  wait(1s)
+  right_click_at(tab, xy(1110.0, 440.0))
+  tab.click("Let the water go")
+  wait(40s)
+  expect totals(tab)[0] == 516
+  expect tab.texts(css(".advice"))[0].starts_with("Watch where each farmer looks.")
+  wait(20s)
+  expect totals(tab)[0] == 512
+  expect tab.texts(css(".advice"))
+    == ["Drops nap in the shady bends, safe from the sun. Get behind them and slap."]
 }
 
 test "a cloud covers the sun from the seventh second to the thirteenth" {

@@ -23,6 +23,26 @@ test "each drop plays its field's note, and each gate knocks" with test_tabs, Sp
   expect Speaker.heard == List.filled(20, 392.0) + [140.0, 140.0]
 }
 
+// A gate lets in a drop every fourth tick at most, so no frame here has two of Rosa's.
+test "Rosa's 70th drop plays a chord, and those on either side one note"
+    with test_tabs, Speaker = Ear {} {
+  set_time_limit(3m)
+  tab = open_valley(address: "/?valley=2")
+  tab.click("Let the water go")
+  while figures(tab, ".share b")[0] < 65 { wait(250ms) }
+  tab.set_frame_rate(20)
+  var notes = Map<Int, List<F64>>()
+  while not notes.has(71) {
+    Speaker.heard = []
+    wait(50ms)
+    _ = notes.get_or_insert(figures(tab, ".share b")[0], Speaker.heard)
+  }
+
+  // The 70th also grows her a leaf, at which three gates knock.
+  expect notes[70] == [392.0, 588.0, 784.0, 140.0, 140.0, 140.0]
+  expect notes[69] == [392.0] and notes[71] == [392.0]
+}
+
 // A finger doesn't count as leave to make a sound until it's lifted.
 test "notes don't pile up while the first finger is down"
     with test_tabs, Speaker = Ear { is_allowed: false } {

@@ -2,10 +2,12 @@ import random
 import test_tabs { BrowserTab, css, wait }
 
 import ./helpers/colors { color_at }
+import ./helpers/ear { Ear, splash }
 import ./helpers/pointing { move_finger, point_to, press_at, put_finger }
 import ./helpers/reading { has_paddle_at }
 import ./helpers/tabs { open_tablet, open_valley, totals, valley_canvas }
 import ./rules/valley { Valley }
+import ./speaker { Speaker }
 
 with test_tabs
 
@@ -61,6 +63,29 @@ test "a slap, by mouse, key or finger, clears a hole in the herd" {
 
   wait(500ms)
   expect ring.count(at => is_open_water(tab, at)) > 20
+}
+
+fn touch_sky(tab: BrowserTab, time: Duration) {
+  put_finger(tab, xy(640.0, 100.0))
+  wait(time)
+}
+
+// A paddle takes 0.8 seconds of play to rise from a slap.
+test "a finger slaps as it's lifted, if it's quick and came down in play" with Speaker = Ear {} {
+  set_time_limit(2m)
+  tab = open_tablet(address: "/?valley=2")
+  tab.tap("Let the water go")
+  touch_sky(tab, 100ms)
+  expect not Speaker.heard.has(splash)
+  tab.finger_up()
+  expect Speaker.heard.count(pitch => pitch == splash) == 1
+  wait(1s)
+  touch_sky(tab, 400ms)
+  tab.finger_up()
+  tab.tap("Pause")
+  touch_sky(tab, 100ms)
+  tab.finger_up()
+  expect tab.is_visible("Pause") and Speaker.heard.count(pitch => pitch == splash) == 1
 }
 
 test "a finger holds the paddle until it's lifted or interrupted" {

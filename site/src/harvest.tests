@@ -4,6 +4,7 @@ import ./helpers/colors { strokes_seen }
 import ./helpers/days { is_won, left_alone }
 import ./helpers/herder { aim_of }
 import ./helpers/measuring { below_gate }
+import ./helpers/pointing { point_to, right_click_at }
 import ./helpers/reading { read_words, tag_seen }
 import ./helpers/sitting { Sitting }
 import ./helpers/tabs { click_and_agree, figures, in_hand, open_valley, time_left, totals }
@@ -30,6 +31,22 @@ test "sunset brings the harvest, whose picture has the day's strokes" {
   expect figures(tab, ".share b") == shares
   expect strokes_seen(tab, patch_of(0), flood_blue) == shares[0] - 70
   expect strokes_seen(tab, patch_of(6), neighbor_at(6).color) == shares[6]
+}
+
+test "an empty canal brings the harvest before sunset" {
+  set_time_limit(6m)
+  tab = open_valley(address: "/?valley=2")
+  wait(1s)
+  right_click_at(tab, xy(457.0, 315.0))
+  point_to(tab, xy(500.0, 350.0))
+  tab.press("p")
+  while tab.is_visible("Pause") {
+    wait(1s)
+    tab.press("s")
+  }
+
+  expect tab.is_visible("Save the picture") and time_left(tab) == "0:07"
+  expect totals(tab) == [0, 615, 85, 700] and figures(tab, ".share b") == [615, 0, 0, 0, 0, 0, 0]
 }
 
 test "an early harvest can be saved, and a second try keeps the notebook" {
