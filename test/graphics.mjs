@@ -8,7 +8,7 @@ import { assertAlike, gameIn } from "./helpers/game.mjs"
 
 async function holdTheHerdForAMinute(game) {
   await game.open()
-  await game.rightClick(624, 329)  // Midway between Rosa's gate and Otto's.
+  await game.click("right", 624, 329)  // Midway between Rosa's gate and Otto's.
   await game.press("Let the water go")
   await game.play(60)
   await game.press("Pause")

@@ -91,16 +91,18 @@ export async function gameIn({ browser, send, run, site }) {
       await new Promise(resolve => setTimeout(resolve))
     }, label),
 
-    // The place is in the picture's units. The mouse then leaves the picture.
-    async rightClick(across, down) {
+    // The point is in the picture's units. The mouse then leaves the picture.
+    async click(button, across, down) {
       const box = await run(() => document.querySelector("#valley").getBoundingClientRect().toJSON())
       const [x, y] = [box.x + across * box.width / 1280, box.y + down * box.width / 1280]
       for (const type of ["mousePressed", "mouseReleased"]) {
-        await send("Input.dispatchMouseEvent", { type, x, y, button: "right", clickCount: 1 })
+        await send("Input.dispatchMouseEvent", { type, x, y, button, clickCount: 1 })
       }
 
       await send("Input.dispatchMouseEvent", { type: "mouseMoved", x: 1, y: 1 })
     },
+
+    keyDown: key => send("Input.dispatchKeyEvent", { type: "keyDown", key }),
 
     texts: selector => run(
       selector => [...document.querySelectorAll(selector)].map(it => it.innerText.trim()),
