@@ -48,13 +48,13 @@ fn expect_figures(tab: BrowserTab, line: Str, center: Vector, size: F64, color: 
 test "the valley's picture has the accounts, however deep the flood" {
   set_time_limit(5m)
   sitting = flooded_valley()
-  (tab, place, water) = (sitting.tab, sitting.today.valley, sitting.today.water)
+  (tab, valley, water) = (sitting.tab, sitting.today.valley, sitting.today.water)
   tab.click("Pause")
   wait(2s)
   for farm, drops in water.in_fields {
     who = neighbor_at(farm)
-    expect coats_behind_dots(tab, Patch.on_farm(place, farm), who.color) == coats_for(drops)
-    label = place.on_farm(farm, xy(0.0, -176.0))
+    expect coats_behind_dots(tab, Patch.on_farm(valley, farm), who.color) == coats_for(drops)
+    label = valley.on_farm(farm, xy(0.0, -176.0))
     if drops > 0 { expect_figures(tab, "{who.title} {drops}", label, 15.0) }
   }
 

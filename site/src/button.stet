@@ -5,7 +5,7 @@ import ./rules/vector { Vector, xy }
 
 // In pixels. A browser gives a button a finger that lands just beside it, which hasn't slid off
 // until it has gone this far.
-const wobble = 10.0
+const least_slide = 10.0
 
 data Finger { id: Int, landed_at: Vector }
 
@@ -27,7 +27,9 @@ pub view Button(disabled: Bool = false, on.press, children: view(), ...button) {
     element.on_pointermove(event => {
       if @finger is some(finger) and finger.id == event.pointer_id {
         at = xy(event.client_x, event.client_y)
-        if finger.landed_at.distance_to(at) > wobble and not is_over(element, at) { @finger = none }
+        if finger.landed_at.distance_to(at) > least_slide and not is_over(element, at) {
+          @finger = none
+        }
       }
     })
   }

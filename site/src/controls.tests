@@ -1,16 +1,14 @@
 // The buttons, while other fingers are on the picture.
 import test_tabs { BrowserTab, css, wait }
 
-import ./helpers/measuring { below_gate }
+import ./helpers/measuring { below_gate, valley_2 }
 import ./helpers/pointing { move_finger, put_finger, tap_at }
 import ./helpers/reading { has_plank_at }
 import ./helpers/tabs { in_hand, is_asking, is_paddle_by_idris, open_tablet, plank_button }
-import ./rules/valley { Valley }
 import ./rules/vector { xy }
 
 with test_tabs
 
-const place = Valley(2)
 const sky = xy(640.0, 100.0)
 
 fn open_phone() -> BrowserTab {
@@ -38,7 +36,7 @@ test "a second finger works Pause and Go on, unless it slides off" {
   wait(500ms)
   expect not is_paddle_by_idris(tab)
   tap_with(tab, "Pause", 2)
-  move_finger(tab, place.plots[5].gate)
+  move_finger(tab, valley_2.plots[5].gate)
   wait(500ms)
   expect not is_paddle_by_idris(tab) and tab.is_visible("Go on")
   tap_with(tab, "Go on", 2)
@@ -56,7 +54,8 @@ test "a second finger works Pause and Go on, unless it slides off" {
 
 test "a second finger works the buttons while the first holds a tag" {
   set_time_limit(2m)
-  (tab, midway, further) = (open_phone(), below_gate(place, 4, 170), below_gate(place, 4, 240))
+  (tab, midway, further) =
+    (open_phone(), below_gate(valley_2, 4, 170), below_gate(valley_2, 4, 240))
   tab.tap(plank_button)
   tap_at(tab, midway)
   put_finger(tab, midway)

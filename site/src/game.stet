@@ -99,7 +99,7 @@ pub fn lay_or_lift(at: Vector) {
 // stays in the picture after the hand has left.
 pub fn lay_or_lift_at_paddle() {
   if @phase == :harvest { return }
-  holder = holds.all.last().map(hold => hand.place_of(hold.latest))
+  holder = holds.all.last().map(hold => hand.point_of(hold.latest))
   match hand.position else holder else @today.paddle.position {
     some(at) => lay_or_lift(at)
     none => toasts.show("B lays a plank at the paddle, which isn't in the picture.")
@@ -112,7 +112,7 @@ pub fn take_hold(event: PointerEvent) -> Bool {
   claim Day.slap never called and play never called and Day.advance never called
   claim Day.lay_or_lift never called and Day.slide never called
 
-  plank = with_tag_at(@today.planks, @today.valley.canal, hand.place_of(event)) else return false
+  plank = with_tag_at(@today.planks, @today.valley.canal, hand.point_of(event)) else return false
   holds.begin(event, plank)
   true
 }
@@ -129,7 +129,7 @@ pub fn drag(event: PointerEvent) {
 // This is also called as time passes, since what was in a plank's way may have gone.
 fn slide_held_planks() {
   for hold in holds.all.filter(it => it.is_pulling) {
-    holds.keep_up(hold.plank, @today.slide(hold.plank, hand.place_of(hold.latest)))
+    holds.keep_up(hold.plank, @today.slide(hold.plank, hand.point_of(hold.latest)))
   }
 }
 

@@ -17,19 +17,19 @@ var pointers: List<Pointer> = []
 
 pub live mouse: Vector? = @pointers.last_where(it => not it.is_finger)?.position
 
-pub fn place_of(event: PointerEvent) -> Vector { xy(event.x, event.y) * (width / event.width) }
+pub fn point_of(event: PointerEvent) -> Vector { xy(event.x, event.y) * (width / event.width) }
 
 pub fn grab(event: PointerEvent, may_be_tap: Bool) {
   lift(event)
   touched_at: F64? = if may_be_tap { event.time_stamp } else { none }
   @pointers.push(Pointer {
     id: event.id,
-    position: place_of(event),
+    position: point_of(event),
     is_finger: event.touch,
     touched_at,
   })
 
-  @position = place_of(event)
+  @position = point_of(event)
 }
 
 pub fn follow(event: PointerEvent) {
@@ -39,7 +39,7 @@ pub fn follow(event: PointerEvent) {
     return
   }
 
-  @pointers[index].position = place_of(event)
+  @pointers[index].position = point_of(event)
   @position = @pointers.last()?.position
 }
 

@@ -23,7 +23,7 @@ pub fn follow(event: PointerEvent) {
 
   // A browser also reports a move when only the pressure or another button has changed.
   moved = @all.first_where(hold => {
-    hold.latest.id == event.id and hand.place_of(hold.latest) != hand.place_of(event)
+    hold.latest.id == event.id and hand.point_of(hold.latest) != hand.point_of(event)
   }) else return
 
   // If two hold the same plank, the one that moved last has its way.

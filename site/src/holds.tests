@@ -3,7 +3,7 @@ import test_tabs { BrowserTab, css, wait }
 
 import ./helpers/colors { shows }
 import ./helpers/ear { Ear, splash }
-import ./helpers/measuring { below_gate }
+import ./helpers/measuring { above_otto, below_gate, valley_2 }
 import ./helpers/pointing {
   Holder, drag_between, move_finger, point_to, press_at, put_finger, right_click_at, tap_at,
 }
@@ -15,20 +15,16 @@ import ./helpers/tabs {
 }
 import ./picture/dams { pine }
 import ./rules/planks { Plank }
-import ./rules/valley { Valley }
 import ./rules/vector { Vector }
 import ./speaker { Speaker }
 
 with test_tabs
 
-const place = Valley(2)
-const above_otto = below_gate(place, 0, 235)
-
 fn is_dawn(tab: BrowserTab) -> Bool {
   tab.is_visible("Let the water go") and time_left(tab) == "4:00"
 }
 
-// Valley 2 at dawn, with a plank at each of these places.
+// Valley 2 at dawn, with a plank at each of these points.
 fn open_with_planks(middles: [Vector]) -> BrowserTab {
   tab = open_tablet(address: "/?valley=2")
   for middle in middles { right_click_at(tab, middle) }
@@ -40,13 +36,13 @@ fn open_with_planks(middles: [Vector]) -> BrowserTab {
 test "at dawn, a tag is dragged round into a bend, and its plank stands across the pool" {
   set_time_limit(5m)
   var sitting = Sitting.at_dawn(2)
-  (tab, start) = (copy sitting.tab, below_gate(place, 1, 100))
+  (tab, start) = (copy sitting.tab, below_gate(valley_2, 1, 100))
   sitting.right_click(start)
-  plank = Plank { station: place.canal.pools[0].station }
-  expect sitting.drag(sitting.today.planks[0], plank.middle(place.canal)) == plank
-  expect tags_at(tab, [start, plank.middle(place.canal)]) == [none, 700]
-  (left, right) = plank.ends(place.canal)
-  side = plank.downstream(place.canal) * 3.0
+  plank = Plank { station: valley_2.canal.pools[0].station }
+  expect sitting.drag(sitting.today.planks[0], plank.middle(valley_2.canal)) == plank
+  expect tags_at(tab, [start, plank.middle(valley_2.canal)]) == [none, 700]
+  (left, right) = plank.ends(valley_2.canal)
+  side = plank.downstream(valley_2.canal) * 3.0
   for part in [0.0, 0.2, 0.4, 1.0] {
     expect [side, side * -1.0].any(off => shows(tab, left.toward(right, part) + off, pine))
   }
@@ -65,8 +61,8 @@ test "in a pause, a plank is dragged as far as Otto's gate allows, and the day s
   sitting.play_seconds(60)
   tab.click("Pause")
   expect tags_at(tab, [above_otto]) == [580]
-  _ = sitting.drag(sitting.today.planks[0], below_gate(place, 1, 100))
-  by_otto = below_gate(place, 1, -60)
+  _ = sitting.drag(sitting.today.planks[0], below_gate(valley_2, 1, 100))
+  by_otto = below_gate(valley_2, 1, -60)
   expect tags_at(tab, [above_otto, by_otto]) == [none, 580] and time_left(tab) == "3:00"
   tab.click("Go on")
   sitting.play_seconds(30)
@@ -76,23 +72,23 @@ test "in a pause, a plank is dragged as far as Otto's gate allows, and the day s
 
 test "a dragged plank stops short of the next, which stays put, and short of a gate" {
   set_time_limit(3m)
-  (upper, lower) = (below_gate(place, 2, 100), below_gate(place, 2, 300))
+  (upper, lower) = (below_gate(valley_2, 2, 100), below_gate(valley_2, 2, 300))
   tab = open_with_planks([upper, lower])
-  drag_between(tab, lower, place.plots[2].gate)
-  expect tags_at(tab, [upper, below_gate(place, 2, 160), lower]) == [700, 0, none]
-  drag_between(tab, upper, place.plots[2].gate)
-  expect tags_at(tab, [below_gate(place, 2, 65), below_gate(place, 2, 160)]) == [700, 0]
+  drag_between(tab, lower, valley_2.plots[2].gate)
+  expect tags_at(tab, [upper, below_gate(valley_2, 2, 160), lower]) == [700, 0, none]
+  drag_between(tab, upper, valley_2.plots[2].gate)
+  expect tags_at(tab, [below_gate(valley_2, 2, 65), below_gate(valley_2, 2, 160)]) == [700, 0]
   expect is_dawn(tab) and in_hand(tab) == 1
 }
 
 test "a click on a tag moves nothing, starts nothing and slaps nothing" with Speaker = Ear {} {
   set_time_limit(3m)
   tab = open_with_planks([above_otto])
-  press_at(tab, below_gate(place, 0, 235 + 20))
+  press_at(tab, below_gate(valley_2, 0, 235 + 20))
   wait(1s)
   tab.pointer_up()
   expect tags_at(tab, [above_otto]) == [700] and is_dawn(tab)
-  press_at(tab, below_gate(place, 0, 235 + 35))
+  press_at(tab, below_gate(valley_2, 0, 235 + 35))
   tab.pointer_up()
   expect tab.is_visible("Pause")
   press_at(tab, above_otto)
@@ -110,7 +106,7 @@ test "a finger that slides a plank isn't the paddle, and another can be" with Sp
   set_time_limit(3m)
   tab = open_tablet(address: "/?valley=2")
   tab.resize(844, 390)
-  middles = [80, 140, 110].map(units => below_gate(place, 5, units))
+  middles = [80, 140, 110].map(units => below_gate(valley_2, 5, units))
   tab.tap(plank_button)
   tap_at(tab, middles[0])
   tab.tap("Let the water go")
@@ -119,7 +115,7 @@ test "a finger that slides a plank isn't the paddle, and another can be" with Sp
   wait(2s)
   expect middles.map(spot => has_plank_at(tab, spot)) == [false, true, false]
   expect not is_paddle_by_idris(tab)
-  put_finger(tab, place.plots[5].gate, finger: 2)
+  put_finger(tab, valley_2.plots[5].gate, finger: 2)
   move_finger(tab, middles[2])
   wait(2s)
   expect middles.map(spot => has_plank_at(tab, spot)) == [false, false, true]
@@ -134,7 +130,7 @@ test "a finger that slides a plank isn't the paddle, and another can be" with Sp
 
 test "B lifts the plank that the mouse holds, and the rest of that drag does nothing" {
   set_time_limit(2m)
-  (middle, further) = (below_gate(place, 4, 170), below_gate(place, 4, 240))
+  (middle, further) = (below_gate(valley_2, 4, 170), below_gate(valley_2, 4, 240))
   tab = open_with_planks([middle])
   press_at(tab, middle)
   tab.press("b")
@@ -144,8 +140,8 @@ test "B lifts the plank that the mouse holds, and the rest of that drag does not
   expect tags_at(tab, [middle, further]) == [none, none] and in_hand(tab) == 3 and is_dawn(tab)
 }
 
-// Three places in Yuki's stretch, far enough apart for their tags to be told from each other.
-const spots = [80, 160, 240].map(units => below_gate(place, 4, units))
+// Three spots in Yuki's stretch, far enough apart for their tags to be told from each other.
+const spots = [80, 160, 240].map(units => below_gate(valley_2, 4, units))
 
 fn stands_at(tab: BrowserTab) -> List<Bool> {
   wait(250ms)
@@ -195,7 +191,7 @@ test "a hold doesn't outlast its day" {
 
 test "the mouse isn't the paddle while it holds a plank, and is again as it lets go" {
   set_time_limit(3m)
-  (middle, gate) = (below_gate(place, 5, 80), place.plots[5].gate)
+  (middle, gate) = (below_gate(valley_2, 5, 80), valley_2.plots[5].gate)
   tab = open_with_planks([middle])
   tab.click("Let the water go")
   point_to(tab, middle)
@@ -228,14 +224,14 @@ test "two fingers slide two planks, and lifting one leaves the other held" {
 
   // The first is stopped by the second, and goes on by itself once that's out of its way.
   move_finger(tab, spots[1])
-  expect stands_at(tab) == [false, true, false] and has_plank_at(tab, below_gate(place, 4, 100))
+  expect stands_at(tab) == [false, true, false] and has_plank_at(tab, below_gate(valley_2, 4, 100))
   move_finger(tab, spots[2], finger: 2)
   expect stands_at(tab) == [false, true, true]
 
   tab.finger_down(plank_button, 20.0, 20.0, finger: 3)
   tab.finger_up(finger: 3)
   put_finger(tab, spots[1], finger: 3)
-  move_finger(tab, below_gate(place, 4, 120))
+  move_finger(tab, below_gate(valley_2, 4, 120))
   move_finger(tab, spots[0], finger: 2)
   expect stands_at(tab) == [true, false, false] and in_hand(tab) == 2 and is_dawn(tab)
 }
@@ -256,13 +252,13 @@ test "a plank that two fingers hold follows the one that moved last, until the t
 test "a plank that's dragged at the herd stops at it, and follows as the drops back away" {
   set_time_limit(4m)
   var sitting = Sitting.at_dawn(2)
-  (tab, start) = (copy sitting.tab, below_gate(place, 0, 380))
+  (tab, start) = (copy sitting.tab, below_gate(valley_2, 0, 380))
   sitting.right_click(start)
   tab.click("Let the water go")
   sitting.play_seconds(10)
   tab.click("Pause")
-  (figures_before, gate) = (totals(tab), place.plots[0].gate)
-  stopped = sitting.drag(sitting.today.planks[0], gate).middle(place.canal)
+  (figures_before, gate) = (totals(tab), valley_2.plots[0].gate)
+  stopped = sitting.drag(sitting.today.planks[0], gate).middle(valley_2.canal)
   expect stopped.distance_to(start) > 60.0 and stopped.distance_to(gate) > 150.0
   expect tags_at(tab, [stopped]) == [figures_before[0]] and totals(tab) == figures_before
 
@@ -270,7 +266,7 @@ test "a plank that's dragged at the herd stops at it, and follows as the drops b
   press_at(tab, stopped)
   point_to(tab, gate)
   wait(15s)
-  expect tag_seen(tab, below_gate(place, 0, 65)) == totals(tab)[0]
+  expect tag_seen(tab, below_gate(valley_2, 0, 65)) == totals(tab)[0]
 }
 
 fn cursor(tab: BrowserTab) -> Text { tab.attribute(valley_canvas, "style") else "" }
@@ -288,9 +284,9 @@ test "the mouse pointer is a hand just where a press would take hold, and closes
     tab.pointer_down()
     expect cursor(tab) == "cursor: grabbing;"
     tab.pointer_up()
-    point_to(tab, below_gate(place, 4, 80 + 20))
+    point_to(tab, below_gate(valley_2, 4, 80 + 20))
     expect cursor(tab) == "cursor: grab;"
-    point_to(tab, below_gate(place, 4, 80 + 30))
+    point_to(tab, below_gate(valley_2, 4, 80 + 30))
     expect cursor(tab) == ""
     tab.click(plank_button)
     point_to(tab, spots[0])

@@ -3,7 +3,7 @@ import test_tabs { BrowserTab, css, wait }
 
 import ./helpers/colors { shows }
 import ./helpers/ear { Ear, splash }
-import ./helpers/measuring { below_gate }
+import ./helpers/measuring { above_otto, below_gate, valley_2 }
 import ./helpers/pointing { move_finger, point_to, press_at, put_finger, right_click_at, tap_at }
 import ./helpers/reading { tag_seen, tags_at }
 import ./helpers/sitting { Sitting }
@@ -13,15 +13,12 @@ import ./helpers/tabs {
 }
 import ./picture/dams { pine }
 import ./rules/planks { Plank }
-import ./rules/valley { Valley }
 import ./rules/vector { xy }
 import ./speaker { Speaker }
 
 with test_tabs
 
-const place = Valley(2)
-const pond = place.canal.stations[0].center
-const above_otto = below_gate(place, 0, 235)
+const pond = valley_2.canal.stations[0].center
 
 fn is_plank_next(tab: BrowserTab) -> Bool { tab.attribute(plank_button, "aria-pressed") == "true" }
 
@@ -45,13 +42,13 @@ test "a plank that's laid at dawn keeps the herd from Otto until it's lifted" {
 test "a plank that's laid in a crowd in a pause, and lifted, leaves the day as it was" {
   set_time_limit(5m)
   var sitting = Sitting(2)
-  (tab, spot) = (copy sitting.tab, below_gate(place, 1, 100))
+  (tab, spot) = (copy sitting.tab, below_gate(valley_2, 1, 100))
   sitting.play_seconds(30)
   tab.click("Pause")
   expect totals(tab) == [521, 159, 20, 700]
   sitting.right_click(spot)
   wait(1s)
-  below = sitting.today.water.in_canal.count(drop => drop.station >= place.plots[1].station + 20)
+  below = sitting.today.water.in_canal.count(drop => drop.station >= valley_2.plots[1].station + 20)
   expect tab.is_visible("Go on") and below > 20 and tag_seen(tab, spot) == 521 - below
   sitting.right_click(spot)
   tab.click("Go on")
@@ -65,8 +62,8 @@ test "the page says why a plank isn't laid, and only a new day takes the planks 
   tab = open_valley(address: "/?valley=2")
   right_click_at(tab, pond)
   expect tab.has_text(css(".toasts"), "Too far.")
-  middles = [below_gate(place, 2, 65), below_gate(place, 4, 100), below_gate(place, 5, 100)]
-  for at in [place.plots[2].gate, middles[2], middles[1]] { right_click_at(tab, at) }
+  middles = [(2, 65), (4, 100), (5, 100)].map(((farm, units)) => below_gate(valley_2, farm, units))
+  for at in [valley_2.plots[2].gate, middles[2], middles[1]] { right_click_at(tab, at) }
   expect not tab.has_text(css(".toasts"), "All three planks are standing.")
   right_click_at(tab, above_otto)
   expect tab.has_text(css(".toasts"), "All three planks are standing.")
@@ -83,11 +80,11 @@ test "the page says why a plank isn't laid, and only a new day takes the planks 
 test "a plank in a bend is drawn from bank to bank, across the pool" {
   set_time_limit(2m)
   tab = open_valley(address: "/?valley=2")
-  pool = place.canal.pools[0]
-  (left, right) = Plank { station: pool.station }.ends(place.canal)
+  pool = valley_2.canal.pools[0]
+  (left, right) = Plank { station: pool.station }.ends(valley_2.canal)
   right_click_at(tab, left.toward(right, 0.3))
   wait(250ms)
-  side = place.canal.stations[pool.station].downstream * 3.0
+  side = valley_2.canal.stations[pool.station].downstream * 3.0
 
   // The tag is at three quarters.
   for part in [0.0, 0.2, 0.4, 0.55, 1.0] {
@@ -157,7 +154,7 @@ test "on a phone, Plank claims just the next tap, unless it's pressed again" wit
   tap_at(tab, pond)
   expect tab.is_visible("Pause") and not Speaker.heard.has(splash)
 
-  below_yuki = below_gate(place, 4, 150)
+  below_yuki = below_gate(valley_2, 4, 150)
   for left in [1, 2] {
     tab.tap(plank_button)
     tap_at(tab, below_yuki)
@@ -176,7 +173,7 @@ test "on a phone, Plank claims just the next tap, unless it's pressed again" wit
 
 test "a finger that lays a plank never has the paddle, however long it stays" {
   set_time_limit(2m)
-  (tab, at) = (open_tablet(address: "/?valley=2"), below_gate(place, 5, 80))
+  (tab, at) = (open_tablet(address: "/?valley=2"), below_gate(valley_2, 5, 80))
   tab.tap("Let the water go")
   tab.tap(plank_button)
   put_finger(tab, at)
@@ -195,7 +192,7 @@ test "a finger that lays a plank never has the paddle, however long it stays" {
 
 test "one finger can press Plank and lay it while another keeps the paddle" {
   set_time_limit(2m)
-  (tab, by_idris) = (open_tablet(address: "/?valley=2"), below_gate(place, 5, 80))
+  (tab, by_idris) = (open_tablet(address: "/?valley=2"), below_gate(valley_2, 5, 80))
   put_finger(tab, by_idris)
   tab.finger_down(plank_button, 20.0, 20.0, finger: 2)
   tab.finger_up(finger: 2)

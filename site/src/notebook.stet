@@ -32,12 +32,12 @@ live book = storage.slot("notebook", Book {})
 var revealed = Set<Seed>()
 
 fn note_for(farm: Farm) -> Note {
-  place = game.today.valley
-  if @revealed.has(place.seed) {
-    return Note { guess: right_guess(place.habits[farm]), is_checked: true }
+  valley = game.today.valley
+  if @revealed.has(valley.seed) {
+    return Note { guess: right_guess(valley.habits[farm]), is_checked: true }
   }
 
-  @book.value.notes.get((place.seed, farm)) else Note {}
+  @book.value.notes.get((valley.seed, farm)) else Note {}
 }
 
 fn write_down(farm: Farm, note: Note) {
@@ -88,11 +88,11 @@ view Entry(farm: Farm) {
     <span class="gate" class.open={game.today.gates[farm]}>
       if game.today.gates[farm] { "open" } else { "shut" }
     </span>
-    <Habit farm={farm}/>
+    <HabitGuess farm={farm}/>
   </li>
 }
 
-view Habit(farm: Farm) {
+view HabitGuess(farm: Farm) {
   live name = neighbor_at(farm).title
   live guess = note_for(farm).guess
   live mark = note_for(farm).mark(game.today.valley.habits[farm])

@@ -69,7 +69,7 @@ fn press(event: PointerEvent) {
   }
 
   if event.button != 0 or closing.was_just_before(event.time_stamp) { return }
-  if game.is_plank_next { return game.lay_or_lift(hand.place_of(event)) }
+  if game.is_plank_next { return game.lay_or_lift(hand.point_of(event)) }
   if game.take_hold(event) { return }
   hand.grab(event, event.touch and game.phase == :playing)
   if not event.touch { game.slap() }
@@ -93,7 +93,7 @@ fn leave(event: PointerEvent) {
 // A pointerdown would miss this while the left button is held, and a contextmenu would also come
 // from a finger that holds the paddle still.
 fn press_right(event: PointerEvent) {
-  if event.button == 2 { game.lay_or_lift(hand.place_of(event)) }
+  if event.button == 2 { game.lay_or_lift(hand.point_of(event)) }
 }
 
 fn animate(canvas: HTMLCanvasElement) {

@@ -1,12 +1,12 @@
 import test_tabs { BoundingBox, BrowserTab, css, wait }
 
 import ./helpers/ear { Ear, splash }
-import ./helpers/measuring { below_gate }
+import ./helpers/measuring { below_gate, valley_2 }
 import ./helpers/pointing { Holder, right_click_at }
 import ./helpers/reading { has_plank_at }
 import ./helpers/tabs { in_hand, open_tablet, open_valley, plank_button, valley_canvas }
 import ./picture/weather { caption_center, sun_position }
-import ./rules/valley { Valley, width }
+import ./rules/valley { width }
 import ./rules/vector { xy }
 import ./speaker { Speaker }
 
@@ -80,8 +80,8 @@ test "for half a second after any dialog, no left press or finger on the picture
     with Speaker = Ear {} {
   set_time_limit(3m)
   (tab, (opener, closer)) = (open_tablet(address: "/?valley=2"), each(dialogs))
-  (sky, tag) = (xy(640.0, 100.0), below_gate(Valley(2), 4, 80))
-  further = below_gate(Valley(2), 4, 240)
+  (sky, tag) = (xy(640.0, 100.0), below_gate(valley_2, 4, 80))
+  further = below_gate(valley_2, 4, 240)
   holders = [false, true].map(is_finger => Holder { tab, is_finger })
   for button in ["Let the water go", opener] { tab.click(button) }
   match closer {

@@ -2,7 +2,7 @@ import test_tabs { css, wait }
 
 import ./helpers/colors { shows }
 import ./helpers/tabs { click_and_agree, open_valley, totals }
-import ./picture/farms { plank_brown }
+import ./picture/farms { gate_brown }
 import ./rules/valley { Valley }
 import ./rules/vector { xy }
 
@@ -18,7 +18,7 @@ test "another valley starts a fresh day, with its own picture and notebook, and 
   click_and_agree(tab, "Go")
   wait(1s)
   expect tab.address() == "/?valley=4" and totals(tab) == [700, 0, 0, 700]
-  expect shows(tab, Valley(4).plots[0].gate - xy(0.0, 10.0), plank_brown)
+  expect shows(tab, Valley(4).plots[0].gate - xy(0.0, 10.0), gate_brown)
   expect tab.count(css(".known")) == 0
   tab.back()
   expect tab.value("Valley") == "1" and tab.count(css(".known")) == 1

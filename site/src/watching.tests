@@ -35,8 +35,8 @@ fn Look.has_pupils(self) -> Bool {
 fn Look.has_dots(self) -> Bool {
   last = ((@eyes.distance_to(@target) - 59.0) / 15.0).to_int_clamped(0, 100)
   for offset in 0..15 {
-    places = List.filled_by(7, sixth => @along(F64(28 + offset + last * sixth / 6 * 15)))
-    seen = places.map(place => is_like(color_at(@tab, place), ink))
+    dots = List.filled_by(7, sixth => @along(F64(28 + offset + last * sixth / 6 * 15)))
+    seen = dots.map(dot => is_like(color_at(@tab, dot), ink))
     if seen.count(it => it) >= 5 and (seen[5] or seen[6]) { return true }
   }
 

@@ -6,9 +6,13 @@ import ../rules/valley { Valley }
 import ../rules/vector { Vector }
 import ../rules/water { Drop }
 
+// Most page tests play in this valley. The point is midway between Rosa's gate and Otto's.
+pub const valley_2 = Valley(2)
+pub const above_otto = below_gate(valley_2, 0, 235)
+
 // The middle of a plank that's so many units below a farm's gate, to within a station.
-pub fn below_gate(place: Valley, farm: Int, units: Int) -> Vector {
-  Plank { station: place.plots[farm].station + units / 5 }.middle(place.canal)
+pub fn below_gate(valley: Valley, farm: Int, units: Int) -> Vector {
+  Plank { station: valley.plots[farm].station + units / 5 }.middle(valley.canal)
 }
 
 // How far down the canal's middle line a point is, in units, at the line's nearest part to it.
@@ -22,8 +26,8 @@ pub fn units_down(dug: Canal, point: Vector) -> F64 {
   5.0 * F64(nearest) + (if below > above { below } else { -above })
 }
 
-// Every place that the rules allow, by distances that are measured on the ground.
-pub fn places_by_the_rules(day: Day, room_for_gates: F64) -> List<Plank> {
+// Every spot that the rules allow, by distances that are measured on the ground.
+pub fn spots_by_the_rules(day: Day, room_for_gates: F64) -> List<Plank> {
   dug = day.valley.canal
   gates = day.valley.plots.map(plot => units_down(dug, plot.gate))
   List.filled_by(dug.stations.size, station => Plank { station }).filter(plank => {

@@ -109,9 +109,9 @@ pub fn is_drop_blue(tab: BrowserTab, point: Vector) -> Bool {
   colors_around(tab, point).any(color => color.r < 150 and color.b > color.r + 60)
 }
 
-// How many of these places have a drop standing on them. In a crowd, one may stand in for another.
-pub fn drops_seen_at(tab: BrowserTab, places: [Vector]) -> Int {
-  places.count(place => [xy(0.0, 0.0), xy(0.0, -7.0)].any(part => is_drop_blue(tab, place + part)))
+// How many of these points have a drop standing on them. In a crowd, one may stand in for another.
+pub fn drops_seen_at(tab: BrowserTab, points: [Vector]) -> Int {
+  points.count(point => [xy(0.0, 0.0), xy(0.0, -7.0)].any(part => is_drop_blue(tab, point + part)))
 }
 
 // How anyone would write the digits and letters. They owe nothing to the picture's own, which they

@@ -54,7 +54,7 @@ pub fn Sitting.play_seconds(edit self, seconds: Int) {
 }
 
 // Where each drop in the canal is in this frame, which falls between two ticks.
-pub fn Sitting.places_of_drops(self) -> List<Vector> {
+pub fn Sitting.positions_of_drops(self) -> List<Vector> {
   @today.water.in_canal.map(drop => drop.position + drop.velocity * @seconds_owed)
 }
 

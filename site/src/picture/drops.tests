@@ -39,7 +39,7 @@ test "each of the 191 drops left in the canal is seen, in the valley and in the 
   sitting.play_seconds(100)
   (tab, water) = (sitting.tab, sitting.today.water)
   expect water.in_canal.size == 191 and water.lost_to_sun == 40
-  expect drops_seen_at(tab, sitting.places_of_drops()) == 191
+  expect drops_seen_at(tab, sitting.positions_of_drops()) == 191
 
   // The herd left the pond long ago.
   expect drops_seen_at(tab, Day(Valley(2)).water.in_canal[..50].map(drop => drop.position)) == 0

@@ -25,16 +25,16 @@ pub type Easel {
   stamps: Stamps,
 }
 
-pub fn Easel.new(canvas: HTMLCanvasElement, place: Valley, scale: F64) -> Easel {
+pub fn Easel.new(canvas: HTMLCanvasElement, valley: Valley, scale: F64) -> Easel {
   backdrop = crayon.new_sheet(width, height, scale)
-  scenery.draw_scenery(backdrop, place)
+  scenery.draw_scenery(backdrop, valley)
   for farm in 0..farm_count {
-    Patch.on_farm(place, farm).draw_soil(backdrop)
-    farms.draw_ditch(backdrop, place, farm)
+    Patch.on_farm(valley, farm).draw_soil(backdrop)
+    farms.draw_ditch(backdrop, valley, farm)
   }
 
   Easel {
-    seed: place.seed,
+    seed: valley.seed,
     scale,
     crayon: crayon.on_canvas(canvas, width, height, scale),
     backdrop: backdrop.pen.canvas,

@@ -11,7 +11,7 @@ import ./gaze
 import ./leaps { News, news_seconds, still_leaping }
 import ./lettering { write }
 
-pub const plank_brown = "#8a4416"
+pub const gate_brown = "#8a4416"
 pub const ditch_blue = "#7fd4ff"
 
 const slide_seconds = 0.15
@@ -19,21 +19,23 @@ const slide_seconds = 0.15
 // One farm at one moment.
 pub data Farmyard { today: read Day, news: [News], farm: Farm, seconds: F64 }
 
-pub fn draw_ditch(crayon: Crayon, place: Valley, farm: Farm) {
+pub fn draw_ditch(crayon: Crayon, valley: Valley, farm: Farm) {
   corners = [xy(-19.0, -29.0), xy(-17.0, -54.0), xy(17.0, -54.0), xy(19.0, -29.0)]
-  crayon.fill(corners.map(corner => place.on_farm(farm, corner + xy(gate_offset, 0.0))), ditch_blue)
+  ditch = corners.map(corner => valley.on_farm(farm, corner + xy(gate_offset, 0.0)))
+  crayon.fill(ditch, ditch_blue)
 }
 
 // The crop lies under the herd, and the gate and the farmer stand over it.
 pub fn Farmyard.draw_crop(self, crayon: Crayon) {
-  place = @today.valley
+  valley = @today.valley
   owner = neighbor_at(@farm)
   drops = @today.water.in_fields[@farm]
-  Patch.on_farm(place, @farm).draw_strokes(crayon, drops - still_leaping(@news, @farm), owner.color)
-  pole = place.on_farm(@farm, beans_foot)
+  landed = drops - still_leaping(@news, @farm)
+  Patch.on_farm(valley, @farm).draw_strokes(crayon, landed, owner.color)
+  pole = valley.on_farm(@farm, beans_foot)
   crayon.at(pole, () => draw_beans(crayon, drops, owner.color, @seconds + F64(@farm)))
   label = if drops == 0 { "{owner.title}" } else { "{owner.title} {drops}" }
-  write(crayon, label, place.on_farm(@farm, xy(0.0, -176.0)), 15.0)
+  write(crayon, label, valley.on_farm(@farm, xy(0.0, -176.0)), 15.0)
 }
 
 pub fn Farmyard.draw_sight_line(self, crayon: Crayon) {
@@ -64,7 +66,7 @@ fn Farmyard.cry_out(self, crayon: Crayon) {
   if @today.gates[@farm] {
     write(crayon, "open!", Vector {}, 13.0, color: leaf_green)
   } else {
-    write(crayon, "shut!", Vector {}, 13.0, color: plank_brown)
+    write(crayon, "shut!", Vector {}, 13.0, color: gate_brown)
   }
 }
 
@@ -74,7 +76,7 @@ fn Farmyard.since_gate_moved(self) -> F64 {
 
 fn Farmyard.alarm(self) -> F64 { min(news_seconds - @since_gate_moved(), 1.0) }
 
-// How far the plank has slid aside, from 0 to 1.
+// How far the gate's board has slid aside, from 0 to 1.
 fn Farmyard.openness(self) -> F64 {
   slid = min(@since_gate_moved() / slide_seconds, 1.0)
   if @today.gates[@farm] { slid } else { 1.0 - slid }
@@ -105,10 +107,10 @@ fn Farmyard.draw_gate(self, crayon: Crayon, hand: Vector) {
   }
 
   slide = -39.0 * @openness()
-  plank = [@by_gate(slide - 15.0, 0.0), @by_gate(slide + 15.0, 0.0)]
-  crayon.line([hand, plank[0]], ink, 1.6)
-  crayon.line(plank, ink, 15.0)
-  crayon.line(plank, plank_brown, 11.5)
+  board = [@by_gate(slide - 15.0, 0.0), @by_gate(slide + 15.0, 0.0)]
+  crayon.line([hand, board[0]], ink, 1.6)
+  crayon.line(board, ink, 15.0)
+  crayon.line(board, gate_brown, 11.5)
   for x in [-21.0, 21.0] {
     crayon.line([@by_gate(x, 9.0), @by_gate(x, -9.0)], ink, 8.5)
     crayon.line([@by_gate(x, 9.0), @by_gate(x, -9.0)], wood, 5.5)

@@ -9,7 +9,7 @@ with test_tabs
 
 fn shut_gates_seen(tab: BrowserTab) -> List<Int> {
   plots = Valley(1).plots
-  [0, 1, 2, 3, 4, 5, 6].filter(farm => shows(tab, plots[farm].gate - xy(0.0, 10.0), plank_brown))
+  [0, 1, 2, 3, 4, 5, 6].filter(farm => shows(tab, plots[farm].gate - xy(0.0, 10.0), gate_brown))
 }
 
 test "a puddle at Rosa's feet shuts her gate, and Otto copies her" {
@@ -47,7 +47,7 @@ test "Rosa's twenty drops grow two leaves" {
 // A cry is green as a gate opens, and brown as it shuts.
 fn cry_seen(sitting: Sitting, farm: Farm) -> Text {
   above = gaze.eyes_of(sitting.today, farm) - xy(0.0, 48.0)
-  color = if sitting.today.gates[farm] { leaf_green } else { plank_brown }
+  color = if sitting.today.gates[farm] { leaf_green } else { gate_brown }
   read_words(sitting.tab, 5, above, 13.0, color)
 }
 

@@ -28,8 +28,8 @@ pub const beans_foot = xy(106.0, -48.0)
 // Where a field's cells are. Each column stands on its own point, so a field can follow a hill.
 pub data Patch { feet: List<Vector> }
 
-pub fn Patch.on_farm(place: Valley, farm: Farm) -> Patch {
-  Patch { feet: Patch.level(field_foot).feet.map(foot => place.on_farm(farm, foot)) }
+pub fn Patch.on_farm(valley: Valley, farm: Farm) -> Patch {
+  Patch { feet: Patch.level(field_foot).feet.map(foot => valley.on_farm(farm, foot)) }
 }
 
 pub fn Patch.level(middle: Vector) -> Patch {

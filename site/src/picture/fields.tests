@@ -9,11 +9,11 @@ test "a stalk of 28 leaves can be read, like the rest, in both pictures" with te
   set_time_limit(5m)
   var sitting = Sitting(2)
   sitting.play_seconds(100)
-  (tab, place) = (sitting.tab, sitting.today.valley)
+  (tab, valley) = (sitting.tab, sitting.today.valley)
   expect sitting.today.water.in_fields == [80, 80, 0, 283, 26, 0, 0]
   tab.click("Pause")
   wait(2s)
-  expect List.filled_by(7, farm => stalk_seen(tab, place.on_farm(farm, beans_foot), 1.0))
+  expect List.filled_by(7, farm => stalk_seen(tab, valley.on_farm(farm, beans_foot), 1.0))
     == [8, 8, 0, 28, 2, 0, 0]
   click_and_agree(tab, "Harvest now")
   expect List.filled_by(7, farm => stalk_seen(tab, xy(139.0 + 181.0 * F64(farm), 560.0), 2.25))
@@ -63,8 +63,8 @@ test "however many drops a field has, no two leaves touch, and up to 14 they're 
 }
 
 // The water is drawn 5 wider than the banks that the drops keep to.
-fn is_over_water(place: Valley, point: Vector) -> Bool {
-  station = place.canal.stations[place.canal.nearest_station(point)]
+fn is_over_water(valley: Valley, point: Vector) -> Bool {
+  station = valley.canal.stations[valley.canal.nearest_station(point)]
   bank = if station.across(point) < 0.0 { station.left } else { station.right }
   point.distance_to(station.center) < bank + 6.0
 }
@@ -80,12 +80,12 @@ test "nor in the valleys where the canal comes closest to Priya's stalk and to B
 }
 
 fn expect_leaves_on_land(seed: Seed, some_count: Leaves) {
-  place = Valley(seed)
+  valley = Valley(seed)
   for farm in 0..7 {
     for (count, seconds) in [(some_count, 0.0), (70, gusts[0]), (70, gusts[1])] {
       for corner in leaves_on(joints_of(count, seconds)).flat_map(leaf => leaf) {
-        point = place.on_farm(farm, beans_foot) + corner
-        expect not is_over_water(place, point) and 0.0 < point.x < 1280.0
+        point = valley.on_farm(farm, beans_foot) + corner
+        expect not is_over_water(valley, point) and 0.0 < point.x < 1280.0
       }
     }
   }

@@ -41,11 +41,11 @@ pub fn target_of(today: Day, farm: Farm) -> Vector? {
     :patient => true
   }
 
-  place = today.valley
-  match place.habits[farm].focus() {
+  valley = today.valley
+  match valley.habits[farm].focus() {
     :beans_of(other) => top_of_beans(today, other, today.scene.leaves(other))
     :own_feet => feet_of(today, farm)
-    :upstream_gate => place.plots.get(farm - 1)?.gate
+    :upstream_gate => valley.plots.get(farm - 1)?.gate
     :paddle => today.paddle.position
     :sun => sun_position(today.tick)
     :water => today.nearest_drop(farm)?.position

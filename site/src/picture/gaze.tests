@@ -6,14 +6,14 @@ import ../rules/valley { Valley }
 test "each farmer's sight line ends on what their habit goes by" {
   var today = Day(Valley(1))
   while today.water.in_fields[1] < 30 { _ = today.advance(xy(600.0, 400.0)) }
-  place = today.valley
+  valley = today.valley
   expect target_of(today, 0) == eyes_of(today, 0) + xy(0.0, 74.0)
-  expect target_of(today, 1) == place.plots[0].gate
-  expect target_of(today, 2) == place.on_farm(1, beans_foot) - xy(0.0, 8.0 + 3.0 * 13.0)
-  expect target_of(today, 3) == place.on_farm(2, beans_foot) - xy(0.0, 8.0)
+  expect target_of(today, 1) == valley.plots[0].gate
+  expect target_of(today, 2) == valley.on_farm(1, beans_foot) - xy(0.0, 8.0 + 3.0 * 13.0)
+  expect target_of(today, 3) == valley.on_farm(2, beans_foot) - xy(0.0, 8.0)
   expect target_of(today, 4) == xy(600.0, 400.0)
-  expect target_of(today, 5) == place.plots[4].gate
-  foremost = place.canal.nearest_station(target_of(today, 6) else panic("there's water"))
+  expect target_of(today, 5) == valley.plots[4].gate
+  foremost = valley.canal.nearest_station(target_of(today, 6) else panic("there's water"))
   expect today.water.in_canal.all(drop => drop.station <= foremost)
   expect target_of(Day(Valley(4)), 0) == xy(130.0, 60.0)
 }

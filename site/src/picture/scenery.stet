@@ -10,14 +10,14 @@ const horizon_y = 112.0
 pub const shallow_blue = "#d7eefb"
 const petal_colors: List<Text> = ["#e8554e", "#f2b01e", "#ffffff", "#c86fc9"]
 
-pub fn draw_scenery(crayon: Crayon, place: Valley) {
+pub fn draw_scenery(crayon: Crayon, valley: Valley) {
   crayon.pen.fill_style = paper
   crayon.pen.fill_rect(0, 0, width, height)
   shade_in(crayon, 150.0, "rgb(110 190 245 / 0.3)")
-  draw_meadow(crayon, place.land, place.seed)
-  draw_canal(crayon, place.canal)
-  for pool in place.canal.pools { draw_shade_trees(crayon, place, pool) }
-  crayon.at(place.land.lay(xy(1215.0, 838.0)), () => draw_cottage(crayon), scale: 0.9)
+  draw_meadow(crayon, valley.land, valley.seed)
+  draw_canal(crayon, valley.canal)
+  for pool in valley.canal.pools { draw_shade_trees(crayon, valley, pool) }
+  crayon.at(valley.land.lay(xy(1215.0, 838.0)), () => draw_cottage(crayon), scale: 0.9)
 }
 
 // Covers the sheet down to `bottom` with overlapping patches of zigzag.
@@ -107,17 +107,17 @@ fn draw_shade(crayon: Crayon, dug: Canal, pool: Pool) {
   crayon.line(hatching, "rgb(40 140 140 / 0.34)", 5.0)
 }
 
-fn stands_on_a_farm(place: Valley, point: Vector) -> Bool {
-  place.plots.any(plot => place.land.lay(plot.site - xy(0.0, 150.0)).distance_to(point) < 75.0)
+fn stands_on_a_farm(valley: Valley, point: Vector) -> Bool {
+  valley.plots.any(plot => valley.land.lay(plot.site - xy(0.0, 150.0)).distance_to(point) < 75.0)
 }
 
-fn draw_shade_trees(crayon: Crayon, place: Valley, pool: Pool) {
-  dug = place.canal
+fn draw_shade_trees(crayon: Crayon, valley: Valley, pool: Pool) {
+  dug = valley.canal
   side = pool.outward.dot(dug.stations[pool.station].rightward()).sign()
   for offset in [-19, -13, 13, 19] {
     station = dug.stations[pool.station + offset]
     crown = station.beside(side * (max(station.left, station.right) + 44.0)) - xy(0.0, 12.0)
-    if stands_on_a_farm(place, crown) { continue }
+    if stands_on_a_farm(valley, crown) { continue }
     crayon.at(crown, () => draw_tree(crayon, offset), scale: 0.9 + 0.12 * wobble(offset))
   }
 }

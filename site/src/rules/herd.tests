@@ -2,14 +2,14 @@ import ./valley { Valley }
 
 // Lets one drop wander by itself for two seconds.
 fn after_a_while(
-  place: Valley,
+  valley: Valley,
   from: Vector,
   open_plots: [Plot] = [],
   held: Paddle = Paddle {},
 ) -> Drop {
-  var drop = Drop { id: 0, position: from, station: place.canal.nearest_station(from) }
+  var drop = Drop { id: 0, position: from, station: valley.canal.nearest_station(from) }
   for tick in 0..60 {
-    drop = Surroundings { canal: place.canal, open_plots, planks: [], paddle: held, tick }.step(
+    drop = Surroundings { canal: valley.canal, open_plots, planks: [], paddle: held, tick }.step(
       drop,
       Vector {},
     )
@@ -19,29 +19,29 @@ fn after_a_while(
 }
 
 test "a drop goes on past a shut gate, and turns back for an open one" {
-  place = Valley(1)
-  plot = place.plots[0]
-  just_past = place.canal.stations[plot.station + 6].center
-  expect after_a_while(place, just_past).station > plot.station + 15
-  expect after_a_while(place, just_past, open_plots: [plot]).position.distance_to(plot.gate) < 5.0
+  valley = Valley(1)
+  plot = valley.plots[0]
+  just_past = valley.canal.stations[plot.station + 6].center
+  expect after_a_while(valley, just_past).station > plot.station + 15
+  expect after_a_while(valley, just_past, open_plots: [plot]).position.distance_to(plot.gate) < 5.0
 }
 
 test "a paddle held at an open gate keeps a drop out of it" {
-  place = Valley(1)
-  plot = place.plots[0]
-  from = place.canal.stations[plot.station - 10].center
-  drop = after_a_while(place, from, open_plots: [plot], held: Paddle { position: plot.gate })
+  valley = Valley(1)
+  plot = valley.plots[0]
+  from = valley.canal.stations[plot.station - 10].center
+  drop = after_a_while(valley, from, open_plots: [plot], held: Paddle { position: plot.gate })
   expect drop.position.distance_to(plot.gate) > 30.0
 }
 
 test "a drop stays in a pool until it's shooed out" {
-  place = Valley(1)
-  pool = place.canal.pools[0]
-  resting = after_a_while(place, pool.center)
-  expect place.canal.is_in_pool(resting.station, resting.position)
+  valley = Valley(1)
+  pool = valley.canal.pools[0]
+  resting = after_a_while(valley, pool.center)
+  expect valley.canal.is_in_pool(resting.station, resting.position)
   shooed =
-    after_a_while(place, pool.center, held: Paddle { position: pool.center + pool.outward * 5.0 })
-  expect not place.canal.is_in_pool(shooed.station, shooed.position)
+    after_a_while(valley, pool.center, held: Paddle { position: pool.center + pool.outward * 5.0 })
+  expect not valley.canal.is_in_pool(shooed.station, shooed.position)
 }
 
 test "the paddle needs time to rise between slaps" {

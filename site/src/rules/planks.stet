@@ -48,28 +48,28 @@ pub fn Plank.distance_to(self, dug: Canal, point: Vector) -> F64 {
 
 // The rule in the picture's units, five to a station. It's kept apart from `is_allowed`, which it
 // checks. A gate may be half a station from its own, so it's given that much more room.
-pub spec fn are_well_placed(planks: [Plank], place: Valley) -> Bool {
+pub spec fn are_well_placed(planks: [Plank], valley: Valley) -> Bool {
   planks.size <= 3 and every i, plank in planks {
-    place.plots[0].station < plank.station < place.plots[6].station
-      and (every plot in place.plots {
+    valley.plots[0].station < plank.station < valley.plots[6].station
+      and (every plot in valley.plots {
         (10 * (plank.station - plot.station) - 5).abs() >= 2 * 60 + 5
       })
       and every j, other in planks { i == j or (5 * (plank.station - other.station)).abs() >= 60 }
   }
 }
 
-fn is_allowed(plank: Plank, planks: [Plank], place: Valley) -> Bool {
-  place.plots.all(plot => not (-least_gap < plank.station - plot.station <= least_gap))
+fn is_allowed(plank: Plank, planks: [Plank], valley: Valley) -> Bool {
+  valley.plots.all(plot => not (-least_gap < plank.station - plot.station <= least_gap))
     and planks.all(other => (plank.station - other.station).abs() >= least_gap)
 }
 
-fn allowed_places(planks: [Plank], place: Valley) -> List<Plank> {
-  var places = List<Plank>()
-  for station in place.plots[0].station + 1..place.plots[last_farm].station {
-    if is_allowed(Plank { station }, planks, place) { places.push(Plank { station }) }
+fn allowed_spots(planks: [Plank], valley: Valley) -> List<Plank> {
+  var spots = List<Plank>()
+  for station in valley.plots[0].station + 1..valley.plots[last_farm].station {
+    if is_allowed(Plank { station }, planks, valley) { spots.push(Plank { station }) }
   }
 
-  places
+  spots
 }
 
 fn nearest_within(range: F64, planks: [Plank], dug: Canal, point: Vector) -> Plank? {
@@ -79,9 +79,9 @@ fn nearest_within(range: F64, planks: [Plank], dug: Canal, point: Vector) -> Pla
 
 pub type Outcome = laid | lifted | too_far | none_in_hand
 
-pub fn lay_or_lift(edit planks: List<Plank>, place: Valley, at: Vector) -> Outcome {
-  proved require are_well_placed(planks, place)
-  claim are_well_placed(planks, place)
+pub fn lay_or_lift(edit planks: List<Plank>, valley: Valley, at: Vector) -> Outcome {
+  proved require are_well_placed(planks, valley)
+  claim are_well_placed(planks, valley)
 
   // A press lays one plank, lifts one, or is refused, and the others stay where they are.
   claim match result {
@@ -92,14 +92,14 @@ pub fn lay_or_lift(edit planks: List<Plank>, place: Valley, at: Vector) -> Outco
     :none_in_hand => planks == old planks and planks.size == 3
   }
 
-  if nearest_within(lift_range, planks, place.canal, at) is some(plank) {
+  if nearest_within(lift_range, planks, valley.canal, at) is some(plank) {
     _ = planks.remove(planks.find(plank) else panic("it's standing"))
     return :lifted
   }
 
   if planks.size == plank_count { return :none_in_hand }
-  places = allowed_places(planks, place)
-  planks.push(nearest_within(lay_range, places, place.canal, at) else return :too_far)
+  spots = allowed_spots(planks, valley)
+  planks.push(nearest_within(lay_range, spots, valley.canal, at) else return :too_far)
   :laid
 }
 
@@ -114,11 +114,11 @@ pub fn with_tag_at(planks: [Plank], dug: Canal, point: Vector) -> Plank? {
   planks.first_where(plank => plank.middle(dug).distance_to(point) <= hold_range)
 }
 
-// The allowed places that have no gate or other plank between them and this one.
-fn Plank.stretch(self, planks: [Plank], place: Valley) -> List<Plank> {
+// The allowed spots that have no gate or other plank between them and this one.
+fn Plank.stretch(self, planks: [Plank], valley: Valley) -> List<Plank> {
   others = planks.filter(other => other != self)
-  allowed_places(others, place).filter(spot => {
-    place.plots.all(plot => spot.is_below(plot.station) == @is_below(plot.station))
+  allowed_spots(others, valley).filter(spot => {
+    valley.plots.all(plot => spot.is_below(plot.station) == @is_below(plot.station))
       and others.all(other => spot.is_below(other.station) == @is_below(other.station))
   })
 }
@@ -153,13 +153,13 @@ fn Plank.short_of_drops(self, goal: Plank, drops: [Drop]) -> Plank {
 pub spec fn has_passed_nothing(
   before: [Plank],
   after: [Plank],
-  place: Valley,
+  valley: Valley,
   drops: [Drop],
 ) -> Bool {
   after.size == before.size and every i, now in after {
     was = before[i]
     (every drop in drops { (drop.station < now.station) == (drop.station < was.station) })
-      and (every plot in place.plots {
+      and (every plot in valley.plots {
         (plot.station < now.station) == (plot.station < was.station)
       })
       and every j, other in after {
@@ -168,21 +168,21 @@ pub spec fn has_passed_nothing(
   }
 }
 
-// Slides a plank as far as it can go toward the place in its stretch that's nearest to a point.
-pub fn slide(edit planks: List<Plank>, index: Size, place: Valley, drops: [Drop], toward: Vector) {
+// Slides a plank as far as it can go toward the spot in its stretch that's nearest to a point.
+pub fn slide(edit planks: List<Plank>, index: Size, valley: Valley, drops: [Drop], toward: Vector) {
   require index < planks.size
-  proved require are_well_placed(planks, place)
-  claim are_well_placed(planks, place)
-  claim has_passed_nothing(old planks, planks, place, drops)
+  proved require are_well_placed(planks, valley)
+  claim are_well_placed(planks, valley)
+  claim has_passed_nothing(old planks, planks, valley, drops)
   claim every i, plank in planks { i == index or plank == (old planks)[i] }
 
   plank = copy planks[index]
-  goal = plank.stretch(planks, place).min_by(spot => spot.distance_to(place.canal, toward))
+  goal = plank.stretch(planks, valley).min_by(spot => spot.distance_to(valley.canal, toward))
     else panic("it stands in its stretch")
   slid = plank.short_of_drops(goal, drops)
 
-  // It ends up between two allowed places that have no gate or plank between them.
-  prove every plot in place.plots {
+  // It ends up between two allowed spots that have no gate or plank between them.
+  prove every plot in valley.plots {
     if plot.station < plank.station {
       slid.station - plot.station > 12
     } else {

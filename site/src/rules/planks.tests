@@ -1,23 +1,23 @@
-import ../helpers/measuring { below_gate, places_by_the_rules, units_down }
+import ../helpers/measuring { below_gate, spots_by_the_rules, units_down }
 import ./day { Day }
 import ./valley { Seed }
 import ./vector { xy }
 
 test "a press in the pond is refused, one on a gate lays a plank near it, and a fourth is refused" {
   var day = Day(Valley(2))
-  place = copy day.valley
-  expect day.lay_or_lift(place.canal.stations[0].center) == :too_far and day.planks.is_empty()
-  expect day.lay_or_lift(place.plots[2].gate) == :laid
-  from_gate = units_down(place.canal, day.planks[0].middle(place.canal))
-    - units_down(place.canal, place.plots[2].gate)
+  valley = copy day.valley
+  expect day.lay_or_lift(valley.canal.stations[0].center) == :too_far and day.planks.is_empty()
+  expect day.lay_or_lift(valley.plots[2].gate) == :laid
+  from_gate = units_down(valley.canal, day.planks[0].middle(valley.canal))
+    - units_down(valley.canal, valley.plots[2].gate)
   expect 60.0 <= from_gate.abs() < 65.0
   for farm in [4, 5] {
-    expect day.lay_or_lift(below_gate(place, farm, 100)) == :laid
+    expect day.lay_or_lift(below_gate(valley, farm, 100)) == :laid
   }
 
-  expect day.lay_or_lift(below_gate(place, 0, 200)) == :none_in_hand and day.planks.size == 3
-  expect day.lay_or_lift(below_gate(place, 4, 100)) == :lifted
-  expect day.lay_or_lift(below_gate(place, 0, 200)) == :laid
+  expect day.lay_or_lift(below_gate(valley, 0, 200)) == :none_in_hand and day.planks.size == 3
+  expect day.lay_or_lift(below_gate(valley, 4, 100)) == :lifted
+  expect day.lay_or_lift(below_gate(valley, 0, 200)) == :laid
 }
 
 test "a press lays a plank from 120 units away, and no further" {
@@ -53,7 +53,7 @@ test "a press between two planks lifts the nearer" {
   expect day.planks == [both[left]]
 }
 
-// Planks go by stations, so a place that's less than one inside the limit may be passed over.
+// Planks go by stations, so a spot that's less than one inside the limit may be passed over.
 test "wherever the presses fall, each lifts the nearest plank or takes the nearest allowed place" (
   seed: Seed,
   presses: List<(u8, u8)>,
@@ -65,7 +65,7 @@ test "wherever the presses fall, each lifts the nearest plank or takes the neare
     (at, before) = (xy(F64(x) * 5.0, F64(y) * 3.37), copy day)
     to_lift = before.planks.map(plank => plank.distance_to(dug, at)).min() else 1000.0
     to_lay =
-      places_by_the_rules(before, 65.0).map(plank => plank.distance_to(dug, at)).min() else 1000.0
+      spots_by_the_rules(before, 65.0).map(plank => plank.distance_to(dug, at)).min() else 1000.0
     match day.lay_or_lift(at) {
       :lifted =>
         expect to_lift <= 40.0 and day.planks.all(plank => plank.distance_to(dug, at) >= to_lift)
@@ -74,7 +74,7 @@ test "wherever the presses fall, each lifts the nearest plank or takes the neare
       :laid => {
         laid = day.planks[before.planks.size]
         expect to_lift > 40.0 and laid.distance_to(dug, at) <= min(to_lay, 120.0)
-        expect places_by_the_rules(before, 60.0).has(laid)
+        expect spots_by_the_rules(before, 60.0).has(laid)
       }
     }
   }
@@ -83,7 +83,7 @@ test "wherever the presses fall, each lifts the nearest plank or takes the neare
 test "a plank goes straight across, from bank to bank, a pool included" (seed: Seed) {
   day = Day(Valley(seed))
   dug = day.valley.canal
-  for plank in places_by_the_rules(day, 60.0) {
+  for plank in spots_by_the_rules(day, 60.0) {
     (left, right) = plank.ends(dug)
     for station in dug.stations[plank.station - 1..=plank.station] {
       expect (right - left).with_length(1.0).dot(station.downstream).abs() < 0.1

@@ -3,7 +3,7 @@ import random
 
 import ../helpers/days { lay, leave_alone, tag_of }
 import ../helpers/measuring {
-  below_gate, drops_below, is_between_banks, places_by_the_rules, units_down, units_past,
+  below_gate, drops_below, is_between_banks, spots_by_the_rules, units_down, units_past,
 }
 import ./day { Day }
 import ./planks { Plank, with_tag_at }
@@ -60,12 +60,12 @@ test "a plank stops 60 units from the next plank, or from a gate" {
   expect day.planks == [top, lower] and 60.0 <= units_below_gate(day, top, 2) < 65.0
 }
 
-// The slow way, from the ticket's words: it walks out from the plank until it comes to a place
-// that's too near to a gate or another plank.
+// The slow way, from README.md's rules for sliding: it walks out from the plank until it comes to a
+// spot that's too near to a gate or another plank.
 fn stretch_by_the_rules(day: Day, plank: Plank, room_for_gates: F64) -> List<Plank> {
   var without = copy day, stretch: List<Plank> = [plank]
   expect without.lay_or_lift(plank.middle(day.valley.canal)) == :lifted
-  allowed = places_by_the_rules(without, room_for_gates)
+  allowed = spots_by_the_rules(without, room_for_gates)
   for way in [-1, 1] {
     var next = Plank { station: plank.station + way }
     while allowed.has(next) {
@@ -77,7 +77,7 @@ fn stretch_by_the_rules(day: Day, plank: Plank, room_for_gates: F64) -> List<Pla
   stretch
 }
 
-// Planks go by stations, so a place that's less than one inside the limit may be passed over.
+// Planks go by stations, so a spot that's less than one inside the limit may be passed over.
 test "with no drop in the way, a plank goes to the place in its stretch that's nearest the pointer" (
   seed: Seed,
   farms: (u8, u8, u8),
@@ -105,15 +105,15 @@ test "with no drop in the way, a plank goes to the place in its stretch that's n
 test "a plank that's slid at the herd, from above or below, goes up to the first drop and stops" {
   set_time_limit(2m)
   var day = Day(Valley(2))
-  place = copy day.valley
-  dam = lay(edit day, below_gate(place, 0, 300))
+  valley = copy day.valley
+  dam = lay(edit day, below_gate(valley, 0, 300))
   leave_alone(edit day, 25)
-  behind = lay(edit day, below_gate(place, 0, 80))
+  behind = lay(edit day, below_gate(valley, 0, 80))
   leave_alone(edit day, 45)
-  ahead = day.slide(dam, place.plots[1].gate)
+  ahead = day.slide(dam, valley.plots[1].gate)
   (plank, farm, way) = each((ahead, 0, -1), (behind, 1, 1))
   (before, below) = (copy day, drops_below(day, plank))
-  slid = day.slide(plank, place.plots[farm].gate)
+  slid = day.slide(plank, valley.plots[farm].gate)
   expect (slid.station - plank.station) * way > 5 and day.water == before.water
   expect drops_below(day, slid) == below and tag_of(day, slid) == tag_of(before, plank)
   expect drops_below(day, Plank { station: slid.station + way }) != below
@@ -125,17 +125,17 @@ test "however long a plank is pulled at the herd, no drop crosses it or is squee
   set_time_limit(10m)
   seed: Seed = each(2, 5, 9)
   var day = Day(Valley(seed)), rng = random.new(seed)
-  place = copy day.valley
-  _ = lay(edit day, below_gate(place, 2, -80))
+  valley = copy day.valley
+  _ = lay(edit day, below_gate(valley, 2, -80))
   leave_alone(edit day, 35)
-  _ = lay(edit day, below_gate(place, 1, 80))
+  _ = lay(edit day, below_gate(valley, 1, 80))
   sides = day.planks.map(plank => drops_below(day, plank))
   expect tag_of(day, day.planks[0]) > 50
   for (index, farm) in [(0, 1), (0, 2), (1, 2), (1, 1)] {
     start = day.planks[index].station
     for _ in 0..450 {
-      plank = day.slide(day.planks[index], place.plots[farm].gate)
-      hand = plank.middle(place.canal) + heading(F64(day.tick) / 9.0) * (90.0 * rng.float())
+      plank = day.slide(day.planks[index], valley.plots[farm].gate)
+      hand = plank.middle(valley.canal) + heading(F64(day.tick) / 9.0) * (90.0 * rng.float())
       _ = day.slap(hand)
       _ = day.advance(hand)
       for drop in day.water.in_canal {

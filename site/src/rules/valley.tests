@@ -12,11 +12,11 @@ test "both banks stay in the picture" (seed: Seed) {
 }
 
 test "the gates stand on the bank in order, with the last at the far end" (seed: Seed) {
-  place = Valley(seed)
-  stations = place.plots.map(plot => plot.station)
-  expect stations == stations.sorted() and stations[6] > place.canal.stations.size - 10
-  for plot in place.plots {
-    expect place.canal.stations[plot.station].across(plot.gate).abs().is_near(half_width, 2.0)
+  valley = Valley(seed)
+  stations = valley.plots.map(plot => plot.station)
+  expect stations == stations.sorted() and stations[6] > valley.canal.stations.size - 10
+  for plot in valley.plots {
+    expect valley.canal.stations[plot.station].across(plot.gate).abs().is_near(half_width, 2.0)
   }
 }
 
