@@ -12,7 +12,6 @@ import ./game
 import ./hand
 import ./harvest { HarvestPicture }
 import ./help
-import ./holds
 import ./notebook { Notebook }
 import ./rules/advice { advice_for }
 import ./rules/verdict
@@ -37,7 +36,7 @@ claim before game.harvest_now() {
 claim before notebook.erase(_) { asking.is_sure returned true }
 
 // No plank is still held behind a question.
-claim before dialog.confirm(_) { holds.end_all called }
+claim before dialog.confirm(_) { hand.end_all_holds called }
 
 var listener = shortcuts.Listener()
 

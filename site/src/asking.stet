@@ -3,14 +3,14 @@ import widgets/dialog
 
 import ./closing
 import ./game
-import ./holds
+import ./hand
 
 // The day waits for the answer, and is left paused.
 pub fn is_sure(question: Str, detail: Str) -> Bool {
   claim if result { dialog.confirm returned true }
 
   game.pause()
-  holds.end_all()
+  hand.end_all_holds()
   is_yes = await dialog.confirm(
     question,
     detail: detail,

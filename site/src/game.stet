@@ -1,13 +1,11 @@
-// The game's state: the day that's being played, and whether its clock is running.
+// The game's state: the day that's being played, its clock, and each move that changes them.
 import router
 import widgets/toasts
 
 import ./chimes
 import ./hand
-import ./holds
 import ./picture/leaps { News, news_seconds }
 import ./rules/day { Day }
-import ./rules/planks { with_tag_at }
 import ./rules/sky { tick_seconds }
 import ./rules/valley { Seed, Valley }
 import ./rules/vector { Vector }
@@ -56,7 +54,7 @@ pub fn harvest_now() { go_to_harvest() }
 
 fn go_to_harvest() {
   @phase = :harvest
-  holds.end_all()
+  hand.end_all_holds()
 }
 
 // A control has to ask before it calls this, as app.stet claims. A new address, as from Back,
@@ -69,12 +67,12 @@ fn go_to_dawn() {
   @is_plank_next = false
   @lag = 0.0
   @news = []
-  holds.end_all()
+  hand.end_all_holds()
 }
 
 pub fn slap() {
   if @phase != :playing { return }
-  if @today.slap(hand.position else return) { chimes.splash() }
+  if @today.slap(hand.paddle else return) { chimes.splash() }
 }
 
 pub fn toggle_plank() { @is_plank_next = not @is_plank_next }
@@ -88,49 +86,24 @@ pub fn lay_or_lift(at: Vector) {
     :laid => chimes.thud()
     :lifted => {
       chimes.pop()
-      holds.end_where(hold => not @today.planks.has(hold.plank))
+      hand.end_holds_on_lifted(@today.planks)
     }
     :too_far => toasts.show("Too far. Planks go across the canal, between Rosa's gate and Ines's.")
     :none_in_hand => toasts.show("All three planks are standing. Lift one first.")
   }
 }
 
-// A pointer that holds a plank stands in for the paddle that it gave up. In a pause, the paddle
-// stays in the picture after the hand has left.
 pub fn lay_or_lift_at_paddle() {
   if @phase == :harvest { return }
-  holder = holds.all.last().map(hold => hand.point_of(hold.latest))
-  match hand.position else holder else @today.paddle.position {
+  match hand.aim_for_plank(@today.paddle.position) {
     some(at) => lay_or_lift(at)
     none => toasts.show("B lays a plank at the paddle, which isn't in the picture.")
   }
 }
 
-// Returns false if the press isn't on a tag.
-pub fn take_hold(event: PointerEvent) -> Bool {
-  // It never slaps, starts or resumes the day, moves it on, or lays, lifts or slides a plank.
-  claim Day.slap never called and play never called and Day.advance never called
-  claim Day.lay_or_lift never called and Day.slide never called
-
-  plank = with_tag_at(@today.planks, @today.valley.canal, hand.point_of(event)) else return false
-  holds.begin(event, plank)
-  true
-}
-
-pub fn drag(event: PointerEvent) {
-  // It never slaps, starts or resumes the day, moves it on, or lays or lifts a plank.
-  claim Day.slap never called and play never called and Day.advance never called
-  claim Day.lay_or_lift never called
-
-  holds.follow(event)
-  slide_held_planks()
-}
-
 // This is also called as time passes, since what was in a plank's way may have gone.
-fn slide_held_planks() {
-  for hold in holds.all.filter(it => it.is_pulling) {
-    holds.keep_up(hold.plank, @today.slide(hold.plank, hand.point_of(hold.latest)))
-  }
+pub fn slide_held_planks() {
+  hand.pull_planks((plank, toward) => @today.slide(plank, toward))
 }
 
 // Runs the ticks that have come due. Their length is fixed, so the day goes the same on any screen.
@@ -142,7 +115,7 @@ pub fn pass_time(seconds: F64) {
   while @lag < 0.0 and not @today.is_over() {
     hand.move_by_keys(tick_seconds)
     slide_held_planks()
-    for event in @today.advance(hand.position) {
+    for event in @today.advance(hand.paddle) {
       chimes.announce(event)
       @news.push(News { event })
     }

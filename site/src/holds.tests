@@ -312,6 +312,16 @@ test "a tag that's let go behind Help isn't still held afterward" {
   expect stands_at(tab) == [false, true, false] and holds_nothing(tab)
 }
 
+test "unlike a question, Help doesn't end a finger's hold" {
+  set_time_limit(2m)
+  tab = open_with_planks([spots[0]])
+  put_finger(tab, spots[0])
+  tab.press_in("Help", "enter")
+  tab.press_in("Got it", "enter")
+  move_finger(tab, spots[1])
+  expect stands_at(tab) == [false, true, false]
+}
+
 // With the mouse gone too, only a hold could give B somewhere to go by.
 fn holds_nothing(tab: BrowserTab) -> Bool {
   tab.hover(css(".advice"))

@@ -1,13 +1,14 @@
-// The canvas that the day is played on.
+// The canvas that the day is played on, and what each press, move and release on it does.
 import browser
 
 import ./closing
 import ./game
 import ./hand
-import ./holds
 import ./picture/easel { Easel, scale_for }
-import ./rules/planks { with_tag_at }
+import ./rules/day { Day }
+import ./rules/planks { Plank, with_tag_at }
 import ./rules/sky { day_ticks }
+import ./rules/vector { Vector }
 
 pub view Stage() {
   <canvas
@@ -20,10 +21,10 @@ pub view Stage() {
     on.pointerdown={press(event)}
     on.mousedown={press_right(event)}
     on.contextmenu.prevent={}
-    on.pointermove={if holds.is_holding(event) { game.drag(event) } else { hand.follow(event) }}
+    on.pointermove={if hand.is_holding(event) { drag(event) } else { hand.follow(event) }}
     on.pointerup={release(event)}
-    on.pointerleave={leave(event)}
-    on.pointercancel={leave(event)}
+    on.pointerleave={hand.leave(event)}
+    on.pointercancel={hand.leave(event)}
     on.mount={await animate(element)}
   ></canvas>
   if game.phase == :dawn {
@@ -44,10 +45,14 @@ pub view Stage() {
   }
 }
 
+fn plank_tagged_at(point: Vector) -> Plank? {
+  with_tag_at(game.today.planks, game.today.valley.canal, point)
+}
+
 // Away from the tags, the style sheet chooses. After Plank, a press on a tag would lift it.
 fn cursor_for_tags() -> Literal? {
-  if holds.all.any(hold => not hold.latest.touch) { return "grabbing" }
-  plank = with_tag_at(game.today.planks, game.today.valley.canal, try hand.mouse)
+  if hand.is_mouse_holding { return "grabbing" }
+  plank = plank_tagged_at(try hand.mouse)
   if plank is none or game.is_plank_next { none } else { "grab" }
 }
 
@@ -55,7 +60,7 @@ fn cursor_for_tags() -> Literal? {
 // it takes a quick tap.
 fn press(event: PointerEvent) {
   // A press that takes hold of a plank does nothing else.
-  claim if game.take_hold returned true {
+  claim if take_hold returned true {
     game.slap never called and game.play never called and game.lay_or_lift never called
   }
 
@@ -64,30 +69,44 @@ fn press(event: PointerEvent) {
     game.slap never called
       and game.play never called
       and game.lay_or_lift never called
-      and game.take_hold never called
-      and hand.grab never called
+      and take_hold never called
+      and hand.take_paddle never called
   }
 
   if event.button != 0 or closing.was_just_before(event.time_stamp) { return }
   if game.is_plank_next { return game.lay_or_lift(hand.point_of(event)) }
-  if game.take_hold(event) { return }
-  hand.grab(event, event.touch and game.phase == :playing)
+  if take_hold(event) { return }
+  hand.take_paddle(event, may_be_tap: event.touch and game.phase == :playing)
   if not event.touch { game.slap() }
   game.play()
 }
 
-fn release(event: PointerEvent) {
-  // Nor does letting go of one.
-  claim if holds.is_holding returned true { game.slap never called }
-  claim game.play never called and game.lay_or_lift never called
+// Returns false if the press isn't on a tag.
+fn take_hold(event: PointerEvent) -> Bool {
+  // It never slaps, starts or resumes the day, moves it on, or lays, lifts or slides a plank.
+  claim Day.slap never called and game.play never called and Day.advance never called
+  claim Day.lay_or_lift never called and Day.slide never called
 
-  if holds.is_holding(event) { return holds.end(event) }
-  if hand.ends_tap(event) { game.slap() }
+  hand.begin_hold(event, plank_tagged_at(hand.point_of(event)) else return false)
+  true
 }
 
-fn leave(event: PointerEvent) {
-  holds.end(event)
-  hand.lift(event)
+fn drag(event: PointerEvent) {
+  // It never slaps, starts or resumes the day, moves it on, or lays or lifts a plank.
+  claim Day.slap never called and game.play never called and Day.advance never called
+  claim Day.lay_or_lift never called
+
+  hand.follow_holder(event)
+  game.slide_held_planks()
+}
+
+fn release(event: PointerEvent) {
+  // Letting go of a plank does nothing else.
+  claim if hand.is_holding returned true { game.slap never called }
+  claim game.play never called and game.lay_or_lift never called
+
+  if hand.is_holding(event) { return hand.end_hold(event) }
+  if hand.ends_tap(event) { game.slap() }
 }
 
 // A pointerdown would miss this while the left button is held, and a contextmenu would also come
@@ -98,7 +117,7 @@ fn press_right(event: PointerEvent) {
 
 fn animate(canvas: HTMLCanvasElement) {
   // The harvest took the last canvas away, so it never heard its pointers leave.
-  hand.let_go()
+  hand.forget_pointers()
 
   var sheets = Easel(canvas, game.today.valley, scale_for(canvas))
   var last_frame = await Window.next_frame()
@@ -109,7 +128,7 @@ fn animate(canvas: HTMLCanvasElement) {
       sheets = Easel(canvas, game.today.valley, scale_for(canvas))
     }
 
-    paddle_at = if game.phase == :playing { hand.position } else { game.today.paddle.position }
+    paddle_at = if game.phase == :playing { hand.paddle } else { game.today.paddle.position }
     sheets.draw(game.today, game.news, paddle_at, game.lag, last_frame / 1000.0)
     now = await Window.next_frame()
     game.pass_time((now - last_frame) / 1000.0)
