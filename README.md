@@ -229,7 +229,7 @@ that lands just beside a button. Fingers have only been emulated.
 ## The code
 
 In site/src, rules/ has the game with no page in it, and day.stet there is the place to start. picture/
-draws it. The files beside them are the state (game.stet, hand.stet and closing.stet) and the
+draws it. The files beside them are the state (game.stet, hand.stet and dialogs.stet) and the
 views. Outside a dialog, write `Button` for a button, and put a field in `Pausing`.
 
 ### Making the list of valleys again

@@ -1,16 +1,13 @@
 // The question that comes before anything that can't be undone.
 import widgets/dialog
 
-import ./closing
+import ./dialogs
 import ./game
-import ./hand
 
-// The day waits for the answer, and is left paused.
 pub fn is_sure(question: Str, detail: Str) -> Bool {
   claim if result { dialog.confirm returned true }
 
-  game.pause()
-  hand.end_all_holds()
+  dialogs.opening(:question)
   is_yes = await dialog.confirm(
     question,
     detail: detail,
@@ -19,7 +16,7 @@ pub fn is_sure(question: Str, detail: Str) -> Bool {
     is_destructive: true,
   )
 
-  closing.note_now()
+  dialogs.closing()
   is_yes
 }
 

@@ -12,11 +12,15 @@ data Finger { id: Int, landed_at: Vector }
 // A browser makes no click for a finger while another is down, so each finger's press counts as
 // it's lifted, and its click never does.
 pub view Button(disabled: Bool = false, on.press, children: view(), ...button) {
+  // The finger that will press the button if it's lifted.
   var finger: Finger? = none
-  var was_finger = false
+
+  // Whether the next click would be a finger's. `finger` can't tell that, since it's gone before its
+  // click comes, and a mouse can click while it's down.
+  var is_click_unwanted = false
 
   fn land(event: PointerEvent) {
-    @was_finger = event.touch
+    @is_click_unwanted = event.touch
     if event.touch and not disabled {
       @finger = Finger { id: event.id, landed_at: xy(event.client_x, event.client_y) }
     }
@@ -43,7 +47,17 @@ pub view Button(disabled: Bool = false, on.press, children: view(), ...button) {
     on.press()
   }
 
-  // The click would go to whatever the press has put under the finger, such as a question's Yes.
+  // A finger's click would go to whatever its press has put under it, such as a question's Yes.
+  fn prevent_click(event: BasicEvent) {
+    if @is_click_unwanted { event.prevent_default() }
+  }
+
+  fn click(event: PointerEvent) {
+    // A key's click has a count of 0. No pointer lands for it, so the last may have been a finger.
+    is_by_key = event.click_count == 0
+    if is_by_key or not @is_click_unwanted { on.press() }
+  }
+
   <button
     ...
     type="button"
@@ -51,8 +65,8 @@ pub view Button(disabled: Bool = false, on.press, children: view(), ...button) {
     on.mount={follow(element)}
     on.pointerdown={land(event)}
     on.pointerup={lift(event)}
-    on.touchend={if @was_finger { event.prevent_default() }}
-    on.click={if not @was_finger or event.click_count == 0 { on.press() }}
+    on.touchend={prevent_click(event)}
+    on.click={click(event)}
   >
     children()
   </button>

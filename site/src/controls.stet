@@ -10,14 +10,14 @@ import ./help { Help }
 import ./rules/planks { plank_count }
 import ./rules/verdict { verdict_on }
 
-action harvest_now() {
+action ask_to_harvest() {
   skip if running
 
   is_won = verdict_on(game.today.water.in_fields) == :feast
   if is_won or await may_end_day("Harvest now?") { game.harvest_now() }
 }
 
-action start_over() {
+action ask_to_start_over() {
   skip if running
 
   if await may_end_day("Start over?") { game.start_over() }
@@ -27,10 +27,10 @@ pub view Controls() {
   <div class="controls">
     <MainButton/>
     <PlankButton/>
-    <Button class="small" disabled={game.phase is :dawn | :harvest} on.press={harvest_now()}>
+    <Button class="small" disabled={game.phase is :dawn | :harvest} on.press={ask_to_harvest()}>
       "Harvest now"
     </Button>
-    <Button class="small" disabled={game.phase == :dawn} on.press={start_over()}>
+    <Button class="small" disabled={game.phase == :dawn} on.press={ask_to_start_over()}>
       "Start over"
     </Button>
     <Help/>

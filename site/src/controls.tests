@@ -186,6 +186,17 @@ test "one press acts once, even on an icon that it replaces, or with two fingers
   expect tab.is_visible("Go on")
 }
 
+test "a mouse's click on a button that a finger is on counts, and so does the finger" {
+  set_time_limit(2m)
+  tab = open_tablet()
+  put_finger(tab, sky)
+  put_on_button(tab, "Sound", 2)
+  tab.click("Sound")
+  expect tab.attribute("Sound", "aria-pressed") == "false"
+  tab.finger_up(finger: 2)
+  expect tab.attribute("Sound", "aria-pressed") == "true"
+}
+
 test "a tap on a button takes the keyboard from a field, where Enter does what Go does" {
   set_time_limit(2m)
   tab = open_tablet()

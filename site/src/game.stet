@@ -50,16 +50,15 @@ pub fn play_or_pause() {
   if @phase == :playing { pause() } else { play() }
 }
 
+// These two are for the controls, which have to ask first, as app.stet claims. Sunset and a new
+// address, as from Back, don't ask, so they call the two below, which no control can reach.
 pub fn harvest_now() { go_to_harvest() }
+pub fn start_over() { go_to_dawn() }
 
 fn go_to_harvest() {
   @phase = :harvest
   hand.end_all_holds()
 }
-
-// A control has to ask before it calls this, as app.stet claims. A new address, as from Back,
-// doesn't.
-pub fn start_over() { go_to_dawn() }
 
 fn go_to_dawn() {
   @today = Day(Valley(@seed))

@@ -3,8 +3,7 @@ import widgets/dialog
 import widgets/shortcuts { Command }
 
 import ./button { Button }
-import ./closing
-import ./game
+import ./dialogs
 
 pub type Shortcut = slap | plank | pause
 
@@ -18,13 +17,13 @@ pub view Help() {
   var is_open = false
 
   fn open() {
-    game.pause()
+    dialogs.opening(:help)
     @is_open = true
   }
 
   fn close() {
     @is_open = false
-    closing.note_now()
+    dialogs.closing()
   }
 
   <Button class="small" on.press={open()}>"Help"</Button>

@@ -1,7 +1,7 @@
 // The canvas that the day is played on, and what each press, move and release on it does.
 import browser
 
-import ./closing
+import ./dialogs
 import ./game
 import ./hand
 import ./picture/easel { Easel, scale_for }
@@ -65,7 +65,7 @@ fn press(event: PointerEvent) {
   }
 
   // One that comes too soon after a question or Help does nothing at all.
-  claim if closing.was_just_before returned true {
+  claim if dialogs.closed_just_before returned true {
     game.slap never called
       and game.play never called
       and game.lay_or_lift never called
@@ -73,7 +73,7 @@ fn press(event: PointerEvent) {
       and hand.take_paddle never called
   }
 
-  if event.button != 0 or closing.was_just_before(event.time_stamp) { return }
+  if event.button != 0 or dialogs.closed_just_before(event.time_stamp) { return }
   if game.is_plank_next { return game.lay_or_lift(hand.point_of(event)) }
   if take_hold(event) { return }
   hand.take_paddle(event, may_be_tap: event.touch and game.phase == :playing)

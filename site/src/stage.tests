@@ -71,7 +71,7 @@ test "no banner covers the sun or a farmer's eyes, at any time of day, on any si
 }
 
 // What opens a dialog, and what closes it.
-const dialogs: List<(Text, Text)> = [
+const ways_through: List<(Text, Text)> = [
   ("Help", "Got it"), ("Help", "escape"), ("Help", "outside"), ("Start over", "Yes"),
   ("Start over", "escape"), ("Harvest now", "No"), ("New valley", "No"), ("Erase guesses", "Yes"),
 ]
@@ -79,7 +79,7 @@ const dialogs: List<(Text, Text)> = [
 test "for half a second after any dialog, no left press or finger on the picture does anything"
     with Speaker = Ear {} {
   set_time_limit(3m)
-  (tab, (opener, closer)) = (open_tablet(address: "/?valley=2"), each(dialogs))
+  (tab, (opener, closer)) = (open_tablet(address: "/?valley=2"), each(ways_through))
   (sky, tag) = (xy(640.0, 100.0), below_gate(valley_2, 4, 80))
   further = below_gate(valley_2, 4, 240)
   holders = [false, true].map(is_finger => Holder { tab, is_finger })
