@@ -15,8 +15,8 @@ pub view Button(disabled: Bool = false, on.press, children: view(), ...button) {
   // The finger that will press the button if it's lifted.
   var finger: Finger? = none
 
-  // Whether the next click would be a finger's. `finger` can't tell that, since it's gone before its
-  // click comes, and a mouse can click while it's down.
+  // Whether the next click would be a finger's. `finger` can't tell that, since it's gone before
+  // its click comes, and a mouse can click while it's down.
   var is_click_unwanted = false
 
   fn land(event: PointerEvent) {

@@ -61,10 +61,6 @@ pub type Event =
   | evaporated(drop: Drop)
   | gate_moved(farm: Farm)
 
-spec fn entries(events: [Event], farm: Farm) -> Int {
-  events.count(event => event is :entered(_, into, _) and into == farm)
-}
-
 pub fn Day.new(take valley: Valley) -> Day {
   claim identical(result.valley, old valley)
   claim result.tick == 0 and result.water.in_canal.size == 700
@@ -91,9 +87,7 @@ pub fn Day.nearest_drop(self, farm: Farm) -> Drop? {
 
 pub fn Day.slap(edit self, at: Vector) -> Bool {
   // A slap does nothing until the next tick.
-  claim identical(@valley, old @valley) and identical(@water, old @water) and @gates == old @gates
-  claim @tick == old @tick and @feet_dry_at == old @feet_dry_at
-  claim @planks == old @planks and @has_used_planks == old @has_used_planks
+  claim identical(self, Day { ..old self, paddle: @paddle })
 
   @paddle.slap(at)
 }
@@ -121,63 +115,22 @@ pub fn Day.slide(edit self, plank: Plank, toward: Vector) -> Plank {
 
 // Moves the day on by a tick, with the paddle wherever the player holds it.
 pub fn Day.advance(edit self, hand: Vector?) -> List<Event> {
-  // No farmer takes up another habit, and no gate or bend is moved.
-  claim identical(@valley, old @valley)
+  // Most of what's claimed is spelled out in the functions just below.
+  claim is_one_tick_later(old self, self, hand)
+  claim are_gains_right(result, old @gates, old @water, @water)
+  claim are_entries_right(result, @valley, old @water, @water)
+  claim is_nothing_given_back(old @water, @water)
+  claim are_planks_respected(result, old self, self)
 
-  // A field gains a drop at a time, so two can't share a stroke, or slip past a twentieth together.
-  claim every farm in 0..farm_count { @water.in_fields[farm] <= (old @water).in_fields[farm] + 1 }
-
-  // No drop gets through a shut gate, and neither a field nor the sun gives one back.
-  claim every farm in 0..farm_count {
-    (old @gates)[farm] or @water.in_fields[farm] == (old @water).in_fields[farm]
+  // The picture hears of just the gates that move.
+  claim every farm, is_open in @gates {
+    result.has(:gate_moved(farm)) == (is_open != (old @gates)[farm])
   }
-
-  claim every farm in 0..farm_count { @water.in_fields[farm] >= (old @water).in_fields[farm] }
-  claim @water.lost_to_sun >= old @water.lost_to_sun
-
-  // A drop that enters a field was in the canal, at that field's gate, and has now left for good.
-  claim every event in result {
-    if event is :entered(drop, farm, stroke) {
-      drop.position.distance_to(@valley.plots[farm].gate) < 15.0
-        and (old @water).holds(drop.id)
-        and not @water.holds(drop.id)
-        and stroke == (old @water).in_fields[farm]
-    }
-  }
-
-  claim every drop in @water.in_canal { (old @water).holds(drop.id) }
-
-  // No drop crosses a plank, not even in the tick in which it leaves the canal.
-  claim @planks == old @planks
-  claim every drop in @water.in_canal { has_kept_sides(drop, old @water, @planks) }
-  claim every event in result {
-    if event is :entered(drop, _, _) | :evaporated(drop) {
-      has_kept_sides(drop, old @water, @planks)
-    }
-  }
-
-  // A plank counts as used once it has stood for a tick.
-  claim @has_used_planks == (old @has_used_planks or @planks.size > 0)
-
-  // A field gains just the drops that entered it, and the picture hears of each gate that moves.
-  claim every farm in 0..farm_count {
-    @water.in_fields[farm] == (old @water).in_fields[farm] + entries(result, farm)
-  }
-
-  claim every farm in 0..farm_count {
-    result.has(:gate_moved(farm)) == (@gates[farm] != (old @gates)[farm])
-  }
-
-  // The clock and the paddle that the farmers see are the real ones.
-  claim @tick == old @tick + 1 and identical(@paddle.position, hand)
 
   // Each twentieth drop wets its farmer's feet for five seconds, and nothing else does.
   claim every farm, share in @water.in_fields {
-    if share > (old @water).in_fields[farm] and share % 20 == 0 {
-      @feet_dry_at[farm] == @tick + 150
-    } else {
-      @feet_dry_at[farm] == (old @feet_dry_at)[farm]
-    }
+    is_slopped = share > (old @water).in_fields[farm] and share % 20 == 0
+    @feet_dry_at[farm] == if is_slopped { @tick + 150 } else { (old @feet_dry_at)[farm] }
   }
 
   // The farmers are behind the times until the last step, so the helpers get fields and not `self`.
@@ -193,16 +146,62 @@ pub fn Day.advance(edit self, hand: Vector?) -> List<Event> {
   }
 
   events.append(let_in(edit @water, edit @feet_dry_at, @valley, @gates, @tick))
-  prove every event in events {
-    if event is :entered(drop, farm, _) {
-      drop.position.distance_to(@valley.plots[farm].gate) < 15.0
-    }
-  }
-
   @scene = look_around(@valley, @water, @paddle, @feet_dry_at, @tick)
   were_open = replace(edit @gates, gates_for(@valley.habits, @scene))
   events.append(gate_moves(were_open, @gates))
   events
+}
+
+// The clock and the paddle that the farmers see are the real ones. No farmer takes up another
+// habit, and no gate or bend is moved.
+spec fn is_one_tick_later(before: Day, after: Day, hand: Vector?) -> Bool {
+  after.tick == before.tick + 1
+    and identical(after.paddle.position, hand)
+    and identical(after.valley, before.valley)
+}
+
+// A field gains just the drops that entered it, so it never gives one back. None gets through a
+// shut gate. They come one at a time, so two can't share a stroke, or slip past a twentieth
+// together.
+spec fn are_gains_right(events: [Event], gates: [Bool], before: Water, after: Water) -> Bool {
+  every farm in 0..farm_count {
+    after.in_fields[farm] == before.in_fields[farm] + entries(events, farm)
+      and entries(events, farm) <= (if gates[farm] { 1 } else { 0 })
+  }
+}
+
+spec fn entries(events: [Event], farm: Farm) -> Int {
+  events.count(event => event is :entered(_, into, _) and into == farm)
+}
+
+// A drop that enters a field was in the canal, at that field's gate, and has now left for good.
+spec fn are_entries_right(events: [Event], valley: Valley, before: Water, after: Water) -> Bool {
+  every event in events {
+    if event is :entered(drop, farm, stroke) {
+      drop.position.distance_to(valley.plots[farm].gate) < 15.0
+        and before.holds(drop.id)
+        and not after.holds(drop.id)
+        and stroke == before.in_fields[farm]
+    }
+  }
+}
+
+// No drop comes back to the canal, and the sun gives none up.
+spec fn is_nothing_given_back(before: Water, after: Water) -> Bool {
+  after.lost_to_sun >= before.lost_to_sun and every drop in after.in_canal { before.holds(drop.id) }
+}
+
+// The planks stay put, and count as used once one has stood for a tick. No drop crosses one, not
+// even in the tick in which it leaves the canal.
+spec fn are_planks_respected(events: [Event], before: Day, after: Day) -> Bool {
+  after.planks == before.planks
+    and after.has_used_planks == (before.has_used_planks or after.planks.size > 0)
+    and (every drop in after.water.in_canal { has_kept_sides(drop, before.water, after.planks) })
+    and every event in events {
+      if event is :entered(drop, _, _) | :evaporated(drop) {
+        has_kept_sides(drop, before.water, after.planks)
+      }
+    }
 }
 
 spec fn has_kept_sides(drop: Drop, before: Water, planks: [Plank]) -> Bool {
@@ -265,21 +264,25 @@ fn let_in(
   gates: [Bool],
   tick: Int,
 ) -> List<Event> {
+  proved require gates.size == farm_count
+  claim are_gains_right(result, gates, old water, water)
+  claim are_entries_right(result, valley, old water, water)
+
+  // It moves no drop within the canal, so none crosses a plank here.
   claim every drop in water.in_canal { (old water).holds_exactly(drop) }
-  claim every event in result { is_entry(event, valley, old water, water) }
-  claim every farm in 0..farm_count {
-    water.in_fields[farm] == (old water).in_fields[farm] + entries(result, farm)
+  claim every event in result {
+    event is :entered(drop, _, _) and (old water).holds_exactly(drop)
   }
 
   var events = List<Event>()
   for farm in 0..farm_count {
-    invariant every drop in water.in_canal { (old water).holds_exactly(drop) }
-    invariant every event in events { is_entry(event, valley, old water, water) }
-    invariant every other in 0..farm_count {
-      water.in_fields[other] == (old water).in_fields[other] + entries(events, other)
-    }
-
+    invariant are_gains_right(events, gates, old water, water)
+    invariant are_entries_right(events, valley, old water, water)
     invariant every later in farm..farm_count { entries(events, later) == 0 }
+    invariant every drop in water.in_canal { (old water).holds_exactly(drop) }
+    invariant every event in events {
+      event is :entered(drop, _, _) and (old water).holds_exactly(drop)
+    }
 
     if not gates[farm] or (tick + farm) % ticks_between_entries != 0 { continue }
     index = drop_at_gate(water, valley.plots[farm].gate) else continue
@@ -289,14 +292,6 @@ fn let_in(
   }
 
   events
-}
-
-spec fn is_entry(event: Event, valley: Valley, before: Water, after: Water) -> Bool {
-  event is :entered(drop, farm, stroke)
-    and drop.position.distance_to(valley.plots[farm].gate) < 15.0
-    and before.holds_exactly(drop)
-    and not after.holds(drop.id)
-    and stroke == before.in_fields[farm]
 }
 
 fn gate_moves(before: [Bool], after: [Bool]) -> List<Event> {
