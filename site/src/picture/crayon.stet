@@ -28,11 +28,15 @@ pub fn on_canvas(canvas: HTMLCanvasElement, width: F64, height: F64, scale: F64)
   Crayon { pen }
 }
 
-// When the browser's graphics restart, a canvas comes back blank, with its pen as it was before
-// `on_canvas` set it.
+// When the browser's graphics restart, each canvas comes back blank, and there are two ways to
+// notice. A picture that moves asks `is_wiped` in each frame, since it has several sheets, which
+// may come back at different times. A still one has no frames to ask in, so `keep_painted` waits to
+// be told, which costs nothing meanwhile.
+
+// A wiped canvas has its pen as it was before `on_canvas` set it.
 pub fn is_wiped(canvas: HTMLCanvasElement) -> Bool { canvas.get_context("2d")?.line_cap != :round }
 
-// Paints a picture that doesn't move, and paints it again after each such restart.
+// Paints a still picture, and paints it again after each restart.
 pub fn keep_painted(canvas: HTMLCanvasElement, paint: fn(HTMLCanvasElement)) {
   loop {
     paint(canvas)
@@ -47,7 +51,7 @@ pub fn wobble(seed: Int) -> F64 {
 
 pub fn jitter(seed: Int) -> Vector { xy(wobble(seed * 2), wobble(seed * 2 + 1)) }
 
-pub fn Crayon.trace(self, points: [Vector]) {
+fn Crayon.trace(self, points: [Vector]) {
   @pen.begin_path()
   for point in points { @pen.line_to(point.x, point.y) }
 }

@@ -44,6 +44,7 @@ pub fn Easel.new(canvas: HTMLCanvasElement, valley: Valley, scale: F64) -> Easel
 }
 
 // A restart of the browser's graphics may spare some sheets, and bring back others sooner or later.
+// That's why the valley can't use `crayon.keep_painted`, which hears of just one canvas.
 pub fn Easel.is_wiped(self) -> Bool {
   [@crayon.pen.canvas, @backdrop, @grain, @stamps.sheet].any(crayon.is_wiped)
 }
@@ -59,18 +60,16 @@ pub fn Easel.draw(self, today: Day, news: [News], hand: Vector?, lag: F64, secon
   claim every drop in today.water.in_canal { Stamps.stamp(id: drop.id) called }
   claim Stamps.stamp.calls.size == today.water.in_canal.size + leaps.drops_in_the_air(news)
 
+  yards = List.filled_by(farm_count, farm => Farmyard { today, news, farm, seconds })
   @crayon.pen.draw_image(@backdrop, 0, 0, width, height)
   weather.draw_weather(@crayon, today.tick, today.water.lost_to_sun, seconds)
-  for farm in 0..farm_count { Farmyard { today, news, farm, seconds }.draw_crop(@crayon) }
+  for yard in yards { yard.draw_crop(@crayon) }
   @stamps.draw_herd(@crayon, today, lag, seconds)
   dams.draw_planks(@crayon, today)
 
   // Every sight line goes behind every farmer, since a dot on a face looks like a pupil.
-  for farm in 0..farm_count {
-    Farmyard { today, news, farm, seconds }.draw_sight_line(@crayon)
-  }
-
-  for farm in 0..farm_count { Farmyard { today, news, farm, seconds }.draw_keeper(@crayon) }
+  for yard in yards { yard.draw_sight_line(@crayon) }
+  for yard in yards { yard.draw_keeper(@crayon) }
   leaps.draw_leaps(@crayon, @stamps, today, news)
   if hand is some(at) { blade.draw_paddle(@crayon, today.paddle, at) }
   dams.draw_tags(@crayon, today)

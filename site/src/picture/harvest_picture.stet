@@ -11,7 +11,7 @@ import ./drops { Stamps }
 import ./farmer { Stance, draw_farmer, mood_for }
 import ./fields { Patch, draw_beans }
 import ./lettering { write }
-import ./scenery { shade_in, shallow_blue }
+import ./scenery { draw_ground, shade_in, shallow_blue }
 import ./weather { draw_sun }
 
 const ground_y = 560.0
@@ -53,14 +53,7 @@ fn draw_sunset(sheet: Crayon, drops_taken: Size) {
   shade_in(sheet, 300.0, "rgb(255 150 100 / 0.16)")
   shade_in(sheet, 100.0, "rgb(225 120 180 / 0.14)")
   sheet.at(xy(1160.0, 135.0), () => draw_sun(sheet, drops_taken, 0.0), scale: 1.4)
-  hill = wavy_edge(ground_y - 45.0, 12.0)
-  sheet.at(Vector {}, () => {
-    sheet.fill(hill + [xy(width, height), xy(0.0, height)], "#f1f3cf")
-    sheet.pen.clip()
-    shade_in(sheet, height, "rgb(140 195 80 / 0.24)")
-  })
-
-  sheet.line(hill, "#6aa84a", 3.5)
+  draw_ground(sheet, wavy_edge(ground_y - 45.0, 12.0), 0.24)
 }
 
 fn wavy_edge(y: F64, rise: F64) -> List<Vector> {

@@ -28,16 +28,21 @@ pub fn shade_in(crayon: Crayon, bottom: F64, color: Str) {
   }
 }
 
-fn draw_meadow(crayon: Crayon, land: Land, seed: Int) {
-  horizon = List.filled_by(65, step => land.lay(xy(F64(step) * 20.0, horizon_y + wobble(step))))
-  ground = horizon + [xy(horizon[64].x, height), xy(horizon[0].x, height)]
+// Colors in the grass below a horizon that crosses the sheet. `greenness` is from 0 to 1.
+pub fn draw_ground(crayon: Crayon, horizon: [Vector], greenness: F64) {
+  corners = [horizon[horizon.size - 1], horizon[0]].map(end => xy(end.x, height))
   crayon.at(Vector {}, () => {
-    crayon.fill(ground, "#f1f3cf")
+    crayon.fill(horizon + corners, "#f1f3cf")
     crayon.pen.clip()
-    shade_in(crayon, height, "rgb(140 195 80 / 0.21)")
+    shade_in(crayon, height, "rgb(140 195 80 / {greenness})")
   })
 
   crayon.line(horizon, "#6aa84a", 3.5)
+}
+
+fn draw_meadow(crayon: Crayon, land: Land, seed: Int) {
+  horizon = List.filled_by(65, step => land.lay(xy(F64(step) * 20.0, horizon_y + wobble(step))))
+  draw_ground(crayon, horizon, 0.21)
   for tuft in 0..150 {
     spot = jitter(seed + tuft * 7)
     root = xy(width / 2.0 * (1.0 + spot.x), 500.0 + 350.0 * spot.y)
@@ -45,7 +50,7 @@ fn draw_meadow(crayon: Crayon, land: Land, seed: Int) {
   }
 }
 
-pub fn draw_tuft(crayon: Crayon, number: Size) {
+fn draw_tuft(crayon: Crayon, number: Size) {
   crayon.line(
     [xy(-5.0, -6.0), xy(-1.0, 0.0), xy(0.0, -9.0), xy(1.0, 0.0), xy(6.0, -6.0)],
     "#7db454",
@@ -97,9 +102,14 @@ fn round_end(station: canal.Station, radius: F64) -> List<Vector> {
   })
 }
 
+// This is 1 for a pool on the right bank, and -1 for one on the left.
+fn side_of(dug: Canal, pool: Pool) -> F64 {
+  pool.outward.dot(dug.stations[pool.station].rightward()).sign()
+}
+
 // The shade covers just the water that's out of the current.
 fn draw_shade(crayon: Crayon, dug: Canal, pool: Pool) {
-  side = pool.outward.dot(dug.stations[pool.station].rightward()).sign()
+  side = side_of(dug, pool)
   hatching = dug.stations[pool.station - 22..=pool.station + 22].flat_map(station => {
     [station.beside(side * (canal.half_width + 6.0)), station.beside(side * 125.0)]
   })
@@ -113,7 +123,7 @@ fn stands_on_a_farm(valley: Valley, point: Vector) -> Bool {
 
 fn draw_shade_trees(crayon: Crayon, valley: Valley, pool: Pool) {
   dug = valley.canal
-  side = pool.outward.dot(dug.stations[pool.station].rightward()).sign()
+  side = side_of(dug, pool)
   for offset in [-19, -13, 13, 19] {
     station = dug.stations[pool.station + offset]
     crown = station.beside(side * (max(station.left, station.right) + 44.0)) - xy(0.0, 12.0)
