@@ -1,243 +1,247 @@
 # Seven Gates, Seven Neighbors
 
-A game in crayon. Seven hundred drops of water come jostling down a canal, past seven farmers who
-each open and shut a gate by a habit of their own. Shoo 70 drops into every field before sunset, which
-is four minutes away, and don't forget Ines at the far end.
+This is a game in crayon about sharing water. Seven hundred drops come jostling down a canal, past seven
+farmers who each open and shut a gate by a habit of their own. You watch the farmers, work out their habits,
+and shoo 70 drops into every field before sunset, which is four minutes away. Don't forget Ines at the far
+end.
 
-It's a web page written in Stet, whose pages are experimental. It has been tried only in Chromium.
+It's a web page written in Stet, whose pages are experimental.
 
-    stet run --watch    # serves the page and prints its address, with Node 22.15 or later
-    stet test           # the page tests need Chromium
-    stet test --scripts # also restarts Chromium's graphics under the built page
-    stet prove
-    stet release        # writes the site to site/dist
+## Your first day
 
-## How to play
+You need Stet, and Node 22.15 or later. Run this in the project's folder, and it prints the page's address:
 
-- Move the paddle with the mouse, a finger or the arrow keys. Click, tap or press S to slap the water.
-  P pauses. If several fingers are down, the latest has the paddle.
-- A tap on a button acts once, whatever other fingers are down, unless the button is disabled or the finger
-  slides off it. Those inside a question, Help or a notice wait until the other fingers are lifted.
-- Hold the paddle in a gate to send the drops past it, or midstream to dam them. Drops nap in the
-  shady bends, where the sun can't take them, though a crowded bend slowly spills.
-- You have three planks, each of which stops every drop from both sides. A right click lays one across the
-  water, and so does B, at the paddle. Or press Plank, which shows how many are in hand, and then the
-  picture. Pressing Plank again cancels that. Drag a plank's tag to slide it. See [Planks](#planks).
-- Follow each farmer's eyes, and guess their habit in the notebook. Check says whether you're right.
-  Your browser keeps your guesses for each valley. After a harvest you can ask for the answers, which
-  show until the page is reloaded or you erase them.
-- Opening a guess or pressing the Valley field pauses the day, every time, and so does any key in either.
-  A guess keeps the keyboard once it's chosen.
-- Erase guesses pauses the day and asks first. It then clears the guesses and marks of the valley on
-  show, for good, and hides its answers. Other valleys' guesses and the day are unchanged.
-- Beans grow a leaf for every 10 drops. One farmer in each valley opens only while a neighbor is two
-  leaves ahead, so that neighbor has to be overwatered. A stalk with more than 14 leaves shows 14, and
-  wears a tag with its count.
-- Past 70, a bar in the notebook stands for all of that field's drops, and its blue part is the excess.
-- The time to sunset is beside the totals, rounded up to a second. The sun says how many drops it took.
-- The day ends at sunset, when the canal is empty, or when you say, with a picture that you can save. A
-  feast for which no plank stood while the day ran is also lettered "With the paddle alone!".
-- Help always opens at "How to play". Got it, Enter, Escape or a press outside closes it.
-- For half a second after a question or Help closes, a press of the left button or a finger on the picture
-  does nothing, even if it's then held. Keys, buttons and right clicks work at once.
-- If the browser's graphics restart, the valley, the title and the harvest picture come back by themselves,
-  with the day intact. Until they do, Save the picture says that it couldn't, and saves nothing.
-- While a day is playing or paused, Start over, Go, New valley and Harvest now each pause it and ask
-  first. No, or Escape, leaves it paused and unchanged. Harvest now doesn't ask once all seven have 70,
-  and none of them asks at dawn or at the harvest. **Back and a reload never ask,** so they can lose a
-  day.
-- A valley's number is its seed, which reshuffles the habits and bends. It's in the address, as in
-  `?valley=7`, so you can send one to a friend.
-- Not every valley need be winnable, but the game deals only those that are. New valley picks from a list
-  of at least 30, which has valley 1, and never picks the one on show. Each has been won with one paddle,
-  and none is won by leaving it alone, though Ines may get her share unaided. Any other number can be
-  typed or linked to, and has "No win is known for this valley." beside it.
+    stet run --watch
 
-### Planks
+1. Open that address with `?valley=2` on the end. It's dawn, and the drops are waiting in the pond.
+2. Right-click the canal midway between Rosa's gate and Otto's. That lays a plank, whose tag says that 700
+   drops are behind it.
+3. Press **Let the water go**, keep the mouse off the picture, and press **Pause** when the time says 3:52.
+   There are 673 drops in the canal and 20 in fields, and the sun has taken 7.
+4. Rosa has shut her gate, and is looking down at a puddle. In the notebook beside the picture, choose "Shuts
+   while their feet are wet" for her, and press **Check**. The guess is marked right.
+5. Right-click the plank to lift it, and press **Go on**. Move the mouse over the picture, where it becomes
+   your paddle, and share the water out.
+6. Wait for sunset, or press **Harvest now** and **Yes**. You get a picture of the harvest, which you can
+   save.
 
-- A plank goes from bank to bank, a bend's pool included. It stands between Rosa's gate and Ines's, at
-  least 60 units along the canal from any gate or other plank. The picture is 1,280 units wide.
-- It takes the allowed place nearest to the press. If that's over 120 units away, or all three are standing,
-  nothing is laid and the page says why. The same press within 40 units of a plank lifts the nearest one
-  instead. These distances are to the nearest part of the plank, and not to its middle.
-- Planks can be laid and lifted at dawn, in play and in a pause. That never slaps, starts or resumes the
-  day, and never moves a drop. Start over and another valley begin with all three in hand.
-- At dawn and in a pause, the paddle doesn't move, so B goes by the mouse if that's over the picture. But in
-  a pause, B goes by the paddle if the arrow keys moved it last. With no mouse there and no paddle, as at
-  dawn with only the keys, the page says so.
-- The Plank button is good for one press, even if that's refused.
-- Laid in a crowd, a plank leaves each drop on the side where it was. Drops that it holds are still in the
-  canal, so the sun takes them unless they're in a bend's shade.
-- Its tag is the number of drops between it and the next plank upstream, or the spring.
-- No habit heeds a plank. It isn't the paddle, and Ines sees near water over it.
+| To | Do this |
+|-|-|
+| Move the paddle | Use the mouse, a finger or the arrow keys. |
+| Slap the water | Click, tap or press S. |
+| Lay or lift a plank | Right-click, press B at the paddle, or press Plank and then the picture. |
+| Slide a plank | Drag its tag. |
+| Pause or go on | Press P. |
 
-### Sliding a plank
+Hold the paddle in a gate to send the drops past it, or midstream to dam them. Drops nap in the shady bends,
+where the sun can't take them, though a crowded bend slowly spills. Follow each farmer's eyes to learn their
+habit. One in each valley opens only while a neighbor's beans are two leaves ahead, so that neighbor has to
+be overwatered.
 
-- A press of the left button or a finger within 25 units of a tag's middle takes hold of that plank, at
-  dawn, in play or in a pause. The mouse pointer is a hand there. There's no key for sliding.
-- Taking hold, sliding and letting go never slap, start or resume the day, or change how many planks are in
-  hand. A day in which no tag is pressed goes as it did before planks could slide.
-- A held plank stays straight across, and in its own stretch: between the gates or planks on either side,
-  and at least 60 units from them. It goes as far as it can toward the place there that's nearest to the
-  pointer, measured as for laying. A press that doesn't move leaves it where it is.
-- **It stops at the first drop in its way,** since no drop may cross a plank. So sliding changes no tag. In
-  play, drops back away from it as from one that's laid on them, and it follows for as long as it's held,
-  so it can slowly push a herd along. Drops that nap deep in a bend can stop it for good. To get a plank
-  past drops, lift it and lay it again.
-- The mouse or finger that holds a plank isn't the paddle, though another finger can be, or can hold another
-  plank. If two hold the same plank, it follows the one that moved last.
-- Letting go, or leaving the picture, leaves the plank where it has got to. The hold also ends if the plank
-  is lifted, the page asks a question, or the day ends. A mouse is then the paddle again at once, and a
-  finger does nothing more until it's lifted.
-- A right click, B and the Plank button work on a tag as anywhere else. While a plank is held and nothing
-  else has the paddle, B goes by the mouse or finger that holds it.
+## What is proved
 
-## The rules that it keeps
+`stet prove` checks these rules for every valley and every way of playing. The next section says where the
+proofs stop. Distances are in units, and the picture is 1,280 units wide.
 
-**Proved**
+**The water**
 
-The proofs cover the rules of the game. They don't say that it never panics, and these are only tested:
+- The drops in the canal, in the fields and lost to the sun always add up to 700, and no drop is in the canal
+  twice. Neither a field nor the sun gives one back.
+- No drop gets through a shut gate. Each drop that a field gains was in the canal, within 15 units of that
+  field's gate, and is never in the canal again.
+- A field gains at most one drop in a tick, which is a thirtieth of a second. The picture is told of each
+  such drop, and of just those gates that moved.
+- Each of a field's drops has a stroke of its own. The first 70 color the field once, and any more go over it.
+- Each drop in the canal is drawn exactly once, at dawn, in play and in the harvest picture. The only other
+  drops drawn are those flying to a field or the sun.
 
-- What the picture and the figures beside it show, and what the controls pass on to the rules.
-- Where things are, and how far apart. The picture is 1,280 units wide. Along the canal, the proofs go by
-  stations, which are points five units apart, and take each drop's station on trust.
-- The clock. The proofs count ticks, 30 to a second, and don't say that the day ends at sunset.
+**The farmers**
 
-The water:
-
-- The drops in the canal, in the fields and lost to the sun always add up to 700, and no drop is in
-  the canal twice. Neither a field nor the sun gives one back. Which drops the sun takes is only tested.
-- No drop gets through a shut gate. Each drop that a field gains was in the canal, within 15 units of
-  that field's gate, and is never in the canal again. That an open gate does let drops in is only tested.
-- A field gains at most one drop in a tick. The picture is told of each such drop, and of just those
-  gates that moved.
-- Each of a field's drops has a stroke of its own. The first 70 color the field once, and any more go
-  over it.
-- Each drop in the canal is drawn exactly once, at dawn, in play and in the harvest picture. The only
-  other drops drawn are those flying to a field or the sun. That each one shows, and that a drop flying
-  to the sun has left the canal, is only tested.
-
-The farmers:
-
-- No farmer's habit changes during a day.
-- At every tick, each gate is open exactly when its farmer's habit says so, and what the farmers go by
-  is really so:
+- No farmer's habit changes during a day. At every tick, each gate is open exactly when its farmer's habit
+  says so, and what the farmers go by is really so:
   - Beans have a leaf for every 10 drops in their field.
   - Feet are wet for five seconds after each twentieth drop in their own field, and at no other time.
   - The sun is hidden between 6.5 and 13.5 seconds into every 20.
   - The paddle is near when it's less than 150 units from the gate.
-  - Water is near when a drop is less than 200 units along the canal from the gate. So Ines shuts hers
-    again once it has gone.
-- A habit depends only on the one thing that its farmer looks at, and, for those who compare beans, on
-  their own. Each look is aimed at the right farm's beans, gate or feet, or at the paddle or the sun.
-  Ines looks at a real drop, and her gate is open exactly when that drop is near.
-- In every valley, Ines is the patient one, beans are watched only from next door, and Rosa never watches
-  a gate upstream. No two farmers wait for each other, and nor does a longer ring of them.
+  - Water is near when a drop is less than 200 units along the canal from the gate.
+- A habit depends only on the one thing that its farmer looks at, and, for those who compare beans, on their
+  own. Each look is aimed at the right farm's beans, gate or feet, or at the paddle or the sun.
+- Ines is always the patient one. She looks at a real drop, and her gate is open exactly when that is near.
+- Beans are watched only from next door, and Rosa never watches a gate upstream. No two farmers wait for
+  each other, and nor does a longer ring of them.
 
-The planks:
+**The planks**
 
-- No drop crosses a standing plank, in either direction, whatever the paddle does. That's checked at every
-  step of every drop, and a step that would cross isn't taken. That no gate takes a drop from across a
-  plank is only tested.
-- At most three planks stand, between Rosa's gate and Ines's, and at least 60 units from any gate or other
-  plank. A day begins with none, and only laying, lifting and sliding change them.
-- A try at laying or lifting lays one plank, lifts one or is refused. Which of those it does, and where,
-  is only tested.
-- A slide moves at most one plank, which passes no drop, gate or other plank. That it goes as far as it
-  can toward the pointer is only tested.
-- Laying, lifting and sliding move no drop, gate or clock, and never slap. Taking hold of a tag never
-  slaps either, and neither that nor dragging it lays or lifts a plank. That none of these starts or
-  resumes the day is only partly proved, and is tested.
-- A point is on a tag exactly when it's within 25 units of a plank's middle. That a press there takes
-  hold, and when and how a hold ends, is only tested.
-- A tag's number is the drops above its plank that have no other plank between.
+- No drop crosses a standing plank in either direction, whatever the paddle does. That's checked at every
+  step of every drop, and a step that would cross isn't taken.
+- At most three planks stand, between Rosa's gate and Ines's, and at least 60 units along the canal from any
+  gate or other plank. A day begins with none, and only laying, lifting and sliding change them.
+- A try at laying or lifting lays one plank, lifts one or is refused. A slide moves at most one plank, which
+  passes no drop, gate or other plank.
+- Laying, lifting and sliding move no drop, gate or clock, and never slap. Taking hold of a tag never slaps
+  either, and neither that nor dragging it lays or lifts a plank.
+- A point is on a tag exactly when it's within 25 units of a plank's middle. A tag's number is the drops
+  above its plank that have no other plank between.
 
-The end of the day:
+**The end of the day**
 
 - The seconds to sunset are what's left of four minutes, rounded up.
-- The day is judged a feast exactly when every field has at least 70. It's judged won with the paddle
-  alone exactly when it's a feast, and no plank stood while the day ran.
+- The day is judged a feast exactly when every field has at least 70. It's judged won with the paddle alone
+  exactly when it's a feast, and no plank stood while the day ran.
 - Start over, Go, New valley and Harvest now act only after a yes, except at dawn, at the harvest, or to
-  harvest a feast. That a yes does act, that the question pauses the day, and that a no leaves it
-  unchanged, is only tested.
-- The valley that's picked for New valley is on the list, and isn't the one on show. That the listed ones
-  can be won is only tested.
+  harvest a feast.
+- The valley that's picked for New valley is on the list of winnable ones, and isn't the one on show.
 
-The controls:
+**The page**
 
 - A press on the picture that's judged too soon after a question or Help doesn't, as it goes down, slap,
-  start or resume the day, or lay, lift or take hold of a plank. Which presses are too soon, and that
-  holding or lifting one does nothing either, is only tested.
-
-The notebook and the sound:
-
+  start or resume the day, or lay, lift or take hold of a plank.
 - A checked guess is marked right exactly when it's the game's answer for that habit, and an unchecked one
-  has no mark. That the answers describe the habits, and that choosing a guess doesn't check it, is only
-  tested.
+  has no mark.
 - Erase guesses acts only after a yes. Erasing a valley leaves it no guesses, and every other valley's as
-  they were. That the browser keeps the change is only tested.
+  they were.
 - A sound is played only after a check that the browser would play it at once, so sounds don't pile up.
-  The check itself was only tried by hand.
 
-**Only tested**
+## What is only tested
 
-- How drops move: they stay between the banks, walk up to an open gate and go in, run from the paddle
-  and nap in the bends, and each leaves the canal at most once.
-- A day in which no plank stands goes exactly as it did before there were planks. Three whole days are
-  compared with a record of where every drop was at each second.
-- Drops bunch up at a plank, go on jostling or napping, and walk on when it's lifted. Valley 1 can be won
-  with one.
-- A herd that's pushed by a held plank stays on its own side, and between the banks.
-- A hold ends when its pointer leaves the picture, its plank is lifted or another valley begins. A mouse or
-  finger that holds a plank isn't the paddle, and the mouse pointer is a hand over a tag.
-- Wherever a plank stands, its tag is clear of the gates, the faces and the other tags. It does hide the
-  few drops under it.
-- A seed always gives the same valley, and other seeds give other habits and bends.
-- Each of the 99,999 valleys has the brief's three habits, and none locks a farmer out of a fair share.
-  That's for an imagined herder who has water at every gate and perfect aim, and waits for the real
-  clouds and dry feet.
-- A scripted player with one paddle wins each of the 41 valleys on the list, and none of them is won by
-  leaving it alone.
-- What the canvas shows, which tests read back from its pixels in a few valleys:
-  - Pupils, sight lines and rings, in the frame in which each of the eight habits opens a gate, and in
-    which it shuts one.
-  - Every field's strokes, in the valley and in the harvest picture, as far as a field's 322nd. A
-    flood's coats take turns in three blues, so that each shows on the one under it.
-  - The lettered figures and the sun's flecks, in both pictures.
-  - A drop at the place of each of 191, in both pictures, and the gap that one leaves as it jumps at dawn.
-  - Each count of leaves up to 21, and 28, which is also read in the harvest picture.
-  - The words of each of the harvest's three verdicts, of "With the paddle alone!", and of a farmer's cry.
-  - The sun's caption, which the cloud passes under.
-  - Planks and their tags, gates, the puddle and the cloud.
-- After a restart of the graphics at any time of day, every canvas is as it would have been with none, and
-  no blank picture is saved. The scripts in test/ crash Chromium's graphics process for that. They haven't
-  been tried on a real graphics card.
-- No two leaves of a stalk touch, and no leaf is over the canal, up to the 70 that a field could grow.
-- The controls, with up to three fingers, and the figures, the time and the bars beside the picture.
-- A tap on a button does just what one click does, with up to three fingers down. Each guess, and the Valley
-  field, pauses the day each time. Help and each question open at their top, on six sizes of screen.
-- Guesses come back after a reload, and in another tab.
-- Which notes a field, a gate and a plank play.
-- On five sizes of screen, no banner covers the sun, its caption or a farmer's eyes.
-- On twelve sizes of small screen, the whole valley, the buttons, the totals, the time and the advice are
-  in view during play.
+The proofs don't say that the game never panics. They count ticks and not real time. Along the canal they go
+by stations, which are points five units apart, and take each drop's station on trust. They don't cover what
+the page shows, or what the controls pass on to the rules. Tests cover those things, all of
+[the fine print](#the-fine-print), and the following.
 
-The other lettered words were only checked by eye. Nobody has listened to the sounds. A right click while
-the left button is held lays or lifts a plank. That was tried once in Chromium, and has no test. So was a tap
-that lands just beside a button. Fingers have only been emulated.
+- Drops stay between the banks, even when a plank pushes them. They walk up to an open gate and go in, run
+  from the paddle, nap in the bends, and leave the canal at most once. They bunch up at a plank, go on
+  jostling or napping, and walk on when it's lifted. No gate takes one from across a plank.
+- The sun takes only drops that are in its light, and one that's flying to it has left the canal.
+- Three whole days match a record of where every drop was at each second. A day goes the same at 4 frames a
+  second as at 60, and a longer gap between frames counts as a quarter of a second.
+- Each of the 99,999 valleys has the three habits in SPEC.md, and none locks a farmer out of a fair share.
+  That's for an imagined herder who has water at every gate and perfect aim, and waits for the real clouds
+  and dry feet.
+- A scripted player with one paddle wins each of the 41 valleys on the list, and can win valley 1 with a
+  plank. None of them is won by leaving it alone, though Ines may get her share unaided.
+- A finger slaps only if it's lifted quickly, and a middle click does nothing. An arrow key is let go when the
+  window loses the focus.
+- The notebook's answers describe the habits, and choosing a guess doesn't check it.
+- The picture shows what the rules say, which tests read back from its pixels in a few valleys:
+  - They read the pupils, sight lines and rings in the very frame in which each of the eight habits opens
+    or shuts a gate.
+  - In both pictures, they read each of 191 drops, every field's strokes as far as its 322nd, the lettered
+    figures, the sun's flecks and a stalk of 28 leaves. In the valley, they read each count of leaves up to
+    21.
+  - They read the planks, tags and gates, the puddle, the cloud, the sun's caption, a farmer's cry, and the
+    gap that a drop leaves as it jumps at dawn.
+  - At the harvest, they read the three verdicts, the praise for the paddle, and the flags, hands and faces.
+- No two leaves of a stalk touch, and no leaf is over the canal. A tag is clear of the gates, the faces and
+  the other tags, though it hides the few drops under it. The cloud passes under the sun's caption.
+- On five sizes of screen, no banner covers the sun, its caption or a farmer's eyes. On twelve small ones,
+  the whole valley, the buttons, the totals, the time and the advice are in view during play.
+- A field, a gate, a slap and a plank each play their own notes, and a field's 70th drop plays a chord.
+
+The game has been tried only in Chromium, with emulated fingers and no real graphics card, and nobody has
+listened to it. The other lettered words were only checked by eye. Three things were only tried by hand: the
+check before a sound, a right click while the left button is held, and a tap that lands just beside a button.
+
+## The fine print
+
+### The day and the valleys
+
+- The day ends at sunset, when the canal is empty, or when you say. A feast that's won with the paddle alone
+  is lettered "With the paddle alone!".
+- Start over, Go, New valley and Harvest now ask only when they need a yes, and pause the day to do so. Yes
+  does what was asked, and No or Escape leaves the day paused and unchanged. **Back and a reload never ask,**
+  so they can lose a day.
+- A valley's number is its seed, which always gives the same habits and bends, and other seeds give others.
+  It's in the address, so you can send one to a friend.
+- The list of winnable valleys has at least 30, including valley 1. Any other number can be typed or linked
+  to, and has "No win is known for this valley." beside it.
+
+### The accounts and the notebook
+
+- The time to sunset is beside the totals, and the sun says how many drops it took.
+- A stalk with more than 14 leaves shows 14, and wears a tag with its count. A flooded field's coats take
+  turns in three blues. Past 70, a bar in the notebook stands for all of that field's drops, and its blue
+  part is the excess.
+- Your browser keeps your guesses for each valley, through a reload and in other tabs. After a harvest you
+  can ask for the answers, which show until the page is reloaded or you erase them.
+- Opening a guess or pressing the Valley field pauses the day every time, and so does any key in either. A
+  guess keeps the keyboard once it's chosen.
+- Erase guesses pauses the day to ask. It clears the guesses and marks of the valley on show for good, hides
+  its answers, and leaves the day unchanged.
+
+### Laying and lifting a plank
+
+- You can lay, lift and slide planks at dawn, in play and in a pause, and none of that starts or resumes the
+  day. The Plank button shows how many are in hand. It's good for one press, even if that's refused, and
+  pressing it again cancels it.
+- A plank goes straight from bank to bank, a bend's pool included, at the allowed spot nearest to the press.
+  If that's over 120 units away, or all three are standing, nothing is laid and the page says why. A press
+  within 40 units of a plank lifts the nearest one instead. Both distances are to the plank's nearest part.
+- A plank that's laid in a crowd leaves each drop on the side where it was. The drops that it holds are still
+  in the canal, so the sun takes them unless they're in the shade.
+- No habit heeds a plank. It isn't the paddle, and Ines sees near water over it.
+- At dawn and in a pause the paddle doesn't move, so B goes by the mouse if that's over the picture. But in a
+  pause, B goes by the paddle if the arrow keys moved it last. While a plank is held and nothing else has the
+  paddle, B goes by whatever holds it. With nothing to go by, the page says so.
+
+### Sliding a plank
+
+- The left button or a finger takes hold of a tag, and the mouse pointer is a hand over one. There's no key
+  for sliding. A right click, B and the Plank button work on a tag as they do anywhere else.
+- A held plank goes as far as it can toward the allowed spot in its own stretch that's nearest to the
+  pointer, measured as for laying. A press that doesn't move leaves it where it is.
+- It stops at the first drop in its way, so sliding changes no tag. In play, drops back away from it, and it
+  follows for as long as it's held, so it can slowly push a herd along. Drops that nap deep in a bend can
+  stop it for good. To get a plank past drops, lift it and lay it again.
+- The mouse or finger that holds a plank isn't the paddle, though another finger can be, or can hold another
+  plank. If two hold the same plank, it follows the one that moved last.
+- A hold ends when you let go or leave the picture, the plank is lifted, the page asks a question, or the day
+  ends. That never slaps, and a standing plank stays where it has got to. A mouse is then the paddle again at
+  once, and a finger does nothing more until it's lifted.
+
+### Fingers, dialogs and the browser
+
+- If several fingers are down, the latest has the paddle. The tests use up to three.
+- A tap on a button acts once, whatever other fingers are down, unless the button is disabled or the finger
+  slides off it. The buttons inside a question, Help or a notice wait until the other fingers are lifted.
+- Help and each question open at their top. Got it, Enter, Escape or a press outside closes Help.
+- For half a second after a question or Help closes, a press of the left button or a finger on the picture
+  does nothing, even if it's then held. Keys, buttons and right clicks work at once.
+- If the browser's graphics restart, the valley, the title and the harvest picture come back by themselves,
+  with the day intact. Until they do, Save the picture says that it couldn't, and saves nothing.
+
+## Known limits
+
+- While another mouse button is down, the left one neither takes hold of a tag nor lets go of it.
+- With only the keys, the last day's paddle outlasts Start over and New valley, so B at dawn lays a plank
+  there.
+- Just after Yes, B misses a mouse that hasn't moved.
+- An arrow key that's let go in a guess's open list stays down until it's pressed again.
 
 ## The code
 
-In site/src, rules/ has the game with no page in it, and day.stet there is the place to start. picture/
-draws it. The files beside them are the state (game.stet, hand.stet and dialogs.stet) and the
-views. Outside a dialog, write `Button` for a button, and put a field in `Pausing`.
+    stet test           # runs the tests, many of which need Chromium
+    stet test --scripts # also runs test/, which restarts Chromium's graphics under the built page
+    stet prove          # proves the claims
+    stet release        # writes the site to site/dist
+
+The code is in site/src.
+
+- rules/ has the game with no page in it. Start with `Day.advance` in day.stet, which moves a day on by a
+  tick.
+- picture/ draws the game.
+- game.stet has the day on show and its clock. hand.stet says who has the paddle or a plank, and where B aims.
+  dialogs.stet says what a question or Help does to the game.
+- The other files there are mostly views. Outside a dialog, write `Button` for a button, and put a field in
+  `Pausing`.
+- helpers/ has all that the tests share, and no tests. No other file of tests lends anything.
 
 ### Making the list of valleys again
 
-The list is in site/src/rules/winnable.stet, and the orders that win each valley are in
-site/src/helpers/orders.tests. Any change to the drops' motion may spoil them, and the tests then fail.
+The list is in rules/winnable.stet, and the orders that win each valley are in helpers/orders.tests. Any
+change to the drops' motion may spoil them, and the tests then fail.
 
-1. In search.tests, set `last_searched` to 50 and `search_tries` to 200.
+1. In rules/search.tests, set `last_searched` to 50 and `search_tries` to 200.
 2. Run `stet test -v --optimized site/src/rules/search.tests --only "searching again"`. A try takes about a
    second, so allow an hour or two.
 3. It fails with a line for each valley to list, with its orders, or to take off. Make those changes. If

@@ -2,8 +2,13 @@ import test_tabs { BoundingBox, BrowserTab, css, wait }
 
 import ./helpers/colors { color_at, shows, strokes_seen }
 import ./helpers/days { leave_alone_until }
+import ./helpers/measuring { above_otto }
 import ./helpers/pointing { right_click_at }
-import ./helpers/tabs { open_tablet, open_valley, plank_button, time_left, totals, valley_canvas }
+import ./helpers/reading { tags_at }
+import ./helpers/tabs {
+  click_and_agree, in_hand, open_tablet, open_valley, plank_button, time_left, totals,
+  valley_canvas,
+}
 import ./picture/fields { Patch, flood_blue }
 import ./picture/weather { sun_position, sun_yellow }
 import ./rules/day { Day }
@@ -30,6 +35,28 @@ test "the drops wait in the pond until they're let go" {
   tab.click("Let the water go")
   wait(6s)
   expect drops_seen(tab, 35, 55) > 3
+}
+
+// A player may press Pause at any moment of that second.
+test "README.md's first day goes as it says" {
+  set_time_limit(3m)
+  tab = open_valley(address: "/?valley=2")
+  wait(1s)
+  right_click_at(tab, above_otto)
+  expect tags_at(tab, [above_otto]) == [700]
+  tab.click("Let the water go")
+  wait(each(8s, 8750ms))
+  tab.click("Pause")
+  expect_eight_seconds_gone(tab)
+  expect tab.texts(css(".gate"))[0] == "shut"
+  tab.type("Rosa's habit", "Shuts while their feet are wet")
+  tab.click("Check Rosa's habit")
+  expect tab.texts(css(".known")) == ["✓ Shuts while their feet are wet"]
+  right_click_at(tab, above_otto)
+  tab.click("Go on")
+  expect in_hand(tab) == 3
+  click_and_agree(tab, "Harvest now")
+  expect tab.is_visible("Save the picture")
 }
 
 test "the strokes in the fields and the figures both match the day" {
